@@ -1,0 +1,29 @@
+// Values that several modules' tests share.
+import time { Date, YearMonth }
+import ./agreement { Agreement, Carryover, Change, Pause, Retainer, Terms }
+import ./hours { Minutes }
+import ./money { Price }
+
+pub fn date(text: Str) -> Date { Date.parse(text) else panic("not a date") }
+
+pub fn month(text: Str) -> YearMonth { YearMonth.parse(text) else panic("not a month") }
+
+pub fn terms(
+  fee: Price,
+  minutes: Minutes,
+  overage: Price = 150,
+  carryover: Carryover = Carryover {},
+) -> Terms {
+  Terms { retainer: Retainer { fee, minutes }, overage, carryover }
+}
+
+pub fn change(on: Str, take new_terms: Terms) -> Change {
+  Change { date: date(on), terms: new_terms }
+}
+
+pub fn pause(first: Str, last: Str) -> Pause { Pause { first: date(first), last: date(last) } }
+
+// 3,000 a month for 20 hours, and 150 for each hour beyond them.
+pub fn starting(start: Str, carryover: Carryover = Carryover {}) -> Agreement {
+  Agreement { start: date(start), terms: terms(3000, 1200, carryover: carryover) }
+}
