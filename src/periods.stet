@@ -1,0 +1,116 @@
+// Splits a month into runs of days that are billed alike, and prorates the retainer over them.
+import time { Day, YearMonth }
+import ./agreement { Agreement, Retainer, Standing }
+import ./money { Money }
+
+// A run of days in one month, including both ends.
+pub data Span { first: Day, last: Day, standing: Standing } where first <= last
+
+// A span with its share of the monthly fee and of the included time.
+pub data Period { span: Span, fee: Money, minutes: Size }
+
+pub fn Span.days(self) -> Int { @last - @first + 1 }
+
+// A day that isn't active costs nothing and includes nothing.
+fn Span.retainer(self) -> Retainer {
+  if @standing is :active(retainer) { retainer } else { Retainer { fee: 0, minutes: 0 } }
+}
+
+pub fn days_in(month: YearMonth) -> Day { time.days_in_month(month.year, month.month) }
+
+// Each day of the month is in exactly one span, whose standing is that day's.
+pub spec fn bills_each_day_once(spans: [Span], agreement: Agreement, month: YearMonth) -> Bool {
+  (every day in 1..=days_in(month) { spans.count(span => span.first <= day <= span.last) == 1 })
+    and every span in spans {
+      span.last <= days_in(month) and every day in span.first..=span.last {
+        span.standing == agreement.standing_on(month.first_day().with_day(day))
+      }
+    }
+}
+
+// A change that leaves the fee and the hours alone doesn't start a new span.
+fn split(agreement: Agreement, month: YearMonth) -> List<Span> {
+  claim bills_each_day_once(result, agreement, month)
+
+  var spans = List<Span>(), first = 1
+  while first <= days_in(month) {
+    invariant 1 <= first <= days_in(month) + 1
+    invariant every day in 1..=31 {
+      spans.count(span => span.first <= day <= span.last) == if day < first { 1 } else { 0 }
+    }
+
+    span = span_from(agreement, month, first)
+    spans.push(span)
+    first = span.last + 1
+  }
+
+  spans
+}
+
+fn span_from(agreement: Agreement, month: YearMonth, first: Day) -> Span {
+  require first <= days_in(month)
+  claim result.first == first and result.last <= days_in(month)
+  claim every day in first..=result.last {
+    result.standing == agreement.standing_on(month.first_day().with_day(day))
+  }
+
+  standing = agreement.standing_on(month.first_day().with_day(first))
+  var last = first
+  while last < days_in(month)
+      and agreement.standing_on(month.first_day().with_day(last + 1)) == standing {
+    last += 1
+  }
+
+  Span { first, last, standing }
+}
+
+// Divides each weight by `days`. It rounds the running total and not each share, so the shares add
+// up to the exact total, rounded once. Otherwise two half months could cost more than a whole one.
+fn prorate(weights: [Size], days: Day) -> List<Size> {
+  claim result.size == weights.size
+  claim -days < 2 * (result.sum() * days - weights.sum()) <= days
+  claim every i in 0..weights.size { -days < result[i] * days - weights[i] < days }
+
+  var shares = List<Size>(), exact = 0, given = 0
+  for at, weight in weights {
+    invariant exact == weights[..at].sum() and given == shares.sum()
+    invariant -days < 2 * (given * days - exact) <= days
+    invariant shares.size == at
+    invariant every i in 0..at { -days < shares[i] * days - weights[i] < days }
+
+    exact += weight
+    due = (2 * exact + days) / (2 * days)
+    shares.push(due - given)
+    given = due
+  }
+
+  shares
+}
+
+pub fn of_month(agreement: Agreement, month: YearMonth) -> List<Period> {
+  spec days = days_in(month)
+  claim bills_each_day_once(result.map(period => period.span), agreement, month)
+
+  // Nobody pays a fee, or gains hours, for a day that isn't active.
+  claim every period in result {
+    if period.span.standing is not :active(_) { period.fee == 0 and period.minutes == 0 }
+  }
+
+  // Each share is less than a cent, and less than a minute, from the exact one.
+  claim every period in result {
+    if period.span.standing is :active(retainer) {
+      spec length = period.span.last - period.span.first + 1
+      -days < period.fee.units * days - retainer.fee.units * length < days
+        and -days < period.minutes * days - retainer.minutes * length < days
+    }
+  }
+
+  spans = split(agreement, month)
+  fees = prorate(spans.map(span => span.retainer().fee.units * span.days()), days_in(month))
+  minutes = prorate(spans.map(span => span.retainer().minutes * span.days()), days_in(month))
+  List.filled_by(spans.size, i => Period {
+    span: spans[i],
+    fee: Money.units(fees[i]),
+    minutes: minutes[i],
+  })
+}
