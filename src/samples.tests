@@ -2,6 +2,7 @@
 import time { Date, YearMonth }
 import ./agreement { Agreement, Carryover, Change, Pause, Retainer, Terms }
 import ./hours { Minutes }
+import ./ledger { Entry, Statement }
 import ./money { Price }
 
 pub fn date(text: Str) -> Date { Date.parse(text) else panic("not a date") }
@@ -26,4 +27,12 @@ pub fn pause(first: Str, last: Str) -> Pause { Pause { first: date(first), last:
 // 3,000 a month for 20 hours, and 150 for each hour beyond them.
 pub fn starting(start: Str, carryover: Carryover = Carryover {}) -> Agreement {
   Agreement { start: date(start), terms: terms(3000, 1200, carryover: carryover) }
+}
+
+pub fn work(on: Str, minutes: Minutes, kind: Str = "") -> Entry {
+  Entry { date: date(on), minutes, kind }
+}
+
+pub fn statement(agreement: Agreement, log: [Entry], of: Str) -> Statement {
+  ledger.statements(agreement, log, month(of)).last() else panic("it hasn't started")
 }

@@ -1,0 +1,159 @@
+// Calculates an agreement forward from its start, a month at a time.
+import time { Date, YearMonth }
+import ./agreement { Agreement, Carryover, Rate }
+import ./bank { Bank, Closing, Draw }
+import ./hours { Minutes }
+import ./periods { Period }
+
+// A row of the work log.
+pub data Entry { date: Date, minutes: Minutes, kind: Text = "", description: Text = "" }
+
+// What became of an entry: the hours that covered it, and the minutes that are charged at `rate`.
+pub data Usage { entry: Entry, draws: List<Draw>, charged: Size, rate: Rate }
+
+pub fn Usage.covered(self) -> Int { @draws.sum(draw => draw.minutes) }
+
+// One client's month. Its work is in date order, and in the log's order within a day.
+pub data Statement {
+  month: YearMonth,
+  periods: List<Period>,
+  work: List<Usage>,
+  carryover: Carryover,
+  closing: Closing,
+}
+
+pub fn Statement.logged(self) -> Int { @work.sum(usage => usage.entry.minutes) }
+pub fn Statement.covered(self) -> Int { @work.sum(usage => usage.covered()) }
+pub fn Statement.charged(self) -> Int { @work.sum(usage => usage.charged) }
+pub fn Statement.included(self) -> Int { @periods.sum(period => period.minutes) }
+pub fn Statement.available(self) -> Int { @closing.lots.sum(lot => lot.opening) }
+pub fn Statement.brought_in(self) -> Int { @available() - @included() }
+pub fn Statement.expired(self) -> Int { @closing.lots.sum(lot => lot.expired) }
+pub fn Statement.over_limit(self) -> Int { @closing.lots.sum(lot => lot.over_limit) }
+pub fn Statement.remaining(self) -> Int { @closing.lots.sum(lot => lot.left()) }
+
+spec fn minutes_covered(usage: Usage) -> Int { usage.draws.sum(draw => draw.minutes) }
+
+// Each minute is covered or charged, and not both, at the rate of the day on which it was worked.
+spec fn is_split_once(usage: Usage, agreement: Agreement) -> Bool {
+  minutes_covered(usage) + usage.charged == usage.entry.minutes
+    and usage.rate == agreement.terms_on(usage.entry.date).rate_for(usage.entry.kind)
+}
+
+// The work uses up what it's covered by, and only the excess over the month's hours is charged.
+spec fn is_settled(statement: Statement, agreement: Agreement) -> Bool {
+  logged = statement.work.sum(usage => usage.entry.minutes)
+  available = statement.closing.lots.sum(lot => lot.opening)
+  charged = statement.work.sum(usage => usage.charged)
+  (every usage in statement.work { is_split_once(usage, agreement) })
+    and charged == max(logged - available, 0)
+    and statement.closing.lots.sum(lot => lot.used) == logged - charged
+}
+
+fn use_hours(agreement: Agreement, edit hours: Bank, entries: [Entry]) -> List<Usage> {
+  spec logged = result.sum(usage => usage.entry.minutes)
+  spec charged = result.sum(usage => usage.charged)
+  spec before = (old hours).lots
+  claim result.map(usage => usage.entry) == entries
+  claim every usage in result { is_split_once(usage, agreement) }
+  claim charged == max(logged - before.sum(lot => lot.left()), 0)
+  claim hours.lots.sum(lot => lot.used) == before.sum(lot => lot.used) + logged - charged
+  claim hours.lots.sum(lot => lot.opening) == before.sum(lot => lot.opening)
+  claim hours.month == (old hours).month
+
+  var work = List<Usage>()
+  for entry in entries {
+    draws = hours.cover(entry.minutes)
+    charged_minutes = entry.minutes - draws.sum(draw => draw.minutes)
+    rate = agreement.terms_on(entry.date).rate_for(entry.kind)
+    work.push(Usage { entry, draws, charged: charged_minutes, rate })
+  }
+
+  work
+}
+
+// `entries` are the month's, in any order.
+fn settle(
+  agreement: Agreement,
+  month: YearMonth,
+  previous: Closing?,
+  entries: [Entry],
+) -> Statement {
+  claim result.month == month and result.closing.month == month
+  claim is_permutation(result.work.map(usage => usage.entry), entries)
+  claim is_settled(result, agreement)
+  claim periods.bills_each_day_once(result.periods.map(period => period.span), agreement, month)
+  claim follows(result, previous)
+  claim keeps_the_limit(result, agreement)
+
+  month_periods = periods.of_month(agreement, month)
+  carryover = agreement.terms_on(month.last_day()).carryover
+  included = month_periods.sum(period => period.minutes)
+  var hours = Bank.open(month, previous, included, carryover.months)
+  work = use_hours(agreement, edit hours, entries.sorted_by(entry => entry.date))
+  is_last_month = agreement.end is some(end) and end.year_month() == month
+  closing = hours.close(carryover.limit, is_last_month)
+  Statement { month, periods: month_periods, work, carryover, closing }
+}
+
+spec fn minutes_left(closing: Closing?) -> Int {
+  if closing is some(known) { known.lots.sum(lot => lot.left()) } else { 0 }
+}
+
+// A month's hours are its own and those that the month before left.
+spec fn follows(statement: Statement, previous: Closing?) -> Bool {
+  statement.closing.lots.sum(lot => lot.opening)
+    == minutes_left(previous) + statement.periods.sum(period => period.minutes)
+}
+
+spec fn keeps_the_limit(statement: Statement, agreement: Agreement) -> Bool {
+  limit = agreement.terms_on(statement.month.last_day()).carryover.limit else return true
+  minutes_left(statement.closing) <= limit
+}
+
+// Returns a statement for each month from the agreement's first through `last`, or through its own
+// last month if that's earlier.
+pub fn statements(agreement: Agreement, log: [Entry], last: YearMonth) -> List<Statement> {
+  spec start = agreement.start.year_month()
+  claim result.size == max(start.months_until(last_billed(agreement, last)) + 1, 0)
+  claim every i, statement in result { start.months_until(statement.month) == i }
+
+  // A statement has each of its month's entries once, and no others.
+  claim every statement in result {
+    is_permutation(
+      statement.work.map(usage => usage.entry),
+      log.filter(entry => entry.date.year_month() == statement.month),
+    )
+  }
+
+  claim every statement in result {
+    is_settled(statement, agreement)
+      and keeps_the_limit(statement, agreement)
+      and periods.bills_each_day_once(
+        statement.periods.map(period => period.span),
+        agreement,
+        statement.month,
+      )
+  }
+
+  claim every i in 0..result.size { follows(result[i], result.get(i - 1)?.closing) }
+
+  first = agreement.start.year_month()
+  var done = List<Statement>(), previous: Closing? = none
+  for offset in 0..first.months_until(last_billed(agreement, last)) + 1 {
+    invariant previous == done.last()?.closing
+    invariant every i in 0..done.size { follows(done[i], done.get(i - 1)?.closing) }
+
+    month = first.plus_months(offset) else panic("it lies between two valid months")
+    entries = log.filter(entry => entry.date.year_month() == month)
+    statement = settle(agreement, month, previous, entries)
+    previous = statement.closing
+    done.push(statement)
+  }
+
+  done
+}
+
+fn last_billed(agreement: Agreement, last: YearMonth) -> YearMonth {
+  if agreement.end is some(end) and end.year_month() < last { end.year_month() } else { last }
+}
