@@ -1,0 +1,100 @@
+// Turns a month's statement into charges.
+import time { Date }
+import ./agreement { Rate }
+import ./ledger { Statement, Usage }
+import ./money { Money }
+import ./periods { Period }
+
+// All of a month's minutes that are charged at one rate, and the days that they span.
+pub data Overage { rate: Rate, minutes: Size, first: Date, last: Date }
+
+pub type Charge = fee(Period) | overage(Overage)
+
+pub data Line { charge: Charge, amount: Money }
+
+pub type Invoice { pub readonly lines: List<Line>, pub readonly total: Money }
+  claim @total.units == @lines.sum(line => line.amount.units)
+
+// An invoice for nothing isn't sent, and doesn't go in the books.
+pub fn Invoice.is_owed(self) -> Bool { @total > 0 }
+
+// Gathers the minutes by rate, so that each rate is rounded to cents only once.
+fn overages(work: [Usage]) -> List<Overage> {
+  claim every rate: Rate {
+    result.sum(overage => if overage.rate == rate { overage.minutes } else { 0 })
+      == work.sum(usage => if usage.rate == rate { usage.charged } else { 0 })
+  }
+
+  var found = List<Overage>()
+  for usage in work {
+    if usage.charged == 0 { continue }
+    date = usage.entry.date
+    if found.find_where(overage => overage.rate == usage.rate) is some(at) {
+      found[at].minutes += usage.charged
+      found[at].last = date
+    } else {
+      found.push(Overage { rate: usage.rate, minutes: usage.charged, first: date, last: date })
+    }
+  }
+
+  found
+}
+
+spec fn Line.fee_cents(self) -> Int {
+  if @charge is :fee(_) { @amount.units } else { 0 }
+}
+
+spec fn Line.minutes_at(self, rate: Rate) -> Int {
+  if @charge is :overage(overage) and overage.rate == rate { overage.minutes } else { 0 }
+}
+
+// A fee is its period's, and overage is its time at its rate, to the nearest cent.
+spec fn Line.is_priced_right(self) -> Bool {
+  match @charge {
+    :fee(period) => @amount == period.fee
+    :overage(overage) =>
+      -30 < @amount.units * 60 - overage.minutes * overage.rate.hourly.units <= 30
+  }
+}
+
+pub fn for_month(statement: Statement) -> Invoice {
+  // The invoice has every period's fee and every charged minute, once.
+  claim if succeeds {
+    result.lines.sum(line => line.fee_cents()) == statement.periods.sum(period => {
+      if period.span.standing is :active(_) { period.fee.units } else { 0 }
+    })
+  }
+
+  claim if succeeds {
+    every rate: Rate {
+      result.lines.sum(line => line.minutes_at(rate))
+        == statement.work.sum(usage => if usage.rate == rate { usage.charged } else { 0 })
+    }
+  }
+
+  claim if succeeds {
+    every line in result.lines { line.is_priced_right() }
+  }
+
+  var lines = List<Line>()
+  for period in statement.periods {
+    invariant every rate: Rate { lines.sum(line => line.minutes_at(rate)) == 0 }
+
+    if period.span.standing is :active(_) {
+      lines.push(Line { charge: :fee(period), amount: period.fee })
+    }
+  }
+
+  by_rate = overages(statement.work)
+  for at, overage in by_rate {
+    invariant every rate: Rate {
+      lines.sum(line => line.minutes_at(rate))
+        == by_rate[..at].sum(done => if done.rate == rate { done.minutes } else { 0 })
+    }
+
+    amount = money.cost(overage.minutes, overage.rate.hourly)
+    lines.push(Line { charge: :overage(overage), amount })
+  }
+
+  Invoice { lines, total: money.total(lines.map(line => line.amount)) }
+}

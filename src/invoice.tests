@@ -1,0 +1,35 @@
+import ./agreement { Agreement, Terms }
+import ./samples { change, pause, starting, statement, terms, work }
+
+fn amounts(invoice: Invoice) -> List<Money> { invoice.lines.map(line => line.amount) }
+
+test "an invoice has a line for each active period and for each rate that's charged" {
+  raised = Terms {
+    ..terms(4000, 0, overage: 200),
+    rates_by_kind: [Rate { kind: "design", hourly: 250 }],
+  }
+
+  agreement = Agreement { ..starting("2027-04-01"), changes: [change("2027-04-16", raised)] }
+  log = [work("2027-04-02", 660), work("2027-04-20", 30, "design"), work("2027-04-21", 90)]
+  invoice = for_month(statement(agreement, log, "2027-04"))
+  expect amounts(invoice) == [1500, 2000, 150, 125, 300]
+  expect invoice.total == 4075
+}
+
+test "minutes at one rate are added up before they're rounded" {
+  agreement = Agreement { ..starting("2027-01-01"), terms: terms(0, 0, overage: 100) }
+  log = [work("2027-01-02", 1), work("2027-01-03", 1), work("2027-01-04", 1)]
+  expect amounts(for_month(statement(agreement, log, "2027-01"))) == [0, 5]
+}
+
+test "nothing is owed for a paused month with no work" {
+  agreement = Agreement { ..starting("2026-01-01"), pauses: [pause("2027-01-01", "2027-01-31")] }
+  invoice = for_month(statement(agreement, [], "2027-01"))
+  expect invoice.lines.is_empty() and not invoice.is_owed()
+}
+
+test "a total that doesn't fit is refused" {
+  agreement = Agreement { ..starting("2027-01-01"), terms: terms(0, 0, overage: 1_000_000_000) }
+  log = List.filled(100, work("2027-01-02", 60_000_000))
+  expect for_month(statement(agreement, log, "2027-01")) fails money.TooLarge {}
+}
