@@ -46,6 +46,14 @@ pub fn Section.report(edit self, line: Size, take message: Text) {
 
 pub fn Section.has(self, key: Str) -> Bool { @fields.any(field => field.key == key) }
 
+pub fn Section.report_missing(edit self, key: Str) {
+  @report(@line, "this section needs a line for \"{key}\"")
+}
+
+pub fn Section.require_key(edit self, key: Str) {
+  if not @has(key) { @report_missing(key) }
+}
+
 pub fn Section.keys(self) -> List<Text> { Set.of(@fields.map(field => field.key)).keys() }
 
 fn Section.remove(edit self, key: Str) -> List<Field> {
@@ -93,7 +101,7 @@ pub fn Section.required<T: Owned>(
   expected: Str,
   convert: fn(Str) -> T?,
 ) -> T? {
-  if not @has(key) { @report(@line, "this section needs a line for \"{key}\"") }
+  @require_key(key)
   @optional(key, expected, convert)
 }
 
