@@ -1,0 +1,62 @@
+const agency = "[agency]\nname: Northlight\ncurrency: USD\n"
+
+const acme =
+  "[client Acme]\nname: Acme Corp\nstart: 2027-01-01\nfee: 3000\nhours: 20\noverage: 150\n"
+
+fn mistakes_in(text: Str) -> List<Text> {
+  _ = read(text) catch invalid {
+    return invalid.problems.map(problem => problem.describe("f"))
+  }
+
+  []
+}
+
+test "reads the agency and its clients, with sections in any order" {
+  details = "address: 1 Quay\naddress: Portland\npayment days: 14\nfee account: 4000\n"
+  roster = read("[change acme 2027-02-01]\nfee: 4000\n{acme}{agency}{details}")
+  expect roster.agency == Agency {
+    party: Party { name: "Northlight", address: ["1 Quay", "Portland"] },
+    currency: "USD",
+    payment_days: 14,
+    fee_account: "4000",
+  }
+
+  expect roster.clients.map(client => "{client.id}: {client.party.name}") == ["acme: Acme Corp"]
+  expect roster.clients[0].agreement.changes.size == 1
+}
+
+test "reports every wrong heading at once, in the file's order" {
+  headings = """
+    [change nobody 2027-02-01]
+    [client ACME]
+    [agency]
+    [client ../x]
+    [change acme soon]
+    [customer b]
+    """
+  expect mistakes_in("{agency}{acme}{headings}") == [
+    "f:10: there's no [client nobody]",
+    "f:11: acme was already given on line 4",
+    "f:12: [agency] was already given on line 1",
+    "f:13: a client's id may have only a to z, digits, _ and inner -",
+    "f:14: a change's heading should end with a date such as 2027-01-31",
+    "f:15: a heading should be [agency], [client ID] or [change ID DATE]",
+  ]
+}
+
+test "the agency has to be there, and a client needs a name" {
+  expect mistakes_in("") == ["f: the file needs an [agency] section"]
+  expect mistakes_in(agency + acme.replace("Acme Corp", ""))
+    == [`f:5: name should be some text, not ""`]
+}
+
+test "a damaged file is refused, or still has its client" (position: u16, new_byte: Ascii) {
+  var bytes = copy "{agency}{acme}[change acme 2027-02-01]\nfee: 4000\n".bytes
+  bytes[Int(position) % bytes.size] = new_byte
+  roster = read(bytes.utf8_lossy()) catch invalid {
+    expect not invalid.problems.is_empty()
+    return
+  }
+
+  expect roster.clients.size == 1
+}
