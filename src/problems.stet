@@ -20,7 +20,7 @@ pub fn misfit(line: Size, name: Str, value: Str, expected: Str) -> Problem {
 }
 
 pub const a_date = "a date such as 2027-01-31"
-pub const some_hours = "hours such as 1.5 or 1:30, up to a million"
+pub const some_hours = "a time such as 1.5 or 1:30, up to a million hours"
 
 pub fn Problem.describe(self, file: Str) -> Text {
   if @line is some(line) { "{file}:{line}: {@message}" } else { "{file}: {@message}" }

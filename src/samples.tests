@@ -4,6 +4,7 @@ import ./agreement { Agreement, Carryover, Change, Pause, Retainer, Terms }
 import ./hours { Minutes }
 import ./ledger { Entry, Statement }
 import ./money { Price }
+import ./roster { Client, Party }
 
 pub fn date(text: Str) -> Date { Date.parse(text) else panic("not a date") }
 
@@ -35,4 +36,8 @@ pub fn work(on: Str, minutes: Minutes, kind: Str = "") -> Entry {
 
 pub fn statement(agreement: Agreement, log: [Entry], of: Str) -> Statement {
   ledger.statements(agreement, log, month(of)).last() else panic("it hasn't started")
+}
+
+pub fn acme(take agreement: Agreement) -> Client {
+  Client { id: "acme", party: Party { name: "Acme Corp" }, agreement }
 }

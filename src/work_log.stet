@@ -1,0 +1,110 @@
+// Reads the work log, a CSV file with a row for each piece of work.
+import csv
+import time { Date }
+import unicode
+import ./agreement { Agreement }
+import ./hours
+import ./ledger { Entry }
+import ./problems { Problem, a_date, some_hours }
+import ./roster { Client }
+
+// Each client's entries, in the log's order. Every client has a list, even if it's empty.
+pub type WorkLog { by_client: Map<Text, List<Entry>> }
+
+pub fn WorkLog.entries_of(self, client: Client) -> [Entry] {
+  @by_client.get(client.id) else panic("the log was read for these clients")
+}
+
+// Fails with all of the log's mistakes, or those up to the first row that isn't valid CSV.
+pub fn read(text: Str, clients: [Client]) -> WorkLog {
+  var mistakes = List<Problem>()
+  var log = WorkLog { by_client: Map.of(clients, client => ("{client.id}", List<Entry>())) }
+  log.add_rows(text, clients, edit mistakes) catch csv.ParseError(e) {
+    mistakes.push(Problem { line: e.line, message: "{e.kind.message()}" })
+  }
+
+  problems.refuse_if_any(mistakes)
+  log
+}
+
+fn WorkLog.add_rows(edit self, text: Str, clients: [Client], edit mistakes: List<Problem>) {
+  var rows = csv.named_reader(text, csv.guess_separator(text))
+  rows.rename_columns(name => unicode.lower(unicode.trim(name)))
+  problems.refuse_if_any(missing_columns(rows.names, clients))
+
+  agreements = Map.of(clients, client => ("{client.id}", client.agreement))
+  var unknown = Set<Text>()
+  while rows.next() {
+    if rows.row.all(value => value.is_blank()) { continue }
+    id = unicode.lower(cell(rows, "client"))
+    entry = read_entry(rows, edit mistakes)
+    agreement = agreements.get(id) else {
+      if not unknown.has(id) {
+        mistakes.push(Problem { line: rows.line, message: "no agreement has the id \"{id}\"" })
+        unknown.add(id)
+      }
+
+      continue
+    }
+
+    valid = entry else continue
+    if why_unbillable(agreement, valid.date) is some(reason) {
+      mistakes.push(Problem { line: rows.line, message: "{id}'s agreement {reason}" })
+    }
+
+    @by_client.get_or_insert(id, []).push(valid)
+  }
+}
+
+fn missing_columns(names: [Text], clients: [Client]) -> List<Problem> {
+  var needed: List<Text> = ["date", "client", "hours"]
+
+  // Without this column, work that has a rate of its own would be billed at the standard one.
+  if clients.any(client => has_rates_by_kind(client.agreement)) { needed.push("kind") }
+
+  needed
+    .filter(name => not names.has(name))
+    .map(name => Problem { line: none, message: "the first row needs a column named \"{name}\"" })
+}
+
+fn has_rates_by_kind(agreement: Agreement) -> Bool {
+  not agreement.terms.rates_by_kind.is_empty()
+    or agreement.changes.any(change => not change.terms.rates_by_kind.is_empty())
+}
+
+// An optional column that the log doesn't have counts as empty.
+fn cell(rows: csv.Reader, column: Str) -> Text { unicode.trim(rows.get(column) else "") }
+
+fn read_entry(rows: csv.Reader, edit mistakes: List<Problem>) -> Entry? {
+  (date_text, hours_text) = (cell(rows, "date"), cell(rows, "hours"))
+  (date, minutes) = (Date.parse(date_text), hours.read(hours_text))
+  if date is none {
+    mistakes.push(problems.misfit(rows.line, "date", date_text, a_date))
+  }
+
+  if minutes is none {
+    mistakes.push(problems.misfit(rows.line, "hours", hours_text, some_hours))
+  }
+
+  Entry {
+    date: try date,
+    minutes: try minutes,
+    kind: unicode.words(cell(rows, "kind")).join(" "),
+    description: cell(rows, "description"),
+  }
+}
+
+// Work outside the agreement has no terms, so it could be neither covered nor charged.
+fn why_unbillable(agreement: Agreement, date: Date) -> Text? {
+  claim (result is none) == agreement.covers(date)
+
+  if date < agreement.start {
+    return "starts on {agreement.start}, after this work on {date}"
+  }
+
+  if agreement.end is some(end) and end < date {
+    return "ends on {end}, before this work on {date}"
+  }
+
+  none
+}

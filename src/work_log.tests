@@ -1,0 +1,70 @@
+import ./agreement { Rate }
+import ./samples { acme, date, starting, work }
+
+fn client() -> Client {
+  acme(Agreement { ..starting("2027-01-05"), end: date("2027-02-10") })
+}
+
+fn entries(text: Str) -> List<Entry> { copy read(text, [client()]).entries_of(client()) }
+
+fn mistakes_in(text: Str, for_client: Client = client()) -> List<Text> {
+  _ = read(text, [for_client]) catch invalid {
+    return invalid.problems.map(problem => problem.describe("f"))
+  }
+
+  []
+}
+
+test "reads a spreadsheet's export, with its own columns and blank rows" {
+  header = "\u{feff}Person, Client ,Date,Hours,Kind,Description\r\n"
+  rows =
+    "Ann, ACME ,2027-01-05,1:30,Web  design,\"Logo, again\"\r\n,,,,,\r\nBo,acme,2027-02-10,2,,\r\n"
+  expect entries("{header}{rows}") == [
+    Entry { ..work("2027-01-05", 90, "Web design"), description: "Logo, again" },
+    work("2027-02-10", 120),
+  ]
+}
+
+test "needs only three columns, and no rows" {
+  expect entries("date;client;hours\n2027-01-06;acme;0.25") == [work("2027-01-06", 15)]
+  expect entries("date,client,hours\n").is_empty()
+  expect mistakes_in("").size == 3
+}
+
+test "needs a kind column once a rate depends on it" {
+  var with_rate = client()
+  with_rate.agreement.terms.rates_by_kind.push(Rate { kind: "design", hourly: 175 })
+  expect mistakes_in("date,client,hours,type\n", with_rate)
+    == [`f: the first row needs a column named "kind"`]
+}
+
+test "reports every row that can't be billed, and an unknown client once" {
+  text = """
+    date,client,hours
+    1/6/2027,acme,-1
+    2027-01-06,acne,1
+    2027-01-07,acne,1
+    2027-01-04,acme,1
+    2027-02-11,acme,1
+    2027-01-06,acme,1,5
+    """
+  expect mistakes_in(text) == [
+    `f:2: date should be a date such as 2027-01-31, not "1/6/2027"`,
+    `f:2: hours should be a time such as 1.5 or 1:30, up to a million hours, not "-1"`,
+    `f:3: no agreement has the id "acne"`,
+    "f:5: acme's agreement starts on 2027-01-05, after this work on 2027-01-04",
+    "f:6: acme's agreement ends on 2027-02-10, before this work on 2027-02-11",
+    "f:7: a row has a different number of cells than the header",
+  ]
+}
+
+test "a damaged log is refused, or keeps all its rows" (position: u16, new_byte: Ascii) {
+  var bytes = copy "date,client,hours\n2027-01-06,acme,1:30\n2027-01-07,acme,2.5\n".bytes
+  bytes[Int(position) % bytes.size] = new_byte
+  found = entries(bytes.utf8_lossy()) catch invalid {
+    expect not invalid.problems.is_empty()
+    return
+  }
+
+  expect found.size == 2
+}
