@@ -1,0 +1,26 @@
+// The table that the bookkeeper sees in the terminal.
+import unicode
+import ./billing { Batch, Bill }
+import ./hours
+import ./money
+
+pub fn of(batch: Batch) -> Text {
+  var rows: List<List<Text>> = [
+    ["Client", "Logged", "Covered", "Charged", "Carried", batch.agency.currency],
+  ]
+  for bill in batch.bills { rows.push(row(bill)) }
+  rows.push(["Total", "", "", "", "", money.show(batch.total)])
+  unicode.format_table(rows, [:left, :right, :right, :right, :right, :right])
+}
+
+fn row(bill: Bill) -> List<Text> {
+  statement = bill.statement
+  [
+    bill.client.id,
+    hours.show(statement.logged()),
+    hours.show(statement.covered()),
+    hours.show(statement.charged()),
+    hours.show(statement.remaining()),
+    if bill.invoice.is_owed() { money.show(bill.invoice.total) } else { "no invoice" },
+  ]
+}
