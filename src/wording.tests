@@ -1,0 +1,48 @@
+import ./agreement { Agreement, Carryover, Rate, Terms }
+import ./samples { change, date, pause, starting, statement, terms, work }
+
+fn lines(of: Statement) -> List<Text> {
+  billed = invoice.for_month(of)
+  billed.lines.map(line => "{title(line.charge, of.month)}: {explanation(line.charge, of.month)}")
+}
+
+test "explains a whole month's fee and its overage" {
+  var agreement = starting("2026-12-01", Carryover { months: 1, limit: 60 })
+  agreement.terms.rates_by_kind.push(Rate { kind: "design", hourly: 175 })
+  log = [work("2027-01-05", 1261, "design"), work("2027-01-06", 60), work("2027-01-09", 30)]
+  january = statement(agreement, log, "2027-01")
+  expect lines(january) == [
+    "Retainer, January 2027: The monthly fee, which includes 20:00 hours.",
+    "Extra design hours, 5 January 2027: 0:01 hours (1 minute) beyond the included hours, at 175.00 an hour.",
+    "Extra hours, 6 to 9 January 2027: 1:30 hours (90 minutes) beyond the included hours, at 150.00 an hour.",
+  ]
+  expect hours_overview(january)
+    == "You had 21:00 hours available, of which 1:00 were carried over. We logged 22:31, so 1:31 are charged as extra, starting on 5 January 2027."
+}
+
+test "explains part of a month, and a cent that rounding moved" {
+  agreement = Agreement {
+    start: date("2027-04-01"),
+    terms: terms(100.01, 600),
+    changes: [change("2027-04-16", terms(100.01, 1200))],
+  }
+
+  expect lines(statement(agreement, [], "2027-04")) == [
+    "Retainer, 1 to 15 April 2027: 15 of 30 days at 100.01 a month, which include 5:00 of the monthly 10:00 hours.",
+    "Retainer, 16 to 30 April 2027: 15 of 30 days at 100.01 a month, which include 10:00 of the monthly 20:00 hours. Adjusted by 0.01, so that the month's fee is rounded only once.",
+  ]
+}
+
+test "says why days have no fee" {
+  agreement = Agreement {
+    ..starting("2027-01-02"),
+    end: date("2027-01-20"),
+    pauses: [pause("2027-01-10", "2027-01-12")],
+  }
+
+  expect unbilled_days(statement(agreement, [], "2027-01")) == [
+    "1 January 2027: before the agreement started.",
+    "10 to 12 January 2027: paused, with no fee and no included hours.",
+    "21 to 31 January 2027: after the agreement ended.",
+  ]
+}
