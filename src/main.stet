@@ -1,12 +1,13 @@
-// retainer MONTH --agreements FILE --log FILE
+// retainer MONTH --agreements FILE --log FILE --out FOLDER [--replace]
 //
-// Reads the files, has the other modules bill the month, and prints a summary.
+// Reads the files, has the other modules bill the month, saves its folder and prints a summary.
 import cli
 import io
 import system
 import time { YearMonth }
 import ./billing { Batch }
 import ./money
+import ./output
 import ./problems { Invalid }
 import ./roster
 import ./summary
@@ -17,6 +18,8 @@ data Options {
   month: YearMonth,
   agreements: cli.File,  // the agency's details and its clients' terms
   log: cli.File,         // a CSV file with the columns date, client and hours
+  out: cli.File,         // each month gets a folder of its own in here
+  replace: Bool,         // bill a month again, and replace everything in its folder
 }
 
 Options is cli.Cli {
@@ -26,7 +29,7 @@ Options is cli.Cli {
 // The ways that a run can fail, with the lines to show the user.
 type Failure = mistakes(List<Text>) | cannot_start(Text) | write_failed(Text)
 
-fn read_file(file: cli.File) -> Text {
+fn read_input(file: cli.File) -> Text {
   io.read_text(file.path()) catch e { fail Failure.cannot_start(e.unquoted()) }
 }
 
@@ -35,7 +38,7 @@ fn mistakes_in(file: cli.File, invalid: Invalid) -> Failure {
 }
 
 fn calculate(options: Options) -> Batch {
-  (agreements_text, log_text) = (read_file(options.agreements), read_file(options.log))
+  (agreements_text, log_text) = (read_input(options.agreements), read_input(options.log))
   agreed = roster.read(agreements_text) catch e { fail mistakes_in(options.agreements, e) }
   log = work_log.read(log_text, agreed.clients) catch e { fail mistakes_in(options.log, e) }
   batch = billing.bill_month(agreed, log, options.month) catch e {
@@ -54,10 +57,35 @@ fn calculate(options: Options) -> Batch {
   batch
 }
 
+fn check_destination(options: Options, folder: Path) {
+  if not io.exists(folder) { return }
+  if not options.replace {
+    fail Failure.cannot_start("{folder} already exists. To bill that month again, add --replace")
+  }
+
+  for input in [options.agreements, options.log] {
+    if io.is_within(input.path(), folder) {
+      fail Failure.cannot_start("replacing {folder} would delete {input.text()}")
+    }
+  }
+}
+
 fn run(options: Options) {
+  // Nothing is saved unless both inputs were free of mistakes, and nothing is replaced unasked.
+  claim before output.save(_, _, replace) { calculate returned _ and replace == options.replace }
+
   batch = calculate(options)
-  io.write_stdout(summary.of(batch)) catch e {
-    fail Failure.write_failed("the summary was lost: {e.unquoted()}")
+  out = options.out.path()
+  folder: Path = "{out}/{options.month}"
+  io.make_folders(out)
+  _lock = io.lock("{out}/")
+  check_destination(options, folder)
+  output.save(folder, output.files(batch), options.replace) catch e {
+    fail Failure.write_failed("couldn't save {folder}: {e}")
+  }
+
+  io.write_stdout("{summary.of(batch)}\nSaved in {folder}\n") catch e {
+    fail Failure.write_failed("{folder} is saved, but the summary was lost: {e.unquoted()}")
   }
 }
 
@@ -68,7 +96,7 @@ fn report(exit_code: u8, message: Str) -> u8 {
 
 fn main() -> u8 {
   options = cli.read<Options>("retainer") catch e { return cli.report(e) }
-  run(options) catch failure {
+  (run(options) catch io.Error(e) { fail Failure.write_failed(e.unquoted()) }) catch failure {
     return match failure {
       :mistakes(messages) => {
         for message in messages { _ = report(1, message) }

@@ -1,5 +1,7 @@
 // These tests run the real main on a simulated machine, with the files in example/.
-import server/scenarios { CommandResult, run_command, write_file }
+import server/scenarios {
+  CommandResult, check_all_or_nothing, check_concurrent, read_file, run_command, write_file,
+}
 
 const agreements: Str = embed "../example/agreements.txt"
 const work: Str = embed "../example/work.csv"
@@ -8,7 +10,9 @@ fn with_example(scene: fn()) {
   scenarios.run(main, autostart: false, files: [("terms", agreements), ("work", work)], scene)
 }
 
-fn bill(month: Str) -> CommandResult { run_command("{month} --agreements terms --log work") }
+const files = "--agreements terms --log work --out out"
+
+fn bill(month: Str) -> CommandResult { run_command("{month} {files}") }
 
 fn refusal(messages: [Str]) -> CommandResult {
   lines = messages.map(message => "retainer: {message}\n").join("")
@@ -22,6 +26,8 @@ const january_summary = """
   birch     1:30     1:30     0:00     9:00    812.90
   cove      3:15     2:35     0:40     0:00    510.00
   Total                                      6,041.11
+
+  Saved in out/2027-01
 
   """
 
@@ -49,6 +55,7 @@ test "lists an input's mistakes with their lines" with scenarios {
 
     write_file("terms", "{agreements}fee: 1\n")
     expect bill("2027-01") == refusal(["terms:48: fee was already given on line 45"])
+    expect read_file("out/2027-01/import.csv") is none
   })
 }
 
@@ -61,9 +68,75 @@ test "a due date has to be on the calendar" with scenarios {
 
 test "a missing file or a wrong month exits with 2" with scenarios {
   with_example(() => {
-    expect run_command("2027-01 --agreements x --log work")
+    expect run_command("2027-01 --agreements x --log work --out out")
       == CommandResult { exit_code: 2, stderr: "retainer: x: no such file or folder\n" }
     expect bill("2027-13").exit_code == 2
     expect run_command("--help").stdout.contains("usage")
   })
+}
+
+test "the import file has each invoice's lines" with scenarios {
+  with_example(() => {
+    _ = bill("2027-01")
+    rows =
+      (read_file("out/2027-01/import.csv") else panic("it's missing")).lines().map(row => "{row}")
+    expect rows[0]
+      == "ContactName,InvoiceNumber,InvoiceDate,DueDate,Description,Quantity,UnitAmount,AccountCode,Currency"
+    expect rows[1].starts_with(
+      `Acme Corp,2027-01-acme,2027-01-31,2027-03-02,"Retainer, 1 to 15 Jan`
+    )
+    expect rows[1..].map(row => "{row.cut_last('"').1 else ""}") == [
+      ",1,1451.61,4000,USD",
+      ",1,2064.52,4000,USD",
+      ",1,802.08,4010,USD",
+      ",1,400.00,4010,USD",
+      ",1,812.90,4000,USD",
+      ",1,400.00,4000,USD",
+      ",1,110.00,4010,USD",
+    ]
+  })
+}
+
+test "a month that has been billed is replaced only on request, and then wholly" with scenarios {
+  with_example(() => {
+    _ = bill("2027-01")
+    write_file("out/2027-01/stale", "")
+    expect bill("2027-01") == CommandResult {
+      exit_code: 2,
+      stderr: "retainer: out/2027-01 already exists. To bill that month again, add --replace\n",
+    }
+
+    expect read_file("out/2027-01/stale") == ""
+    expect bill("2027-01 --replace") == CommandResult { stdout: january_summary }
+    expect read_file("out/2027-01/stale") is none
+  })
+}
+
+test "replacing a month never deletes an input" with scenarios {
+  with_example(() => {
+    _ = bill("2027-01")
+    write_file("out/2027-01/work", work)
+    expect run_command("2027-01 --agreements terms --log out/2027-01/work --out out --replace")
+      == CommandResult {
+        exit_code: 2,
+        stderr: "retainer: replacing out/2027-01 would delete out/2027-01/work\n",
+      }
+  })
+}
+
+test "whatever fails, a new month's folder is whole or missing" with scenarios {
+  with_example(() => check_all_or_nothing("2026-10 {files}"))
+}
+
+test "whatever fails, a replaced folder is the old one or the new one" with scenarios {
+  with_example(() => {
+    _ = bill("2026-10")
+    write_file("work", "{work}2026-10-20,birch,5,,\n")
+    check_all_or_nothing("2026-10 --replace {files}")
+  })
+}
+
+test "two runs at once act as if one ran after the other" with scenarios {
+  second = each("2026-10", "2026-10 --replace")
+  with_example(() => check_concurrent("2026-10 {files}", "{second} {files}"))
 }

@@ -3,5 +3,7 @@
 set -eu
 example=$(dirname "$0")/../example
 
-"$PROGRAM" 2027-01 --agreements "$example/agreements.txt" --log "$example/work.csv" > summary
+"$PROGRAM" 2027-01 --agreements "$example/agreements.txt" --log "$example/work.csv" \
+  --out out > summary
 grep -q '^Total  *6,041.11$' summary
+grep -q '^Acme Corp,2027-01-acme,' out/2027-01/import.csv
