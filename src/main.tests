@@ -140,3 +140,33 @@ test "two runs at once act as if one ran after the other" with scenarios {
   second = each("2026-10", "2026-10 --replace")
   with_example(() => check_concurrent("2026-10 {files}", "{second} {files}"))
 }
+
+fn page_of(name: Str) -> Text {
+  read_file("out/2027-01/2027-01-{name}.html") else panic("it's missing")
+}
+
+test "an invoice shows each charge, its reason and the total" with scenarios {
+  with_example(() => {
+    _ = bill("2027-01")
+    invoice = page_of("acme-invoice")
+    for amount in ["1,451.61", "2,064.52", "802.08", "400.00", "USD 4,718.21"] {
+      expect invoice.contains(`<td class="number">` + amount + "</td>")
+    }
+
+    expect invoice.contains(
+      "4:35 hours (275 minutes) beyond the included hours, at 175.00 an hour."
+    )
+    expect invoice.contains("Due 2 March 2027")
+    expect page_of("birch-invoice").contains("Birch &amp; Daughters")
+    expect page_of("birch-invoice").contains("1 to 10 January 2027: paused")
+  })
+}
+
+test "a client who owes nothing gets no invoice, and isn't in the books" with scenarios {
+  with_example(() => {
+    write_file("terms", agreements.replace("to 2027-01-10", "to 2027-01-31"))
+    expect bill("2027-01").stdout.contains("no invoice")
+    expect read_file("out/2027-01/2027-01-birch-invoice.html") is none
+    expect read_file("out/2027-01/import.csv") is some(rows) and not rows.contains("birch")
+  })
+}

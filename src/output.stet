@@ -3,11 +3,20 @@ import file_trees
 import system
 import ./billing { Batch }
 import ./books
+import ./invoice_page
 
 pub data File { name: Text, text: Text }
 
 pub fn files(batch: Batch) -> List<File> {
-  [File { name: "import.csv", text: books.import_file(batch) }]
+  var all: List<File> = [File { name: "import.csv", text: books.import_file(batch) }]
+  for bill in batch.bills {
+    if bill.invoice.is_owed() {
+      invoice = invoice_page.render(batch, bill)
+      all.push(File { name: "{bill.number()}-invoice.html", text: invoice.text() })
+    }
+  }
+
+  all
 }
 
 // The folder appears whole or not at all, so invoices from two runs are never mixed.
