@@ -1,5 +1,5 @@
 // A client's agreement, and which of its terms apply on a given day.
-import time { Date }
+import time { Date, YearMonth }
 import unicode
 import ./hours { Minutes }
 import ./money { Price }
@@ -45,6 +45,10 @@ pub type Standing = active(Retainer) | paused | outside
 
 pub fn Agreement.covers(self, date: Date) -> Bool {
   @start <= date and not (@end is some(end) and end < date)
+}
+
+pub fn Agreement.ends_in(self, month: YearMonth) -> Bool {
+  @end is some(end) and end.year_month() == month
 }
 
 pub fn Agreement.is_paused(self, date: Date) -> Bool {

@@ -91,8 +91,7 @@ fn settle(
   included = month_periods.sum(period => period.minutes)
   var hours = Bank.open(month, previous, included, carryover.months)
   work = use_hours(agreement, edit hours, entries.sorted_by(entry => entry.date))
-  is_last_month = agreement.end is some(end) and end.year_month() == month
-  closing = hours.close(carryover.limit, is_last_month)
+  closing = hours.close(carryover.limit, agreement.ends_in(month))
   Statement { month, periods: month_periods, work, carryover, closing }
 }
 

@@ -4,12 +4,15 @@ import system
 import ./billing { Batch }
 import ./books
 import ./invoice_page
+import ./statement_page
 
 pub data File { name: Text, text: Text }
 
 pub fn files(batch: Batch) -> List<File> {
   var all: List<File> = [File { name: "import.csv", text: books.import_file(batch) }]
   for bill in batch.bills {
+    statement = statement_page.render(batch, bill)
+    all.push(File { name: "{bill.number()}-statement.html", text: statement.text() })
     if bill.invoice.is_owed() {
       invoice = invoice_page.render(batch, bill)
       all.push(File { name: "{bill.number()}-invoice.html", text: invoice.text() })

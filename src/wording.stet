@@ -1,8 +1,9 @@
 // Says in plain words what each charge is for, and how it was worked out.
 import time { Date, YearMonth }
+import ./agreement { Agreement }
 import ./hours
 import ./invoice { Charge, Overage }
-import ./ledger { Statement }
+import ./ledger { Statement, Usage }
 import ./money
 import ./periods { Period, Span }
 
@@ -87,6 +88,34 @@ pub fn hours_overview(statement: Statement) -> Text {
     text += "starting on {day_name(first.entry.date)}."
   } else {
     text += ", so there are no extra hours to pay for."
+  }
+
+  text
+}
+
+// Says which hours covered a piece of work, and what the rest of it costs.
+pub fn explain_usage(usage: Usage) -> Text {
+  var parts = usage.draws.map(draw => "{hours.show(draw.minutes)} from {month_name(draw.earned)}")
+  if usage.charged > 0 {
+    parts.push("{hours.show(usage.charged)} charged at {money.show(usage.rate.hourly)} an hour")
+  }
+
+  parts.join(", ")
+}
+
+// Says what became of the hours that weren't used.
+pub fn carryover_rule(agreement: Agreement, statement: Statement) -> Text {
+  if agreement.ends_in(statement.month) { return "Unused hours expired with the agreement." }
+
+  carryover = statement.carryover
+  var text = if carryover.months == 0 {
+    "This month's unused hours don't carry over."
+  } else {
+    "This month's unused hours last for {carryover.months.with_noun("more month", "more months")}."
+  }
+
+  if carryover.limit is some(limit) {
+    text += " At most {hours.show(limit)} hours carry over in all, and the oldest are dropped first."
   }
 
   text

@@ -1,4 +1,4 @@
-import ./agreement { Agreement, Carryover, Rate, Terms }
+import ./agreement { Carryover, Rate }
 import ./samples { change, date, pause, starting, statement, terms, work }
 
 fn lines(of: Statement) -> List<Text> {
@@ -45,4 +45,23 @@ test "says why days have no fee" {
     "10 to 12 January 2027: paused, with no fee and no included hours.",
     "21 to 31 January 2027: after the agreement ended.",
   ]
+}
+
+test "says which months' hours covered some work" {
+  agreement = starting("2026-12-01", Carryover { months: 1 })
+  january = statement(agreement, [work("2027-01-05", 2430)], "2027-01")
+  expect explain_usage(january.work[0])
+    == "20:00 from December 2026, 20:00 from January 2027, 0:30 charged at 150.00 an hour"
+}
+
+fn january_rule(agreement: Agreement) -> Text {
+  carryover_rule(agreement, statement(agreement, [], "2027-01"))
+}
+
+test "says what happens to unused hours" {
+  expect january_rule(starting("2027-01-01")) == "This month's unused hours don't carry over."
+  expect january_rule(starting("2027-01-01", Carryover { months: 2, limit: 600 }))
+    == "This month's unused hours last for 2 more months. At most 10:00 hours carry over in all, and the oldest are dropped first."
+  expect january_rule(Agreement { ..starting("2027-01-01"), end: date("2027-01-31") })
+    == "Unused hours expired with the agreement."
 }
