@@ -11,6 +11,7 @@ import ./output
 import ./problems { Invalid }
 import ./roster
 import ./summary
+import ./warnings
 import ./work_log
 
 // Bills a month, such as 2027-01, from retainer agreements and a work log.
@@ -37,7 +38,8 @@ fn mistakes_in(file: cli.File, invalid: Invalid) -> Failure {
   :mistakes(invalid.problems.map(problem => problem.describe(file.text())))
 }
 
-fn calculate(options: Options) -> Batch {
+// Returns the month's bills, and any warnings about them.
+fn calculate(options: Options) -> (Batch, List<Text>) {
   (agreements_text, log_text) = (read_input(options.agreements), read_input(options.log))
   agreed = roster.read(agreements_text) catch e { fail mistakes_in(options.agreements, e) }
   log = work_log.read(log_text, agreed.clients) catch e { fail mistakes_in(options.log, e) }
@@ -54,7 +56,7 @@ fn calculate(options: Options) -> Batch {
     fail Failure.mistakes(["no agreement covers {options.month}"])
   }
 
-  batch
+  (batch, warnings.about(batch, log))
 }
 
 fn check_destination(options: Options, folder: Path) {
@@ -74,7 +76,7 @@ fn run(options: Options) {
   // Nothing is saved unless both inputs were free of mistakes, and nothing is replaced unasked.
   claim before output.save(_, _, replace) { calculate returned _ and replace == options.replace }
 
-  batch = calculate(options)
+  (batch, to_check) = calculate(options)
   out = options.out.path()
   folder: Path = "{out}/{options.month}"
   io.make_folders(out)
@@ -84,7 +86,7 @@ fn run(options: Options) {
     fail Failure.write_failed("couldn't save {folder}: {e}")
   }
 
-  io.write_stdout("{summary.of(batch)}\nSaved in {folder}\n") catch e {
+  io.write_stdout("{summary.of(batch, to_check)}\nSaved in {folder}\n") catch e {
     fail Failure.write_failed("{folder} is saved, but the summary was lost: {e.unquoted()}")
   }
 }

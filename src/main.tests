@@ -170,3 +170,27 @@ test "a client who owes nothing gets no invoice, and isn't in the books" with sc
     expect read_file("out/2027-01/import.csv") is some(rows) and not rows.contains("birch")
   })
 }
+
+fn warnings_in(result: CommandResult) -> List<Text> {
+  result.stdout.lines().filter_map(line => line.strip_prefix("- ").map(text => "{text}"))
+}
+
+test "warns of repeated rows, paused work, unknown kinds and work that's left" with scenarios {
+  with_example(() => {
+    rows = """
+      2026-12-10,birch,1,,Holiday opening hours
+      2027-01-14,birch,1:30,,January sale banner
+      2027-01-04,birch,0:10,,Urgent fix
+      2027-01-29,acme,1,desgin,Poster
+      2027-02-01,acme,1,,Planning
+      2072-01-30,acme,1,,Poster
+      """
+    write_file("work", "{work}{rows}")
+    expect warnings_in(bill("2027-01")) == [
+      "Line 19 of the log is the same as line 13. Both were counted.",
+      `acme has no rate for "desgin", so the standard one was charged.`,
+      "birch was paused on 2027-01-04, but 0:10 was logged and counted.",
+      "Left for later months: 2 entries, up to 2072-01-30.",
+    ]
+  })
+}

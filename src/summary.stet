@@ -1,10 +1,18 @@
-// The table that the bookkeeper sees in the terminal.
+// What the bookkeeper sees in the terminal.
+import printf
 import unicode
 import ./billing { Batch, Bill }
 import ./hours
 import ./money
 
-pub fn of(batch: Batch) -> Text {
+pub fn of(batch: Batch, warnings: [Text]) -> Text {
+  var text = totals(batch)
+  if not warnings.is_empty() { text += "\nCheck before you send:\n" }
+  for warning in warnings { text += "- {printf.replace_control_chars(warning)}\n" }
+  text
+}
+
+fn totals(batch: Batch) -> Text {
   var rows: List<List<Text>> = [
     ["Client", "Logged", "Covered", "Charged", "Carried", batch.agency.currency],
   ]

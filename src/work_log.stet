@@ -8,11 +8,25 @@ import ./ledger { Entry }
 import ./problems { Problem, a_date, some_hours }
 import ./roster { Client }
 
+// A row whose every cell is the same as an earlier row's.
+pub data Repeat { date: Date, line: Size, first_line: Size }
+
 // Each client's entries, in the log's order. Every client has a list, even if it's empty.
-pub type WorkLog { by_client: Map<Text, List<Entry>> }
+pub type WorkLog { by_client: Map<Text, List<Entry>>, pub readonly repeats: List<Repeat> = [] }
 
 pub fn WorkLog.entries_of(self, client: Client) -> [Entry] {
   @by_client.get(client.id) else panic("the log was read for these clients")
+}
+
+pub fn WorkLog.dates_after(self, day: Date) -> List<Date> {
+  var dates = List<Date>()
+  for _, entries in @by_client {
+    for entry in entries {
+      if entry.date > day { dates.push(entry.date) }
+    }
+  }
+
+  dates
 }
 
 // Fails with all of the log's mistakes, or those up to the first row that isn't valid CSV.
@@ -33,7 +47,7 @@ fn WorkLog.add_rows(edit self, text: Str, clients: [Client], edit mistakes: List
   problems.refuse_if_any(missing_columns(rows.names, clients))
 
   agreements = Map.of(clients, client => ("{client.id}", client.agreement))
-  var unknown = Set<Text>()
+  var unknown = Set<Text>(), first_lines = Map<List<Text>, Size>()
   while rows.next() {
     if rows.row.all(value => value.is_blank()) { continue }
     id = unicode.lower(cell(rows, "client"))
@@ -50,6 +64,11 @@ fn WorkLog.add_rows(edit self, text: Str, clients: [Client], edit mistakes: List
     valid = entry else continue
     if why_unbillable(agreement, valid.date) is some(reason) {
       mistakes.push(Problem { line: rows.line, message: "{id}'s agreement {reason}" })
+    }
+
+    first_line = first_lines.get_or_insert(rows.row, rows.line)
+    if first_line != rows.line {
+      @repeats.push(Repeat { date: valid.date, line: rows.line, first_line })
     }
 
     @by_client.get_or_insert(id, []).push(valid)
