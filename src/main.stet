@@ -5,14 +5,15 @@ import cli
 import io
 import system
 import time { YearMonth }
-import ./billing { Batch }
+import ./billing
+import ./history
 import ./money
 import ./output
 import ./problems { Invalid }
-import ./roster
+import ./roster { Roster }
 import ./summary
 import ./warnings
-import ./work_log
+import ./work_log { WorkLog }
 
 // Bills a month, such as 2027-01, from retainer agreements and a work log.
 data Options {
@@ -38,25 +39,11 @@ fn mistakes_in(file: cli.File, invalid: Invalid) -> Failure {
   :mistakes(invalid.problems.map(problem => problem.describe(file.text())))
 }
 
-// Returns the month's bills, and any warnings about them.
-fn calculate(options: Options) -> (Batch, List<Text>) {
+fn read_inputs(options: Options) -> (Roster, WorkLog) {
   (agreements_text, log_text) = (read_input(options.agreements), read_input(options.log))
   agreed = roster.read(agreements_text) catch e { fail mistakes_in(options.agreements, e) }
   log = work_log.read(log_text, agreed.clients) catch e { fail mistakes_in(options.log, e) }
-  batch = billing.bill_month(agreed, log, options.month) catch e {
-    fail Failure.mistakes([
-      match e {
-        money.TooLarge(_) => "the charges are too large to add up"
-        billing.DueTooLate(_) => "the invoices would be due after the year 9999"
-      },
-    ])
-  }
-
-  if batch.bills.is_empty() {
-    fail Failure.mistakes(["no agreement covers {options.month}"])
-  }
-
-  (batch, warnings.about(batch, log))
+  (agreed, log)
 }
 
 fn check_destination(options: Options, folder: Path) {
@@ -74,14 +61,24 @@ fn check_destination(options: Options, folder: Path) {
 
 fn run(options: Options) {
   // Nothing is saved unless both inputs were free of mistakes, and nothing is replaced unasked.
-  claim before output.save(_, _, replace) { calculate returned _ and replace == options.replace }
+  claim before output.save(_, _, replace) { read_inputs returned _ and replace == options.replace }
 
-  (batch, to_check) = calculate(options)
+  (agreed, log) = read_inputs(options)
+  batch = billing.bill_month(agreed, log, options.month)
+  if batch.bills.is_empty() {
+    fail Failure.mistakes(["no agreement covers {options.month}"])
+  }
+
   out = options.out.path()
   folder: Path = "{out}/{options.month}"
   io.make_folders(out)
   _lock = io.lock("{out}/")
   check_destination(options, folder)
+
+  var to_check = warnings.about(batch, log)
+  records = output.read_records(out, options.month, edit to_check)
+  to_check = history.differences(records, agreed.clients, log) + to_check
+
   output.save(folder, output.files(batch), options.replace) catch e {
     fail Failure.write_failed("couldn't save {folder}: {e}")
   }
@@ -96,16 +93,21 @@ fn report(exit_code: u8, message: Str) -> u8 {
   io.report(exit_code, "retainer: {system.unquoted_line(message)}")
 }
 
+fn report_mistakes(messages: [Text]) -> u8 {
+  for message in messages { _ = report(1, message) }
+  report(1, "nothing was billed")
+}
+
 fn main() -> u8 {
   options = cli.read<Options>("retainer") catch e { return cli.report(e) }
-  (run(options) catch io.Error(e) { fail Failure.write_failed(e.unquoted()) }) catch failure {
-    return match failure {
-      :mistakes(messages) => {
-        for message in messages { _ = report(1, message) }
-        report(1, "nothing was billed")
-      }
-      :cannot_start(message) => report(2, message)
-      :write_failed(message) => report(3, message)
+  run(options) catch e {
+    return match e {
+      Failure(:mistakes(messages)) => report_mistakes(messages)
+      money.TooLarge(_) => report_mistakes(["the charges are too large to add up"])
+      billing.DueTooLate(_) => report_mistakes(["the invoices would be due after the year 9999"])
+      Failure(:cannot_start(message)) => report(2, message)
+      Failure(:write_failed(message)) => report(3, message)
+      io.Error(failure) => report(3, failure.unquoted())
     }
   }
 

@@ -194,3 +194,39 @@ test "warns of repeated rows, paused work, unknown kinds and work that's left" w
     ]
   })
 }
+
+test "warns when late work changes a month that was billed, until it's billed again"
+    with scenarios {
+  with_example(() => {
+    _ = bill("2026-12")
+    expect warnings_in(bill("2027-01")).is_empty()
+
+    write_file("work", "{work}2026-12-30,cove,2,,Late entry\n")
+    expect warnings_in(bill("2027-02")) == [
+      "cove's 2026-12 was billed as 620.00 (4:00 logged, 0:00 carried), but is now 950.00 (6:00 logged, 0:00 carried). To correct it, bill 2026-12 again with --replace.",
+    ]
+
+    _ = bill("2026-12 --replace")
+    expect warnings_in(bill("2027-03")).is_empty()
+  })
+}
+
+test "correcting a month warns of the later ones that it changes" with scenarios {
+  with_example(() => {
+    _ = bill("2027-01")
+    write_file("work", "{work}2026-12-30,acme,1,,Late entry\n")
+    expect warnings_in(bill("2026-12"))[0].starts_with("acme's 2027-01 was billed as 4,718.21")
+  })
+}
+
+test "warns of a client who was left out of a month, and of a damaged record" with scenarios {
+  with_example(() => {
+    _ = bill("2026-11")
+    write_file("terms", agreements.replace("start: 2026-12-01", "start: 2026-11-01"))
+    expect warnings_in(bill("2027-01"))[0].starts_with("cove's 2026-11 was billed as 0.00")
+
+    write_file("out/2026-11/billed.json", "[")
+    expect warnings_in(bill("2027-02"))
+      == ["2026-11 couldn't be checked for late changes: its billed.json is damaged"]
+  })
+}

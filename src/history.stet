@@ -1,0 +1,64 @@
+// Notices when a month that has been billed no longer comes out the same.
+//
+// Every run calculates from each agreement's start. So work that's logged late, or a backdated
+// change, alters a month whose invoice has gone out, and no later invoice would charge for it.
+import json { Json }
+import time { YearMonth }
+import ./billing { Batch }
+import ./hours
+import ./invoice
+import ./ledger { Statement }
+import ./money { Money }
+import ./roster { Client }
+import ./work_log { WorkLog }
+
+// What a client was told for a month, with times in minutes. It's all 0 if they weren't billed.
+pub data Outcome { total: Money, logged: Size, remaining: Size }
+
+// What's saved in each month's folder, by client id.
+pub data Record { clients: Map<Text, Outcome> }
+
+pub Record is Json { is_saved = true }
+
+const nothing = Outcome { total: 0, logged: 0, remaining: 0 }
+
+fn outcome(statement: Statement, total: Money) -> Outcome {
+  Outcome { total, logged: statement.logged(), remaining: statement.remaining() }
+}
+
+pub fn record(batch: Batch) -> Record {
+  Record {
+    clients: Map.of(
+      batch.bills,
+      bill => ("{bill.client.id}", outcome(bill.statement, bill.invoice.total)),
+    ),
+  }
+}
+
+// Describes each difference. A client who has been removed from the agreements isn't compared.
+pub fn differences(records: Map<YearMonth, Record>, clients: [Client], log: WorkLog) -> List<Text> {
+  latest = records.keys().max() else return []
+  var found = List<Text>()
+  for client in clients {
+    statements = ledger.statements(client.agreement, log.entries_of(client), latest)
+    for month, saved in records {
+      then = saved.clients.get(client.id) else nothing
+      now = match statements.first_where(statement => statement.month == month) {
+        some(statement) => outcome(statement, invoice.for_month(statement).total)
+        none => nothing
+      }
+
+      if now != then {
+        found.push(
+          "{client.id}'s {month} was billed as {describe(then)}, but is now {describe(now)}. To correct it, bill {month} again with --replace."
+        )
+      }
+    }
+  }
+
+  found
+}
+
+fn describe(of: Outcome) -> Text {
+  "{money.show(of.total)} ({hours.show(of.logged)} logged, {hours.show(of.remaining)} carried)"
+}
