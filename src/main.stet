@@ -21,7 +21,7 @@ data Options {
   agreements: cli.File,  // the agency's details and its clients' terms
   log: cli.File,         // a CSV file with the columns date, client and hours
   out: cli.File,         // each month gets a folder of its own in here
-  replace: Bool,         // bill a month again, and replace everything in its folder
+  replace: Bool,         // bill a month again, and replace its files
 }
 
 Options is cli.Cli {
@@ -52,10 +52,8 @@ fn check_destination(options: Options, folder: Path) {
     fail Failure.cannot_start("{folder} already exists. To bill that month again, add --replace")
   }
 
-  for input in [options.agreements, options.log] {
-    if io.is_within(input.path(), folder) {
-      fail Failure.cannot_start("replacing {folder} would delete {input.text()}")
-    }
+  if output.find_foreign(folder, options.month) is some(name) {
+    fail Failure.cannot_start("replacing {folder} would delete {name}. Move that out first")
   }
 }
 

@@ -100,26 +100,26 @@ test "the import file has each invoice's lines" with scenarios {
 test "a month that has been billed is replaced only on request, and then wholly" with scenarios {
   with_example(() => {
     _ = bill("2027-01")
-    write_file("out/2027-01/stale", "")
+    write_file("out/2027-01/2027-01-gone-invoice.html", "")
     expect bill("2027-01") == CommandResult {
       exit_code: 2,
       stderr: "retainer: out/2027-01 already exists. To bill that month again, add --replace\n",
     }
 
-    expect read_file("out/2027-01/stale") == ""
+    expect read_file("out/2027-01/2027-01-gone-invoice.html") == ""
     expect bill("2027-01 --replace") == CommandResult { stdout: january_summary }
-    expect read_file("out/2027-01/stale") is none
+    expect read_file("out/2027-01/2027-01-gone-invoice.html") is none
   })
 }
 
-test "replacing a month never deletes an input" with scenarios {
+test "replacing a month never deletes an input, or any other file of the user's" with scenarios {
   with_example(() => {
     _ = bill("2027-01")
     write_file("out/2027-01/work", work)
     expect run_command("2027-01 --agreements terms --log out/2027-01/work --out out --replace")
       == CommandResult {
         exit_code: 2,
-        stderr: "retainer: replacing out/2027-01 would delete out/2027-01/work\n",
+        stderr: "retainer: replacing out/2027-01 would delete work. Move that out first\n",
       }
   })
 }

@@ -12,6 +12,8 @@ import ./statement_page
 
 const import_name = "import.csv"
 const record_name = "billed.json"
+const invoice_ending = "-invoice.html"
+const statement_ending = "-statement.html"
 
 pub data File { name: Text, text: Text }
 
@@ -22,14 +24,24 @@ pub fn files(batch: Batch) -> List<File> {
   ]
   for bill in batch.bills {
     statement = statement_page.render(batch, bill)
-    all.push(File { name: "{bill.number()}-statement.html", text: statement.text() })
+    all.push(File { name: "{bill.number()}{statement_ending}", text: statement.text() })
     if bill.invoice.is_owed() {
       invoice = invoice_page.render(batch, bill)
-      all.push(File { name: "{bill.number()}-invoice.html", text: invoice.text() })
+      all.push(File { name: "{bill.number()}{invoice_ending}", text: invoice.text() })
     }
   }
 
   all
+}
+
+// Finds something in a month's folder that this program didn't write, such as a printed invoice.
+// The files that a Mac or Windows leaves in a folder that it has shown don't count.
+pub fn find_foreign(folder: Path, month: YearMonth) -> Text? {
+  io.list_names(folder).first_where(name => {
+    is_page = name.starts_with("{month}-")
+      and (name.ends_with(invoice_ending) or name.ends_with(statement_ending))
+    not is_page and not [import_name, record_name, ".DS_Store", "Thumbs.db"].has(name)
+  })
 }
 
 // The folder appears whole or not at all, so invoices from two runs are never mixed.
