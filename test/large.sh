@@ -1,0 +1,29 @@
+#!/bin/sh
+# Bills 200 clients who have ten years of history each, from a log of 480,000 rows.
+set -eu
+
+awk 'BEGIN {
+  print "[agency]\nname: Large\ncurrency: USD"
+  for (c = 1; c <= 200; c++) {
+    print "[client c" c "]\nname: Client " c "\nstart: 2017-01-01"
+    print "fee: 1000\nhours: 25\noverage: 120\ncarryover months: 3\ncarryover limit: 20"
+    for (y = 2018; y <= 2026; y++) print "[change c" c " " y "-06-15]\nfee: " y
+  }
+}' > agreements.txt
+
+# The newest rows come first. Odd months use 20 hours and leave 5, and even months use 40.
+awk 'BEGIN {
+  print "date,client,hours,description"
+  for (y = 2026; y >= 2017; y--) for (m = 12; m >= 1; m--) for (d = 20; d >= 1; d--)
+    for (c = 1; c <= 200; c++) printf "%d-%02d-%02d,c%d,%d,Some work\n", y, m, d, c, 2 - m % 2
+}' > work.csv
+
+"$PROGRAM" 2026-11 --agreements agreements.txt --log work.csv --out out > november
+"$PROGRAM" 2026-12 --agreements agreements.txt --log work.csv --out out > december
+
+# Each client pays 2,026 and 10 hours at 120, and November still comes out as it was billed.
+grep -q '^c200  *40:00  *30:00  *10:00  *0:00  *3,226.00$' december
+grep -q '^Total  *645,200.00$' december
+test "$(grep -c 'Check before' december)" = 0
+test "$(ls out/2026-12 | wc -l)" -eq 402
+test "$(wc -l < out/2026-12/import.csv)" -eq 401
