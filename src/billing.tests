@@ -98,7 +98,15 @@ fn World.deal_on(self, day: Int) -> Deal {
   @deal
 }
 
-data Figures { fees: Int = 0, extra: Int = 0, charged: Int = 0, lost: Int = 0, carried: Int = 0 }
+// `expiries` adds up the last month of each carried minute, to show which ones were kept.
+data Figures {
+  fees: Int = 0,
+  extra: Int = 0,
+  charged: Int = 0,
+  lost: Int = 0,
+  carried: Int = 0,
+  expiries: Int = 0,
+}
 
 fn nearest(numerator: Int, denominator: Int) -> Int {
   numerator / denominator + if 2 * (numerator % denominator) >= denominator { 1 } else { 0 }
@@ -145,6 +153,7 @@ fn World.model_month(self, month: Int, edit saved: List<Int>) -> Figures {
     charged: charged.values().sum(),
     lost: unused - saved.size,
     carried: saved.size,
+    expiries: saved.sum(),
   }
 }
 
@@ -155,7 +164,7 @@ fn posted(batch: Batch, account: Str) -> Int {
     .sum(row => row[6].replace(".", "").to_int() else panic("not an amount"))
 }
 
-fn figures(batch: Batch) -> Figures {
+fn figures(batch: Batch, month: Int) -> Figures {
   bill = batch.bills.first() else return Figures {}
   Figures {
     fees: posted(batch, "fee"),
@@ -163,6 +172,9 @@ fn figures(batch: Batch) -> Figures {
     charged: bill.statement.charged(),
     lost: bill.statement.expired() + bill.statement.over_limit(),
     carried: bill.statement.remaining(),
+    expiries: bill.statement.closing.lots.sum(
+      lot => lot.left() * (month + lot.months_to_go(batch.month))
+    ),
   }
 }
 
@@ -183,7 +195,7 @@ test "every month agrees with a minute-by-minute model" (drawn: World, is_long: 
   for month in 0..month_lengths.size {
     batch = bill_world(world, month)
     expected = world.model_month(month, edit saved)
-    expect figures(batch) == expected
+    expect figures(batch, month) == expected
     expect batch.total.units == expected.fees + expected.extra
     billed_minutes += batch.bills.sum(bill => bill.statement.covered() + bill.statement.charged())
   }
