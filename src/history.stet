@@ -50,7 +50,7 @@ pub fn differences(records: Map<YearMonth, Record>, clients: [Client], log: Work
 
       if now != then {
         found.push(
-          "{client.id}'s {month} was billed as {describe(then)}, but is now {describe(now)}. To correct it, bill {month} again with --replace."
+          "{client.id}'s {month} was billed as {describe(then)}, but is now {describe(now)}. Undo that edit, or bill {month} again with --replace."
         )
       }
     }

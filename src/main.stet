@@ -25,14 +25,20 @@ data Options {
 }
 
 Options is cli.Cli {
-  month as "MONTH", agreements as "--agreements FILE", log as "--log FILE"
+  month as "MONTH"
+  agreements as "--agreements FILE"
+  log as "--log FILE"
+  out as "--out FOLDER"
 }
 
 // The ways that a run can fail, with the lines to show the user.
 type Failure = mistakes(List<Text>) | cannot_start(Text) | write_failed(Text)
 
 fn read_input(file: cli.File) -> Text {
-  io.read_text(file.path()) catch e { fail Failure.cannot_start(e.unquoted()) }
+  io.read_text(file.path()) catch e {
+    hint = if e.reason is :not_utf8 { ". Save it again, and choose UTF-8" } else { "" }
+    fail Failure.cannot_start("{e.unquoted()}{hint}")
+  }
 }
 
 fn mistakes_in(file: cli.File, invalid: Invalid) -> Failure {

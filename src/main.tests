@@ -66,12 +66,18 @@ test "a due date has to be on the calendar" with scenarios {
   })
 }
 
-test "a missing file or a wrong month exits with 2" with scenarios {
+test "a missing or unreadable file, or a wrong month, exits with 2" with scenarios {
   with_example(() => {
     expect run_command("2027-01 --agreements x --log work --out out")
       == CommandResult { exit_code: 2, stderr: "retainer: x: no such file or folder\n" }
     expect bill("2027-13").exit_code == 2
     expect run_command("--help").stdout.contains("usage")
+
+    write_file("work", [0xe9])
+    expect bill("2027-01") == CommandResult {
+      exit_code: 2,
+      stderr: "retainer: work: it isn't UTF-8 text. Save it again, and choose UTF-8\n",
+    }
   })
 }
 
@@ -203,7 +209,7 @@ test "warns when late work changes a month that was billed, until it's billed ag
 
     write_file("work", "{work}2026-12-30,cove,2,,Late entry\n")
     expect warnings_in(bill("2027-02")) == [
-      "cove's 2026-12 was billed as 620.00 (4:00 logged, 0:00 carried), but is now 950.00 (6:00 logged, 0:00 carried). To correct it, bill 2026-12 again with --replace.",
+      "cove's 2026-12 was billed as 620.00 (4:00 logged, 0:00 carried), but is now 950.00 (6:00 logged, 0:00 carried). Undo that edit, or bill 2026-12 again with --replace.",
     ]
 
     _ = bill("2026-12 --replace")
