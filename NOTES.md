@@ -11,8 +11,12 @@ SPEC.md doesn't settle these. Each has the answer that the program uses today.
 - **Does a pause stop hours from expiring?** No. It stops only the fee and the new hours. Work on a
   paused day uses the hours that are left, and is charged beyond them.
 - **What about work before an agreement starts, or after it ends?** No terms price it, so the log is
-  refused.
+  refused. To bill work after the end, move the end and pause the added days.
+- **What if work is logged after its month was billed?** It belongs to its own month. Each run warns
+  until that month is billed again, and no adjustment goes on a later invoice.
 - **Is there tax?** No. Invoices and the import file have none.
+- **Which accounting package reads the import file?** None is named, so it's a CSV file with
+  commonly used column names and ISO dates. It hasn't been tried in a real package.
 
 ## Rules that must always hold
 1. Every logged minute is either covered or charged, exactly once.
@@ -24,3 +28,28 @@ SPEC.md doesn't settle these. Each has the answer that the program uses today.
 5. Invoice lines add up to the total in whole cents, and the books get the same amounts.
 6. A mistake in the input never turns into an invoice, and a month's files are written whole or not
    at all.
+
+## Other rules
+- Months are calendar months, and a part of one is prorated by calendar days.
+- A month's fee is rounded once, to the cent, and its hours once, to the minute. Halves round up. If
+  that moves a cent between two fee lines, the line says so.
+- Overage is charged by the minute, at the rate of the day on which it was worked. The minutes at
+  each rate make one line, which is rounded once.
+- Work uses hours in date order, and in the log's order within a day.
+- The terms on a month's last day set how long its hours last, and the limit at that month's end. A
+  later change doesn't alter when they expire.
+- At a month's end, hours expire first, and then the oldest are dropped down to the limit. All hours
+  expire when the agreement ends, with no refund.
+- A change has to come after the start, and a client may have only one on a date. Pauses may
+  overlap, but one that's over before the start is refused.
+- A kind of work with no rate of its own is charged at the standard rate. Kinds, ids, keys and
+  column names may be in any letter case.
+- Decimal hours go to the nearest minute, so 0.33 is 20 minutes. Negative hours are refused.
+- A fee or a rate is at most a billion, and a length of time at most a million hours.
+- A mistake anywhere in either file stops all billing, even if it's in another month's rows.
+- The summary warns of identical rows, work on a paused day, charged work of a kind that's missing
+  from a client's rates, and entries after the month. None of them stops the billing.
+- An invoice's number is its month and the client's id. A client who owes nothing gets only a
+  statement, and a month that no agreement covers is refused.
+- A month that already has a folder is refused without `--replace`. Even with it, a folder that
+  holds any other file, such as a printed invoice, is refused.
