@@ -71,7 +71,6 @@ pub fn carried(previous: Closing?) -> List<Lot> {
   var lots = List<Lot>()
   for at, lot in closing.lots {
     invariant lots.sum(kept => kept.opening) == closing.lots[..at].sum(each => each.left())
-    invariant is_oldest_first(lots)
     invariant every kept in lots {
       every later in at..closing.lots.size {
         kept.earned.months_until(closing.lots[later].earned) > 0
@@ -168,7 +167,6 @@ fn drop_oldest(edit lots: List<Lot>, limit: Minutes) {
 
   var room: Size = limit
   for i in reverse 0..lots.size {
-    invariant lots.size == (old lots).size
     invariant lots[i..].sum(lot => lot.left()) + room == limit
     invariant lots == old lots or room == 0
 

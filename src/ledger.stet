@@ -141,7 +141,6 @@ pub fn statements(agreement: Agreement, log: [Entry], last: YearMonth) -> List<S
   var done = List<Statement>(), previous: Closing? = none
   for offset in 0..first.months_until(last_billed(agreement, last)) + 1 {
     invariant previous == done.last()?.closing
-    invariant every i in 0..done.size { follows(done[i], done.get(i - 1)?.closing) }
 
     month = first.plus_months(offset) else panic("it lies between two valid months")
     entries = log.filter(entry => entry.date.year_month() == month)

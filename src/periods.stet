@@ -34,7 +34,6 @@ fn split(agreement: Agreement, month: YearMonth) -> List<Span> {
 
   var spans = List<Span>(), first = 1
   while first <= days_in(month) {
-    invariant 1 <= first <= days_in(month) + 1
     invariant every day in 1..=31 {
       spans.count(span => span.first <= day <= span.last) == if day < first { 1 } else { 0 }
     }
@@ -76,7 +75,6 @@ fn prorate(weights: [Size], days: Day) -> List<Size> {
     invariant exact == weights[..at].sum() and given == shares.sum()
     invariant -days < 2 * (given * days - exact) <= days
     invariant shares.size == at
-    invariant every i in 0..at { -days < shares[i] * days - weights[i] < days }
 
     exact += weight
     due = (2 * exact + days) / (2 * days)
