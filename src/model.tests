@@ -1,0 +1,203 @@
+// An agency's inputs as text, and a model of what they should come to, which walks through every
+// day and every minute. The model calls none of the program's code.
+
+// The world is the days from 2027-12-01 through 2028-03-31, which include a leap day.
+const month_lengths = [31, 31, 29, 31]
+pub const month_names: [Str; 4] = ["2027-12", "2028-01", "2028-02", "2028-03"]
+const world_days = 122
+
+pub type DayIndex = Int where 0 <= it < world_days
+type Cents = Int where 0 <= it <= 50_000
+type FewMinutes = Int where 0 <= it <= 90
+type Lifetime = Int where 0 <= it <= 2
+
+pub data Deal {
+  fee: Cents,
+  minutes: FewMinutes,
+  rate: Cents,
+  design_rate: Cents?,
+  lifetime: Lifetime,
+  limit: FewMinutes?,
+}
+
+pub data Job { day: DayIndex, minutes: FewMinutes, is_design: Bool }
+
+// One client's agreement and work.
+pub data Account {
+  start: DayIndex,
+  end: DayIndex?,
+  deal: Deal,
+  changes: List<(DayIndex, Deal)>,
+  pauses: List<(DayIndex, DayIndex)>,
+  jobs: List<Job>,
+}
+
+// Drops or reorders what the readers would refuse, which their own tests cover.
+fn Account.tidied(self) -> Account {
+  start = min(@start, @end else @start)
+  end = @end.map(day => max(@start, day))
+  changes = Map.of_pairs(@changes.filter(change => change.0 > start))
+  Account {
+    start,
+    end,
+    deal: @deal,
+    changes: changes.map((day, deal) => (day, deal)),
+    pauses: @pauses.filter(pause => pause.0 <= pause.1 and start <= pause.1),
+    jobs: @jobs.filter(job => start <= job.day <= (end else world_days)),
+  }
+}
+
+pub fn Account.all_along(self) -> Account { Account { ..self, start: 0, end: none } }
+
+// They're out of alphabetical order, and one begins with another.
+const ids: [Str; 4] = ["c", "a", "c-1", "b"]
+
+// Generated dates seldom span all four months, so a Bool that's true stretches its agreement.
+pub type DrawnAccounts = List<(Account, Bool)> where it.size <= ids.size
+
+pub type World { pub readonly accounts: Map<Text, Account> }
+
+pub fn World.new(accounts: [Account]) -> World {
+  var by_id = Map<Text, Account>()
+  for at, account in accounts { by_id[ids[at]] = account.tidied() }
+  World { accounts: by_id }
+}
+
+pub fn World.drawn(drawn: DrawnAccounts) -> World {
+  World(drawn.map(((account, is_long)) => if is_long { account.all_along() } else { account }))
+}
+
+fn date_text(day: DayIndex) -> Text {
+  var month = 0, rest: Int = day
+  while rest >= month_lengths[month] {
+    rest -= month_lengths[month]
+    month += 1
+  }
+
+  "{month_names[month]}-{(rest + 1).zero_pad(2)}"
+}
+
+fn cents_text(cents: Int) -> Text { "{cents / 100}.{(cents % 100).zero_pad(2)}" }
+fn clock_text(minutes: Int) -> Text { "{minutes / 60}:{(minutes % 60).zero_pad(2)}" }
+
+fn Deal.lines(self) -> Text {
+  """
+    fee: {cents_text(@fee)}
+    hours: {clock_text(@minutes)}
+    overage: {cents_text(@rate)}
+    overage for design: {@design_rate.map(rate => cents_text(rate)) else "none"}
+    carryover months: {@lifetime}
+    carryover limit: {@limit.map(limit => clock_text(limit)) else "none"}
+
+    """
+}
+
+fn Account.sections(self, id: Str) -> Text {
+  var text = "[client {id}]\nname: Client {id}\nstart: {date_text(@start)}\n{@deal.lines()}"
+  if @end is some(end) { text += "end: {date_text(end)}\n" }
+  for (first, last) in @pauses { text += "pause: {date_text(first)} to {date_text(last)}\n" }
+  for (day, deal) in @changes { text += "[change {id} {date_text(day)}]\n{deal.lines()}" }
+  text
+}
+
+pub fn World.agreements_text(self) -> Text {
+  agency = "[agency]\nname: A\ncurrency: USD\nfee account: fee\noverage account: extra\n"
+  agency + @accounts.map((id, account) => account.sections(id)).join("")
+}
+
+// The clients take turns, so that their rows are mixed.
+pub fn World.log_text(self) -> Text {
+  var text = "date,client,hours,kind\n"
+  for turn in 0..(@accounts.map((_, account) => account.jobs.size).max() else 0) {
+    for id, account in @accounts {
+      job = account.jobs.get(turn) else continue
+      kind = if job.is_design { "Design" } else { "" }
+      text += "{date_text(job.day)},{id},{clock_text(job.minutes)},{kind}\n"
+    }
+  }
+
+  text
+}
+
+fn Account.covers(self, day: Int) -> Bool { @start <= day <= (@end else day) }
+
+pub fn Account.deal_on(self, day: Int) -> Deal {
+  for earlier in reverse 0..=day {
+    if @changes.first_where(change => change.0 == earlier) is some(change) { return change.1 }
+  }
+
+  @deal
+}
+
+// `expiries` adds up the last month of each carried minute, to show which ones were kept.
+pub data Figures {
+  fees: Int = 0,
+  extra: Int = 0,
+  charged: Int = 0,
+  lost: Int = 0,
+  carried: Int = 0,
+  expiries: Int = 0,
+}
+
+fn nearest(numerator: Int, denominator: Int) -> Int {
+  numerator / denominator + if 2 * (numerator % denominator) >= denominator { 1 } else { 0 }
+}
+
+// `saved` has an item for each unused minute, oldest first: the last month in which it can be used.
+fn Account.model_month(self, month: Int, edit saved: List<Int>) -> Figures? {
+  first = month_lengths[..month].sum()
+  length = month_lengths[month]
+  if not List.filled_by(length, i => first + i).any(day => @covers(day)) { return none }
+  closing_deal = @deal_on(first + length - 1)
+
+  var fee_days = 0, minute_days = 0
+  for day in first..first + length {
+    if @covers(day) and not @pauses.any(pause => pause.0 <= day <= pause.1) {
+      fee_days += @deal_on(day).fee
+      minute_days += @deal_on(day).minutes
+    }
+  }
+
+  saved.grow_by(nearest(minute_days, length), month + closing_deal.lifetime)
+
+  var charged = Map<(Bool, Int), Int>()
+  for day in first..first + length {
+    for job in @jobs.filter(each => each.day == day) {
+      deal = @deal_on(day)
+      rate = if job.is_design and deal.design_rate is some(own) {
+        (true, Int(own))
+      } else {
+        (false, Int(deal.rate))
+      }
+
+      for _ in 0..job.minutes {
+        if saved.is_empty() { charged.increment(rate) } else { _ = saved.remove(0) }
+      }
+    }
+  }
+
+  unused = saved.size
+  saved.retain(last_month => last_month > month and @covers(first + length))
+  while closing_deal.limit is some(limit) and saved.size > limit { _ = saved.remove(0) }
+  Figures {
+    fees: nearest(fee_days, length),
+    extra: charged.map((rate, minutes) => nearest(rate.1 * minutes, 60)).sum(),
+    charged: charged.values().sum(),
+    lost: unused - saved.size,
+    carried: saved.size,
+    expiries: saved.sum(),
+  }
+}
+
+// Returns each month's figures, for the clients whose agreements cover a day of it.
+pub fn World.model(self) -> List<Map<Text, Figures>> {
+  var months = List.filled(month_lengths.size, Map<Text, Figures>())
+  for id, account in @accounts {
+    var saved = List<Int>()
+    for month in 0..month_lengths.size {
+      if account.model_month(month, edit saved) is some(figures) { months[month][id] = figures }
+    }
+  }
+
+  months
+}
