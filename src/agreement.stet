@@ -47,6 +47,10 @@ pub fn Agreement.covers(self, date: Date) -> Bool {
   @start <= date and not (@end is some(end) and end < date)
 }
 
+pub spec fn Agreement.covers_some_of(self, month: YearMonth) -> Bool {
+  @start <= month.last_day() and (if @end is some(end) { month.first_day() <= end } else { true })
+}
+
 pub fn Agreement.ends_in(self, month: YearMonth) -> Bool {
   @end is some(end) and end.year_month() == month
 }

@@ -20,12 +20,39 @@ pub fn Batch.issued(self) -> Date { @month.last_day() }
 pub data DueTooLate {}
 
 pub fn bill_month(roster: Roster, log: WorkLog, month: YearMonth) -> Batch {
+  // Each client whose agreement covers some of the month has just one bill, and nobody else has
+  // any.
+  claim if succeeds {
+    result.bills.map(bill => bill.client)
+      == roster.clients.filter(client => client.agreement.covers_some_of(month))
+  }
+
+  claim if succeeds {
+    every j in 0..result.bills.size {
+      every i in 0..j { result.bills[i].client.id != result.bills[j].client.id }
+    }
+  }
+
+  // A bill is this month's, made from its own client's agreement and entries, and no others.
+  claim if succeeds {
+    every bill in result.bills {
+      bill.statement.month == month
+        and ledger.statements(bill.client.agreement, log.entries_of(bill.client), month).last()
+          == bill.statement
+        and bill.invoice == invoice.for_month(bill.statement)
+    }
+  }
+
+  claim if succeeds { result.month == month and result.agency == roster.agency }
   claim if succeeds {
     result.total.units == result.bills.sum(bill => bill.invoice.total.units)
   }
 
   var bills = List<Bill>()
-  for client in roster.clients {
+  for at, client in roster.clients {
+    invariant bills.map(bill => bill.client)
+      == roster.clients[..at].filter(each => each.agreement.covers_some_of(month))
+
     history = ledger.statements(client.agreement, log.entries_of(client), month)
     if history.last() is some(statement) and statement.month == month {
       bills.push(Bill { client, statement, invoice: invoice.for_month(statement) })

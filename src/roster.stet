@@ -22,7 +22,11 @@ pub type ClientId = Text where is_id(it)
 
 pub data Client { id: ClientId, party: Party, agreement: Agreement }
 
-pub data Roster { agency: Agency, clients: List<Client> }
+pub type Roster { pub readonly agency: Agency, pub readonly clients: List<Client> }
+  // No two clients share an id, and so a log entry or an invoice number.
+  claim every j in 0..@clients.size {
+    every i in 0..j { @clients[i].id != @clients[j].id }
+  }
 
 const default_payment_days = 30
 const some_text = "some text"
@@ -80,6 +84,8 @@ pub fn read(text: Str) -> Roster {
   agency = read_agency(outline.agency, edit mistakes)
   var clients = List<Client>()
   for id, section in outline.clients {
+    invariant every client in clients { not _rest.has(client.id) }
+
     changes = outline.changes.get(id) else []
     if read_client(id, section, changes, edit mistakes) is some(client) { clients.push(client) }
   }
