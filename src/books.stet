@@ -22,6 +22,8 @@ data Row {
 Row is csv.Csv { casing = :pascal }
 
 fn row(batch: Batch, bill: Bill, line: Line) -> Row {
+  claim result.posts(bill, line)
+
   title = wording.title(line.charge, batch.month)
   Row {
     contact_name: bill.client.party.name,
@@ -38,15 +40,49 @@ fn row(batch: Batch, bill: Bill, line: Line) -> Row {
   }
 }
 
+// A row has its own invoice's client and number, and its own line's amount.
+spec fn Row.posts(self, bill: Bill, line: Line) -> Bool {
+  @contact_name == bill.client.party.name
+    and @invoice_number == bill.number()
+    and @quantity == 1
+    and @unit_amount == line.amount
+}
+
+fn rows(batch: Batch) -> List<Row> {
+  // The books get each line of each invoice once, in order, and nothing else.
+  spec owed = batch.bills.filter(bill => bill.invoice.total > 0)
+  claim result == owed.flat_map(bill => bill.invoice.lines.map(line => row(batch, bill, line)))
+  claim result.sum(each => each.unit_amount.units) == owed.sum(bill => bill.invoice.total.units)
+
+  var all = List<Row>()
+  for at, bill in batch.bills {
+    invariant all.sum(each => each.unit_amount.units)
+      == batch.bills[..at]
+        .filter(done => done.invoice.total > 0)
+        .sum(done => done.invoice.total.units)
+
+    if not bill.invoice.is_owed() { continue }
+    own = bill.invoice.lines.map(line => row(batch, bill, line))
+    prove every i in 0..own.size { own[i].unit_amount == bill.invoice.lines[i].amount }
+    prove own.sum(each => each.unit_amount.units) == bill.invoice.total.units
+    all.append(own)
+  }
+
+  all
+}
+
 // Cells are written unaltered, since names have to match the books'. None comes from the work log.
 pub fn import_file(batch: Batch) -> Text {
+  // Each row is handed to the writer once, in order.
+  claim csv.Writer.write_record.calls.size == rows(batch).size
+  claim before csv.Writer.write_record<Row>(_, written) {
+    rows(batch).get(csv.Writer.write_record.calls.size) == written
+  }
+
   var out = csv.Writer.for_programs(',')
   out.write_header<Row>()
-  for bill in batch.bills {
-    if not bill.invoice.is_owed() { continue }
-    for line in bill.invoice.lines {
-      out.write_record(row(batch, bill, line)) catch _ { panic("every field of a row fits a cell") }
-    }
+  for each in rows(batch) {
+    out.write_record(each) catch _ { panic("every field of a row fits a cell") }
   }
 
   out.take_text()
