@@ -82,7 +82,7 @@ fn settle(
   claim result.month == month and result.closing.month == month
   claim is_permutation(result.work.map(usage => usage.entry), entries)
   claim is_settled(result, agreement)
-  claim periods.bills_each_day_once(result.periods.map(period => period.span), agreement, month)
+  claim periods.prorates(result.periods, agreement, month)
   claim follows(result, previous)
   claim keeps_the_limit(result, agreement)
 
@@ -128,11 +128,7 @@ pub fn statements(agreement: Agreement, log: [Entry], last: YearMonth) -> List<S
   claim every statement in result {
     is_settled(statement, agreement)
       and keeps_the_limit(statement, agreement)
-      and periods.bills_each_day_once(
-        statement.periods.map(period => period.span),
-        agreement,
-        statement.month,
-      )
+      and periods.prorates(statement.periods, agreement, statement.month)
   }
 
   claim every i in 0..result.size { follows(result[i], result.get(i - 1)?.closing) }

@@ -16,10 +16,14 @@ fn Span.retainer(self) -> Retainer {
   if @standing is :active(retainer) { retainer } else { Retainer { fee: 0, minutes: 0 } }
 }
 
-pub fn days_in(month: YearMonth) -> Day { time.days_in_month(month.year, month.month) }
+pub fn days_in(month: YearMonth) -> Day {
+  claim result == month.last_day().day
+
+  time.days_in_month(month.year, month.month)
+}
 
 // Each day of the month is in exactly one span, whose standing is that day's.
-pub spec fn bills_each_day_once(spans: [Span], agreement: Agreement, month: YearMonth) -> Bool {
+spec fn bills_each_day_once(spans: [Span], agreement: Agreement, month: YearMonth) -> Bool {
   (every day in 1..=days_in(month) { spans.count(span => span.first <= day <= span.last) == 1 })
     and every span in spans {
       span.last <= days_in(month) and every day in span.first..=span.last {
@@ -28,9 +32,53 @@ pub spec fn bills_each_day_once(spans: [Span], agreement: Agreement, month: Year
     }
 }
 
+spec fn monthly_cents(agreement: Agreement, month: YearMonth, day: Int) -> Int {
+  standing = agreement.standing_on(month.first_day().with_day(day))
+  if standing is :active(retainer) { retainer.fee.units } else { 0 }
+}
+
+spec fn monthly_minutes(agreement: Agreement, month: YearMonth, day: Int) -> Int {
+  standing = agreement.standing_on(month.first_day().with_day(day))
+  if standing is :active(retainer) { retainer.minutes } else { 0 }
+}
+
+// `rounded` is `total / days`, to the nearest whole number. A half rounds up.
+spec fn is_nearest(rounded: Int, total: Int, days: Int) -> Bool {
+  -days < 2 * (rounded * days - total) <= days
+}
+
+// Each active day adds its share of that day's retainer, and the month's sums are rounded once.
+spec fn is_rounded_once(periods: [Period], agreement: Agreement, month: YearMonth) -> Bool {
+  days = days_in(month)
+  cents = range_list(1, days + 1).sum(day => monthly_cents(agreement, month, day))
+  minutes = range_list(1, days + 1).sum(day => monthly_minutes(agreement, month, day))
+  is_nearest(periods.sum(period => period.fee.units), cents, days)
+    and is_nearest(periods.sum(period => period.minutes), minutes, days)
+}
+
+// An active period's share is less than a cent, and less than a minute, from the exact one. Nobody
+// pays a fee, or gains hours, for a day that isn't active.
+spec fn Period.has_its_share(self, month: YearMonth) -> Bool {
+  :active(retainer) = @span.standing else return @fee == 0 and @minutes == 0
+  days = days_in(month)
+  length = @span.last - @span.first + 1
+  -days < @fee.units * days - retainer.fee.units * length < days
+    and -days < @minutes * days - retainer.minutes * length < days
+}
+
+pub spec fn prorates(periods: [Period], agreement: Agreement, month: YearMonth) -> Bool {
+  bills_each_day_once(periods.map(period => period.span), agreement, month)
+    and (every period in periods { period.has_its_share(month) })
+    and is_rounded_once(periods, agreement, month)
+}
+
 // A change that leaves the fee and the hours alone doesn't start a new span.
 fn split(agreement: Agreement, month: YearMonth) -> List<Span> {
   claim bills_each_day_once(result, agreement, month)
+  claim result.sum(span => span.retainer().fee.units * span.days())
+    == range_list(1, days_in(month) + 1).sum(day => monthly_cents(agreement, month, day))
+  claim result.sum(span => span.retainer().minutes * span.days())
+    == range_list(1, days_in(month) + 1).sum(day => monthly_minutes(agreement, month, day))
 
   var spans = List<Span>(), first = 1
   while first <= days_in(month) {
@@ -38,7 +86,16 @@ fn split(agreement: Agreement, month: YearMonth) -> List<Span> {
       spans.count(span => span.first <= day <= span.last) == if day < first { 1 } else { 0 }
     }
 
+    invariant spans.sum(span => span.retainer().fee.units * span.days())
+      == range_list(1, first).sum(day => monthly_cents(agreement, month, day))
+    invariant spans.sum(span => span.retainer().minutes * span.days())
+      == range_list(1, first).sum(day => monthly_minutes(agreement, month, day))
+
     span = span_from(agreement, month, first)
+    prove range_list(first, span.last + 1).sum(day => monthly_cents(agreement, month, day))
+      == span.retainer().fee.units * span.days()
+    prove range_list(first, span.last + 1).sum(day => monthly_minutes(agreement, month, day))
+      == span.retainer().minutes * span.days()
     spans.push(span)
     first = span.last + 1
   }
@@ -86,22 +143,7 @@ fn prorate(weights: [Size], days: Day) -> List<Size> {
 }
 
 pub fn of_month(agreement: Agreement, month: YearMonth) -> List<Period> {
-  spec days = days_in(month)
-  claim bills_each_day_once(result.map(period => period.span), agreement, month)
-
-  // Nobody pays a fee, or gains hours, for a day that isn't active.
-  claim every period in result {
-    if period.span.standing is not :active(_) { period.fee == 0 and period.minutes == 0 }
-  }
-
-  // Each share is less than a cent, and less than a minute, from the exact one.
-  claim every period in result {
-    if period.span.standing is :active(retainer) {
-      spec length = period.span.last - period.span.first + 1
-      -days < period.fee.units * days - retainer.fee.units * length < days
-        and -days < period.minutes * days - retainer.minutes * length < days
-    }
-  }
+  claim prorates(result, agreement, month)
 
   spans = split(agreement, month)
   fees = prorate(spans.map(span => span.retainer().fee.units * span.days()), days_in(month))
