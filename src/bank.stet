@@ -13,13 +13,22 @@ pub data Lot {
   over_limit: Size = 0,
 } where used + expired + over_limit <= opening
 
-pub fn Lot.left(self) -> Size { @opening - @used - @expired - @over_limit }
+pub fn Lot.left(self) -> Size {
+  // No minute goes missing.
+  claim @used + @expired + @over_limit + result == @opening
+
+  @opening - @used - @expired - @over_limit
+}
 
 // How many months after `month` the lot can still be used. It's negative once the lot has expired.
 pub fn Lot.months_to_go(self, month: YearMonth) -> Int { @lifetime - @earned.months_until(month) }
 
 // The part of some work that one month's hours covered.
 pub data Draw { earned: YearMonth, minutes: Size }
+
+pub spec fn minutes_from(draws: [Draw], earned: YearMonth) -> Int {
+  draws.sum(draw => if draw.earned == earned { draw.minutes } else { 0 })
+}
 
 pub spec fn is_oldest_first(lots: [Lot]) -> Bool {
   every j in 0..lots.size {
@@ -42,6 +51,14 @@ pub type Closing { pub readonly month: YearMonth, pub readonly lots: List<Lot> }
     if lot.left() > 0 { lot.earned.months_until(@month) < lot.lifetime }
   }
 
+// Each minute that's carried keeps the month that earned it, and so its expiry.
+pub spec fn brought_forward(previous: Closing?) -> [Lot] {
+  closing = previous else return []
+  closing.lots
+    .filter(lot => lot.left() > 0)
+    .map(lot => Lot { earned: lot.earned, lifetime: lot.lifetime, opening: lot.left() })
+}
+
 // Starts a month with what the previous one left, and its own included minutes.
 pub fn Bank.open(month: YearMonth, previous: Closing?, included: Size, lifetime: Size) -> Bank {
   require if previous is some(closing) { closing.month.months_until(month) == 1 } else { true }
@@ -53,10 +70,10 @@ pub fn Bank.open(month: YearMonth, previous: Closing?, included: Size, lifetime:
   Bank { month, lots }
 }
 
-// Each minute that's carried keeps the month that earned it, and so its expiry.
 pub fn carried(previous: Closing?) -> List<Lot> {
   claim result.sum(lot => lot.opening)
     == if previous is some(closing) { closing.lots.sum(lot => lot.left()) } else { 0 }
+  claim result == brought_forward(previous)
   claim every lot in result { lot.left() == lot.opening }
   claim is_oldest_first(result)
   claim every lot in result {
@@ -71,6 +88,9 @@ pub fn carried(previous: Closing?) -> List<Lot> {
   var lots = List<Lot>()
   for at, lot in closing.lots {
     invariant lots.sum(kept => kept.opening) == closing.lots[..at].sum(each => each.left())
+    invariant lots == closing.lots[..at]
+      .filter(each => each.left() > 0)
+      .map(each => Lot { earned: each.earned, lifetime: each.lifetime, opening: each.left() })
     invariant every kept in lots {
       every later in at..closing.lots.size {
         kept.earned.months_until(closing.lots[later].earned) > 0
@@ -92,6 +112,17 @@ pub fn Bank.cover(edit self, minutes: Size) -> List<Draw> {
   claim covered == min(minutes, before.sum(lot => lot.left()))
   claim @lots.sum(lot => lot.used) == before.sum(lot => lot.used) + covered
   claim @lots.sum(lot => lot.left()) == before.sum(lot => lot.left()) - covered
+
+  // A draw names the lot that it came from.
+  claim every i in 0..@lots.size {
+    @lots[i].used == before[i].used + minutes_from(result, before[i].earned)
+  }
+
+  claim every draw in result {
+    draw.minutes > 0 and any i in 0..@lots.size {
+      before[i].earned == draw.earned and @lots[i].used > before[i].used
+    }
+  }
 
   // A lot is used only once all the older ones are empty.
   claim every j in 0..@lots.size {
@@ -116,6 +147,16 @@ pub fn Bank.cover(edit self, minutes: Size) -> List<Draw> {
     invariant every j in 0..@lots.size {
       if @lots[j].used > before[j].used {
         j < i and every k in 0..j { @lots[k].left() == 0 }
+      }
+    }
+
+    invariant every k in 0..@lots.size {
+      @lots[k].used == before[k].used + minutes_from(draws, before[k].earned)
+    }
+
+    invariant every draw in draws {
+      draw.minutes > 0 and any k in 0..i {
+        before[k].earned == draw.earned and @lots[k].used > before[k].used
       }
     }
 
@@ -145,6 +186,7 @@ pub fn Bank.close(take self, limit: Minutes?, is_last_month: Bool) -> Closing {
   spec kept = result.lots.sum(lot => lot.left())
   claim if limit is some(most) { kept <= most }
   claim if result.lots.any(lot => lot.over_limit > 0) { limit is some(most) and kept == most }
+  claim drops_the_oldest(result.lots)
 
   Bank { month, lots } = take self
   var closed = lots
@@ -156,7 +198,18 @@ pub fn Bank.close(take self, limit: Minutes?, is_last_month: Bool) -> Closing {
   Closing { month, lots: closed }
 }
 
+// A lot loses hours to the limit only once nothing is left of the older ones.
+pub spec fn drops_the_oldest(lots: [Lot]) -> Bool {
+  every j in 0..lots.size {
+    if lots[j].over_limit > 0 {
+      every i in 0..j { lots[i].left() == 0 }
+    }
+  }
+}
+
 fn drop_oldest(edit lots: List<Lot>, limit: Minutes) {
+  proved require every lot in lots { lot.over_limit == 0 }
+  claim drops_the_oldest(lots)
   claim lots.sum(lot => lot.left()) <= limit
   claim lots == old lots or lots.sum(lot => lot.left()) == limit
   claim lots.size == (old lots).size
@@ -169,6 +222,11 @@ fn drop_oldest(edit lots: List<Lot>, limit: Minutes) {
   for i in reverse 0..lots.size {
     invariant lots[i..].sum(lot => lot.left()) + room == limit
     invariant lots == old lots or room == 0
+    invariant every j in i..lots.size {
+      if lots[j].over_limit > 0 {
+        room == 0 and every k in i..j { lots[k].left() == 0 }
+      }
+    }
 
     kept = min(room, lots[i].left())
     lots[i].over_limit += lots[i].left() - kept
