@@ -1,7 +1,7 @@
 // Calculates an agreement forward from its start, a month at a time.
 import time { Date, YearMonth }
 import ./agreement { Agreement, Carryover, Rate }
-import ./bank { Bank, Closing, Draw }
+import ./bank { Bank, Closing, Draw, Lot }
 import ./hours { Minutes }
 import ./periods { Period }
 
@@ -59,7 +59,8 @@ fn use_hours(agreement: Agreement, edit hours: Bank, entries: [Entry]) -> List<U
   claim charged == max(logged - before.sum(lot => lot.left()), 0)
   claim hours.lots.sum(lot => lot.used) == before.sum(lot => lot.used) + logged - charged
   claim hours.lots.sum(lot => lot.opening) == before.sum(lot => lot.opening)
-  claim hours.month == (old hours).month
+  claim hours.month == (old hours).month and hours.lots.size == before.size
+  claim every i, lot in hours.lots { lot == Lot { ..before[i], used: lot.used } }
 
   var work = List<Usage>()
   for entry in entries {
@@ -84,6 +85,12 @@ fn settle(
   claim is_settled(result, agreement)
   claim periods.prorates(result.periods, agreement, month)
   claim follows(result, previous)
+  claim result.carryover == carryover_of(agreement, month)
+  claim if has_agreed_lifetimes(previous?.lots else [], agreement) {
+    has_agreed_lifetimes(result.closing.lots, agreement)
+  }
+
+  claim expires_on_time(result, agreement)
   claim keeps_the_limit(result, agreement)
 
   month_periods = periods.of_month(agreement, month)
@@ -99,15 +106,49 @@ spec fn minutes_left(closing: Closing?) -> Int {
   if closing is some(known) { known.lots.sum(lot => lot.left()) } else { 0 }
 }
 
-// A month's hours are its own and those that the month before left.
+// A month's hours are those that the month before left, lot by lot, and then its own.
 spec fn follows(statement: Statement, previous: Closing?) -> Bool {
-  statement.closing.lots.sum(lot => lot.opening)
-    == minutes_left(previous) + statement.periods.sum(period => period.minutes)
+  opaque
+  lots = statement.closing.lots
+  brought = bank.brought_forward(previous)
+  included = statement.periods.sum(period => period.minutes)
+  lots.sum(lot => lot.opening) == minutes_left(previous) + included
+    and lots.size == brought.size + 1
+    and (every i, lot in brought { Lot { ..lots[i], used: 0, expired: 0, over_limit: 0 } == lot })
+    and lots[brought.size].earned == statement.month
+    and lots[brought.size].opening == included
 }
 
+// The terms on a month's last day set how long its hours last, and the limit at its end.
+spec fn carryover_of(agreement: Agreement, month: YearMonth) -> Carryover {
+  agreement.terms_on(month.last_day()).carryover
+}
+
+// A later change doesn't alter when hours expire.
+spec fn has_agreed_lifetimes(lots: [Lot], agreement: Agreement) -> Bool {
+  every lot in lots { lot.lifetime == carryover_of(agreement, lot.earned).months }
+}
+
+// Unused hours expire in their last month or the agreement's, and at no other time.
+spec fn expires_on_time(statement: Statement, agreement: Agreement) -> Bool {
+  opaque
+  month = statement.month
+  is_ending = agreement.end is some(end) and month.first_day() <= end <= month.last_day()
+  every lot in statement.closing.lots {
+    age = lot.earned.months_until(month)
+    0 <= age <= lot.lifetime
+      and lot.expired == if is_ending or age == lot.lifetime { lot.opening - lot.used } else { 0 }
+  }
+}
+
+// No more than the limit is carried over. Only the excess is dropped, starting with the oldest.
 spec fn keeps_the_limit(statement: Statement, agreement: Agreement) -> Bool {
-  limit = agreement.terms_on(statement.month.last_day()).carryover.limit else return true
-  minutes_left(statement.closing) <= limit
+  opaque
+  lots = statement.closing.lots
+  drops_nothing = every lot in lots { lot.over_limit == 0 }
+  limit = carryover_of(agreement, statement.month).limit else return drops_nothing
+  kept = minutes_left(statement.closing)
+  kept <= limit and (drops_nothing or kept == limit) and bank.drops_the_oldest(lots)
 }
 
 // Returns a statement for each month from the agreement's first through `last`, or through its own
@@ -126,9 +167,15 @@ pub fn statements(agreement: Agreement, log: [Entry], last: YearMonth) -> List<S
   }
 
   claim every statement in result {
-    is_settled(statement, agreement)
-      and keeps_the_limit(statement, agreement)
-      and periods.prorates(statement.periods, agreement, statement.month)
+    periods.prorates(statement.periods, agreement, statement.month)
+  }
+
+  claim every statement in result { is_settled(statement, agreement) }
+  claim every statement in result { has_agreed_lifetimes(statement.closing.lots, agreement) }
+  claim every statement in result { expires_on_time(statement, agreement) }
+  claim every statement in result { keeps_the_limit(statement, agreement) }
+  claim every statement in result {
+    statement.carryover == carryover_of(agreement, statement.month)
   }
 
   claim every i in 0..result.size { follows(result[i], result.get(i - 1)?.closing) }
