@@ -50,7 +50,37 @@ spec fn is_settled(statement: Statement, agreement: Agreement) -> Bool {
     and statement.closing.lots.sum(lot => lot.used) == logged - charged
 }
 
+spec fn drawn_from(lot: Lot, work: [Usage]) -> Int {
+  work.sum(usage => bank.minutes_from(usage.draws, lot.earned))
+}
+
+// Each draw names one of the month's lots, and what a lot shows as used is what the work drew.
+spec fn draws_match_lots(work: [Usage], lots: [Lot]) -> Bool {
+  opaque
+  (every lot in lots { lot.used == drawn_from(lot, work) }) and every usage in work {
+    every draw in usage.draws {
+      draw.minutes > 0 and any i in 0..lots.size { lots[i].earned == draw.earned }
+    }
+  }
+}
+
+// An entry draws on a lot only if the work so far, including its own, has emptied all the older
+// ones. It's charged only if that work has emptied them all.
+spec fn uses_oldest_first(work: [Usage], lots: [Lot]) -> Bool {
+  opaque
+  every k in 0..work.size {
+    every i in 0..lots.size {
+      if passes_over(work[k], lots[i]) { drawn_from(lots[i], work[..k + 1]) == lots[i].opening }
+    }
+  }
+}
+
+spec fn passes_over(usage: Usage, lot: Lot) -> Bool {
+  usage.charged > 0 or any draw in usage.draws { lot.earned.months_until(draw.earned) > 0 }
+}
+
 fn use_hours(agreement: Agreement, edit hours: Bank, entries: [Entry]) -> List<Usage> {
+  proved require every lot in hours.lots { lot.used == 0 }
   spec logged = result.sum(usage => usage.entry.minutes)
   spec charged = result.sum(usage => usage.charged)
   spec before = (old hours).lots
@@ -61,16 +91,48 @@ fn use_hours(agreement: Agreement, edit hours: Bank, entries: [Entry]) -> List<U
   claim hours.lots.sum(lot => lot.opening) == before.sum(lot => lot.opening)
   claim hours.month == (old hours).month and hours.lots.size == before.size
   claim every i, lot in hours.lots { lot == Lot { ..before[i], used: lot.used } }
+  claim draws_match_lots(result, hours.lots)
+  claim uses_oldest_first(result, hours.lots)
 
   var work = List<Usage>()
   for entry in entries {
+    invariant hours.lots.size == before.size
+    invariant every i, lot in hours.lots { lot == Lot { ..before[i], used: lot.used } }
+    invariant every i in 0..before.size { hours.lots[i].used == drawn_from(before[i], work) }
+    invariant every usage in work {
+      every draw in usage.draws {
+        draw.minutes > 0 and any i in 0..before.size { before[i].earned == draw.earned }
+      }
+    }
+
+    invariant uses_oldest_first(work, before)
+
     draws = hours.cover(entry.minutes)
     charged_minutes = entry.minutes - draws.sum(draw => draw.minutes)
     rate = agreement.terms_on(entry.date).rate_for(entry.kind)
-    work.push(Usage { entry, draws, charged: charged_minutes, rate })
+    usage = Usage { entry, draws, charged: charged_minutes, rate }
+    prove if charged_minutes > 0 {
+      every lot in hours.lots { lot.left() == 0 }
+    }
+
+    prove every i in 0..before.size {
+      if passes_over(usage, before[i]) { hours.lots[i].left() == 0 }
+    }
+
+    spec earlier = work
+    work.push(usage)
+    prove every i in 0..before.size { hours.lots[i].used == drawn_from(before[i], work) }
+    prove every k in 0..earlier.size { work[..k + 1] == earlier[..k + 1] }
   }
 
   work
+}
+
+spec fn is_in_date_order(work: [Usage]) -> Bool {
+  opaque
+  every j in 0..work.size {
+    every i in 0..j { work[i].entry.date <= work[j].entry.date }
+  }
 }
 
 // `entries` are the month's, in any order.
@@ -82,7 +144,10 @@ fn settle(
 ) -> Statement {
   claim result.month == month and result.closing.month == month
   claim is_permutation(result.work.map(usage => usage.entry), entries)
+  claim is_in_date_order(result.work)
   claim is_settled(result, agreement)
+  claim draws_match_lots(result.work, result.closing.lots)
+  claim uses_oldest_first(result.work, result.closing.lots)
   claim periods.prorates(result.periods, agreement, month)
   claim follows(result, previous)
   claim result.carryover == carryover_of(agreement, month)
@@ -141,6 +206,14 @@ spec fn expires_on_time(statement: Statement, agreement: Agreement) -> Bool {
   }
 }
 
+spec fn uses_only_live_hours(statement: Statement, agreement: Agreement) -> Bool {
+  every usage in statement.work {
+    every draw in usage.draws {
+      0 <= draw.earned.months_until(statement.month) <= carryover_of(agreement, draw.earned).months
+    }
+  }
+}
+
 // No more than the limit is carried over. Only the excess is dropped, starting with the oldest.
 spec fn keeps_the_limit(statement: Statement, agreement: Agreement) -> Bool {
   opaque
@@ -170,7 +243,10 @@ pub fn statements(agreement: Agreement, log: [Entry], last: YearMonth) -> List<S
     periods.prorates(statement.periods, agreement, statement.month)
   }
 
+  claim every statement in result { is_in_date_order(statement.work) }
   claim every statement in result { is_settled(statement, agreement) }
+  claim every statement in result { draws_match_lots(statement.work, statement.closing.lots) }
+  claim every statement in result { uses_oldest_first(statement.work, statement.closing.lots) }
   claim every statement in result { has_agreed_lifetimes(statement.closing.lots, agreement) }
   claim every statement in result { expires_on_time(statement, agreement) }
   claim every statement in result { keeps_the_limit(statement, agreement) }
@@ -179,6 +255,9 @@ pub fn statements(agreement: Agreement, log: [Entry], last: YearMonth) -> List<S
   }
 
   claim every i in 0..result.size { follows(result[i], result.get(i - 1)?.closing) }
+
+  // No work is covered by hours that the agreement says have expired, or by a later month's.
+  claim every statement in result { uses_only_live_hours(statement, agreement) }
 
   first = agreement.start.year_month()
   var done = List<Statement>(), previous: Closing? = none
