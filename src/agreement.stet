@@ -90,5 +90,12 @@ pub fn Rate.is_for(self, kind: Str) -> Bool {
 
 // A kind of work that has no rate of its own gets the standard one.
 pub fn Terms.rate_for(self, kind: Str) -> Rate {
+  claim match result.kind {
+    some(own) => @rates_by_kind.has(result) and unicode.equals_no_case(own, kind)
+    none => result.hourly == @overage and every rate in @rates_by_kind {
+      if rate.kind is some(own) { not unicode.equals_no_case(own, kind) }
+    }
+  }
+
   @rates_by_kind.first_where(rate => rate.is_for(kind)) else Rate { hourly: @overage }
 }

@@ -25,6 +25,10 @@ fn overages(work: [Usage]) -> List<Overage> {
       == work.sum(usage => if usage.rate == rate { usage.charged } else { 0 })
   }
 
+  claim every j in 0..result.size {
+    every i in 0..j { result[i].rate != result[j].rate }
+  }
+
   var found = List<Overage>()
   for usage in work {
     if usage.charged == 0 { continue }
@@ -46,6 +50,10 @@ spec fn Line.fee_cents(self) -> Int {
 
 spec fn Line.minutes_at(self, rate: Rate) -> Int {
   if @charge is :overage(overage) and overage.rate == rate { overage.minutes } else { 0 }
+}
+
+spec fn Line.rate(self) -> Rate? {
+  if @charge is :overage(overage) { overage.rate } else { none }
 }
 
 // A fee is its period's, and overage is its time at its rate, to the nearest cent.
@@ -76,9 +84,20 @@ pub fn for_month(statement: Statement) -> Invoice {
     every line in result.lines { line.is_priced_right() }
   }
 
+  // No two lines have the same rate, so none is rounded twice.
+  claim if succeeds {
+    every j in 0..result.lines.size {
+      every i in 0..j {
+        result.lines[j].rate() is none or result.lines[i].rate() != result.lines[j].rate()
+      }
+    }
+  }
+
   var lines = List<Line>()
   for period in statement.periods {
     invariant every rate: Rate { lines.sum(line => line.minutes_at(rate)) == 0 }
+
+    invariant every line in lines { line.rate() is none }
 
     if period.span.standing is :active(_) {
       lines.push(Line { charge: :fee(period), amount: period.fee })
@@ -90,6 +109,10 @@ pub fn for_month(statement: Statement) -> Invoice {
     invariant every rate: Rate {
       lines.sum(line => line.minutes_at(rate))
         == by_rate[..at].sum(done => if done.rate == rate { done.minutes } else { 0 })
+    }
+
+    invariant every line in lines {
+      every later in at..by_rate.size { line.rate() != by_rate[later].rate }
     }
 
     amount = money.cost(overage.minutes, overage.rate.hourly)
