@@ -15,6 +15,19 @@ import ./summary
 import ./warnings
 import ./work_log { WorkLog }
 
+// Only `run` saves a month, and the program has no other way to write a file.
+claim never uses output.save except [run]
+
+claim never uses files except [
+  io.read,
+  io.read_text,
+  io.exists,
+  io.list_names,
+  io.make_folders,
+  io.lock,
+  output.save,
+]
+
 // Bills a month, such as 2027-01, from retainer agreements and a work log.
 data Options {
   month: YearMonth,
@@ -46,6 +59,10 @@ fn mistakes_in(file: cli.File, invalid: Invalid) -> Failure {
 }
 
 fn read_inputs(options: Options) -> (Roster, WorkLog) {
+  // Neither reader's refusal is swallowed.
+  claim if succeeds { roster.read returned _ and work_log.read returned _ }
+  claim if succeeds { roster.read never failed and work_log.read never failed }
+
   (agreements_text, log_text) = (read_input(options.agreements), read_input(options.log))
   agreed = roster.read(agreements_text) catch e { fail mistakes_in(options.agreements, e) }
   log = work_log.read(log_text, agreed.clients) catch e { fail mistakes_in(options.log, e) }
@@ -66,6 +83,19 @@ fn check_destination(options: Options, folder: Path) {
 fn run(options: Options) {
   // Nothing is saved unless both inputs were free of mistakes, and nothing is replaced unasked.
   claim before output.save(_, _, replace) { read_inputs returned _ and replace == options.replace }
+
+  // What's saved is the files for the month that was asked for, billed from those inputs.
+  claim before billing.bill_month(billed_roster, billed_log, month) {
+    month == options.month
+      and last read_inputs returned inputs
+      and identical(inputs, (billed_roster, billed_log))
+  }
+
+  claim before output.save(_, contents, _) {
+    last billing.bill_month returned billed and contents == output.files(billed)
+  }
+
+  claim if succeeds { output.save returned _ }
 
   (agreed, log) = read_inputs(options)
   batch = billing.bill_month(agreed, log, options.month)

@@ -4,7 +4,7 @@ import io
 import json
 import system
 import time { YearMonth }
-import ./billing { Batch }
+import ./billing { Batch, Bill }
 import ./books
 import ./history { Record }
 import ./invoice_page
@@ -18,20 +18,34 @@ const statement_ending = "-statement.html"
 pub data File { name: Text, text: Text }
 
 pub fn files(batch: Batch) -> List<File> {
+  // Each bill has its own statement, and its own invoice if anything is owed. There are no others.
+  claim result.size == 2 + batch.bills.size + batch.bills.count(bill => bill.invoice.total > 0)
+  claim every bill in batch.bills {
+    result.has(statement_file(batch, bill))
+      and (if bill.invoice.total > 0 { result.has(invoice_file(batch, bill)) } else { true })
+  }
+
   var all: List<File> = [
     File { name: import_name, text: books.import_file(batch) },
     File { name: record_name, text: json.encode(history.record(batch)) },
   ]
   for bill in batch.bills {
-    statement = statement_page.render(batch, bill)
-    all.push(File { name: "{bill.number()}{statement_ending}", text: statement.text() })
-    if bill.invoice.is_owed() {
-      invoice = invoice_page.render(batch, bill)
-      all.push(File { name: "{bill.number()}{invoice_ending}", text: invoice.text() })
-    }
+    all.push(statement_file(batch, bill))
+    if bill.invoice.is_owed() { all.push(invoice_file(batch, bill)) }
   }
 
   all
+}
+
+fn statement_file(batch: Batch, bill: Bill) -> File {
+  File {
+    name: "{bill.number()}{statement_ending}",
+    text: statement_page.render(batch, bill).text(),
+  }
+}
+
+fn invoice_file(batch: Batch, bill: Bill) -> File {
+  File { name: "{bill.number()}{invoice_ending}", text: invoice_page.render(batch, bill).text() }
 }
 
 // Finds something in a month's folder that this program didn't write, such as a printed invoice.
