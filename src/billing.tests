@@ -2,12 +2,7 @@
 import csv
 import ./books
 import ./model { Account, DayIndex, Deal, DrawnAccounts, Figures, Job, World, month_names }
-
-fn bill_world(world: World, month: Int) -> Batch {
-  agreed = roster.read(world.agreements_text())
-  log = work_log.read(world.log_text(), agreed.clients)
-  bill_month(agreed, log, YearMonth.parse(month_names[month]) else panic("not a month"))
-}
+import ./samples { bill_world }
 
 fn posted(batch: Batch, id: Str, account: Str) -> Int {
   rows = csv.rows(books.import_file(batch), ',')
@@ -34,8 +29,9 @@ fn check_against_model(world: World) {
   for month, expected in world.model() {
     batch = bill_world(world, month)
     expect batch.bills.map(bill => "{bill.client.id}") == expected.keys()
-    expect batch.bills.map(bill => figures(batch, bill, month)) == expected.values()
-    expect batch.total.units == expected.values().sum(each => each.fees + each.extra)
+    expected_figures = expected.map((_, each) => each.figures)
+    expect batch.bills.map(bill => figures(batch, bill, month)) == expected_figures
+    expect batch.total.units == expected_figures.sum(each => each.fees + each.extra)
     billed_minutes += batch.bills.sum(bill => bill.statement.covered() + bill.statement.charged())
   }
 

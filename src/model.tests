@@ -67,7 +67,7 @@ pub fn World.drawn(drawn: DrawnAccounts) -> World {
   World(drawn.map(((account, is_long)) => if is_long { account.all_along() } else { account }))
 }
 
-fn date_text(day: DayIndex) -> Text {
+pub fn date_text(day: DayIndex) -> Text {
   var month = 0, rest: Int = day
   while rest >= month_lengths[month] {
     rest -= month_lengths[month]
@@ -77,8 +77,8 @@ fn date_text(day: DayIndex) -> Text {
   "{month_names[month]}-{(rest + 1).zero_pad(2)}"
 }
 
-fn cents_text(cents: Int) -> Text { "{cents / 100}.{(cents % 100).zero_pad(2)}" }
-fn clock_text(minutes: Int) -> Text { "{minutes / 60}:{(minutes % 60).zero_pad(2)}" }
+pub fn cents_text(cents: Int) -> Text { "{cents / 100}.{(cents % 100).zero_pad(2)}" }
+pub fn clock_text(minutes: Int) -> Text { "{minutes / 60}:{(minutes % 60).zero_pad(2)}" }
 
 fn Deal.lines(self) -> Text {
   """
@@ -143,8 +143,27 @@ fn nearest(numerator: Int, denominator: Int) -> Int {
   numerator / denominator + if 2 * (numerator % denominator) >= denominator { 1 } else { 0 }
 }
 
-// `saved` has an item for each unused minute, oldest first: the last month in which it can be used.
-fn Account.model_month(self, month: Int, edit saved: List<Int>) -> Figures? {
+// An included minute: the month that earned it, and the last in which it can be used.
+data Minute { earned: Int, last_month: Int }
+
+// What became of one month's minutes during a later month, or the same one.
+pub data Source {
+  last_month: Int,
+  available: Int = 0,
+  used: Int = 0,
+  expired: Int = 0,
+  over_limit: Int = 0,
+  remaining: Int = 0,
+}
+
+// `covered` counts the job's minutes by the month that earned them.
+pub data DoneJob { job: Job, covered: Map<Int, Int> = Map(), charged: Int = 0, rate: Int }
+
+// One client's month. `sources` is by the month that earned the minutes.
+pub data Expected { figures: Figures, sources: Map<Int, Source>, work: List<DoneJob> }
+
+// `saved` has each unused minute, oldest first.
+fn Account.model_month(self, month: Int, edit saved: List<Minute>) -> Expected? {
   first = month_lengths[..month].sum()
   length = month_lengths[month]
   if not List.filled_by(length, i => first + i).any(day => @covers(day)) { return none }
@@ -158,44 +177,78 @@ fn Account.model_month(self, month: Int, edit saved: List<Int>) -> Figures? {
     }
   }
 
-  saved.grow_by(nearest(minute_days, length), month + closing_deal.lifetime)
+  own = Minute { earned: month, last_month: month + closing_deal.lifetime }
+  saved.grow_by(nearest(minute_days, length), own)
 
-  var charged = Map<(Bool, Int), Int>()
+  var sources = Map<Int, Source>()
+  for minute in saved {
+    sources.get_or_insert(minute.earned, Source { last_month: minute.last_month }).available += 1
+  }
+
+  if not sources.has(month) { sources[month] = Source { last_month: own.last_month } }
+
+  var charged = Map<(Bool, Int), Int>(), work = List<DoneJob>()
   for day in first..first + length {
     for job in @jobs.filter(each => each.day == day) {
       deal = @deal_on(day)
-      rate = if job.is_design and deal.design_rate is some(own) {
-        (true, Int(own))
+      rate = if job.is_design and deal.design_rate is some(design_rate) {
+        (true, Int(design_rate))
       } else {
         (false, Int(deal.rate))
       }
 
+      var done = DoneJob { job, rate: rate.1 }
       for _ in 0..job.minutes {
-        if saved.is_empty() { charged.increment(rate) } else { _ = saved.remove(0) }
+        if saved.is_empty() {
+          charged.increment(rate)
+          done.charged += 1
+        } else {
+          earned = saved.remove(0).earned
+          sources[earned].used += 1
+          done.covered.increment(earned)
+        }
       }
+
+      work.push(done)
     }
   }
 
   unused = saved.size
-  saved.retain(last_month => last_month > month and @covers(first + length))
-  while closing_deal.limit is some(limit) and saved.size > limit { _ = saved.remove(0) }
-  Figures {
+  var kept = List<Minute>()
+  for minute in saved {
+    if minute.last_month > month and @covers(first + length) {
+      kept.push(minute)
+    } else {
+      sources[minute.earned].expired += 1
+    }
+  }
+
+  while closing_deal.limit is some(limit) and kept.size > limit {
+    dropped = kept.remove(0)
+    sources[dropped.earned].over_limit += 1
+  }
+
+  saved = kept
+  for minute in saved { sources[minute.earned].remaining += 1 }
+  figures = Figures {
     fees: nearest(fee_days, length),
     extra: charged.map((rate, minutes) => nearest(rate.1 * minutes, 60)).sum(),
     charged: charged.values().sum(),
     lost: unused - saved.size,
     carried: saved.size,
-    expiries: saved.sum(),
+    expiries: saved.sum(minute => minute.last_month),
   }
+
+  Expected { figures, sources, work }
 }
 
-// Returns each month's figures, for the clients whose agreements cover a day of it.
-pub fn World.model(self) -> List<Map<Text, Figures>> {
-  var months = List.filled(month_lengths.size, Map<Text, Figures>())
+// Returns each month's outcome, for the clients whose agreements cover a day of it.
+pub fn World.model(self) -> List<Map<Text, Expected>> {
+  var months = List.filled(month_lengths.size, Map<Text, Expected>())
   for id, account in @accounts {
-    var saved = List<Int>()
+    var saved = List<Minute>()
     for month in 0..month_lengths.size {
-      if account.model_month(month, edit saved) is some(figures) { months[month][id] = figures }
+      if account.model_month(month, edit saved) is some(expected) { months[month][id] = expected }
     }
   }
 

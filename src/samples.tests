@@ -1,10 +1,13 @@
 // Values that several modules' tests share.
 import time { Date, YearMonth }
 import ./agreement { Agreement, Carryover, Change, Pause, Retainer, Terms }
+import ./billing { Batch }
 import ./hours { Minutes }
 import ./ledger { Entry, Statement }
+import ./model { World }
 import ./money { Price }
 import ./roster { Client, Party }
+import ./work_log
 
 pub fn date(text: Str) -> Date { Date.parse(text) else panic("not a date") }
 
@@ -40,4 +43,11 @@ pub fn statement(agreement: Agreement, log: [Entry], of: Str) -> Statement {
 
 pub fn acme(take agreement: Agreement) -> Client {
   Client { id: "acme", party: Party { name: "Acme Corp" }, agreement }
+}
+
+// Reads a world's two inputs, and bills one of its months.
+pub fn bill_world(world: World, index: Int) -> Batch {
+  agreed = roster.read(world.agreements_text())
+  log = work_log.read(world.log_text(), agreed.clients)
+  billing.bill_month(agreed, log, month(model.month_names[index]))
 }

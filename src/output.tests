@@ -1,0 +1,197 @@
+// Reads the files that a month's run writes, as a client would, and compares them with the model.
+import csv
+import html
+import ./model {
+  Account, Deal, DoneJob, DrawnAccounts, Expected, Job, World, cents_text, clock_text, date_text,
+}
+import ./samples { bill_world }
+import ./summary
+
+// The world's months, and the two after them in which its hours may expire.
+const calendar: [(Str, Int); 6] = [
+  ("December 2027", 31),
+  ("January 2028", 31),
+  ("February 2028", 29),
+  ("March 2028", 31),
+  ("April 2028", 30),
+  ("May 2028", 31),
+]
+
+fn single_spaced(text: Str) -> Text { text.words().list().join(" ") }
+
+// The text that a reader sees.
+fn visible(page: Str) -> Text {
+  between_tags = "<{page}".split('<').map(piece => "{piece.cut('>').1 else piece}")
+  single_spaced(html.unescape(between_tags.join(" ")))
+}
+
+// Each row of a page's tables, with a bar between its cells.
+fn table_rows(page: Str) -> List<Text> {
+  page.split_text("<tr").list()[1..].map(row => {
+    cells = row.cut_text("</tr>").0
+      .replace("</th>", "</td>")
+      .split_text("</td>")
+      .map(cell => visible(cell))
+    cells[..cells.size - 1].join(" | ")
+  })
+}
+
+fn clocks(amounts: [Int]) -> Text { amounts.map(minutes => clock_text(minutes)).join(" | ") }
+fn money_text(cents: Int) -> Text { cents_text(cents).with_commas() }
+
+fn use_by(account: Account, last_month: Int) -> Text {
+  expiry = calendar[..last_month + 1].sum(month => month.1) - 1
+  var day: Int = min(expiry, account.end else expiry), month = 0
+  while day >= calendar[month].1 {
+    day -= calendar[month].1
+    month += 1
+  }
+
+  "{day + 1} {calendar[month].0}"
+}
+
+fn hours_table(account: Account, expected: Expected) -> List<Text> {
+  var rows: List<Text> = ["From | Available | Used | Expired | Over the limit | Remaining | Use by"]
+  var totals = [0; 5]
+  for earned, source in expected.sources {
+    amounts = [source.available, source.used, source.expired, source.over_limit, source.remaining]
+    for at, amount in amounts { totals[at] += amount }
+    deadline = if source.remaining > 0 { use_by(account, source.last_month) } else { "" }
+    rows.push("{calendar[earned].0} | {clocks(amounts)} | {deadline}")
+  }
+
+  rows + ["Total | {clocks(totals)} | "]
+}
+
+fn description(done: DoneJob) -> Text {
+  var parts =
+    done.covered.map((earned, minutes) => "{clock_text(minutes)} from {calendar[earned].0}")
+  if done.charged > 0 {
+    parts.push("{clock_text(done.charged)} charged at {money_text(done.rate)} an hour")
+  }
+
+  kind = if done.job.is_design { "(Design)" } else { "" }
+  "{kind} {parts.join(", ")}".trim()
+}
+
+// The minutes that were logged, covered and charged.
+fn work_amounts(work: [DoneJob]) -> [Int; 3] {
+  [
+    work.sum(done => done.job.minutes),
+    work.sum(done => done.covered.values().sum()),
+    work.sum(done => done.charged),
+  ]
+}
+
+fn work_table(work: [DoneJob]) -> List<Text> {
+  if work.is_empty() { return [] }
+  var rows: List<Text> = ["Date | Description | Logged | Covered | Charged"]
+  for done in work {
+    rows.push("{date_text(done.job.day)} | {description(done)} | {clocks(work_amounts([done]))}")
+  }
+
+  rows + ["Total |  | {clocks(work_amounts(work))}"]
+}
+
+fn owed(expected: Expected) -> Int { expected.figures.fees + expected.figures.extra }
+
+fn text_of(saved: [File], name: Str) -> Text {
+  (saved.first_where(file => file.name == name) else panic("it's missing")).text
+}
+
+fn check_statement(page: Str, id: Str, account: Account, month: Int, expected: Expected) {
+  (name, length) = calendar[month]
+  remaining = clock_text(expected.figures.carried)
+  available = clock_text(expected.sources.values().sum(source => source.available))
+  expect visible(page).contains(
+    "Statement of hours {name} From A To Client {id} Hours remaining {remaining} after {length} {name} You had {available} hours available"
+  )
+  expect table_rows(page) == hours_table(account, expected) + work_table(expected.work)
+}
+
+// `posted` is the invoice's rows of the import file.
+fn check_invoice(page: Str, id: Str, month: Int, expected: Expected, posted: [List<Text>]) {
+  (name, length) = calendar[month]
+  number = "{model.month_names[month]}-{id}"
+  expect visible(page).contains(
+    "Invoice {name} From A To Client {id} Invoice number {number} Issued {length} {name} Due"
+  )
+
+  var rows: List<Text> = ["Charge | USD"]
+  for row in posted {
+    (title, reason) = row[4].cut_text(". ")
+    rows.push("{title} {reason else ""} | {row[6].with_commas()}")
+  }
+
+  expect table_rows(page) == rows + ["Total due | USD {money_text(owed(expected))}"]
+}
+
+fn check_files(world: World, batch: Batch, month: Int, clients: Map<Text, Expected>) {
+  saved = files(batch)
+  posted = csv.rows(text_of(saved, "import.csv"), ',')
+  record = json.decode<Record>(text_of(saved, "billed.json"))
+  expect record.clients.keys() == clients.keys()
+
+  var names: List<Text> = ["import.csv", "billed.json"], posted_count = 1
+  for id, expected in clients {
+    outcome = record.clients[id]
+    expect outcome.total.units == owed(expected)
+    expect outcome.logged == work_amounts(expected.work)[0]
+    expect outcome.remaining == expected.figures.carried
+
+    number = "{model.month_names[month]}-{id}"
+    names.push("{number}-statement.html")
+    check_statement(
+      text_of(saved, "{number}-statement.html"),
+      id,
+      world.accounts[id],
+      month,
+      expected,
+    )
+    if owed(expected) == 0 { continue }
+
+    names.push("{number}-invoice.html")
+    own_rows = posted.filter(row => row[1] == number)
+    posted_count += own_rows.size
+    check_invoice(text_of(saved, "{number}-invoice.html"), id, month, expected, own_rows)
+  }
+
+  expect saved.map(file => file.name) == names
+  expect posted.size == posted_count
+}
+
+fn check_summary(batch: Batch, clients: Map<Text, Expected>) {
+  var lines: List<Text> = ["Client Logged Covered Charged Carried USD"]
+  for id, expected in clients {
+    times = clocks(work_amounts(expected.work)).replace(" | ", " ")
+    amount = if owed(expected) == 0 { "no invoice" } else { money_text(owed(expected)) }
+    lines.push("{id} {times} {clock_text(expected.figures.carried)} {amount}")
+  }
+
+  lines.push("Total {money_text(clients.values().sum(expected => owed(expected)))}")
+  expect summary.of(batch, []).lines().map(line => single_spaced(line)) == lines
+}
+
+fn check_against_model(world: World) {
+  for month, clients in world.model() {
+    batch = bill_world(world, month)
+    check_files(world, batch, month, clients)
+    check_summary(batch, clients)
+  }
+}
+
+test "the pages, the record and the summary show what the model does" (drawn: DrawnAccounts) {
+  check_against_model(World.drawn(drawn))
+}
+
+// In January, hours are used, expire, go over the limit and remain. In February, some are charged.
+test "they do so when no two columns are alike, and after a client who owes nothing" {
+  deal = Deal { fee: 45_000, minutes: 80, rate: 9000, design_rate: 12_000, lifetime: 1, limit: 50 }
+  jobs: List<Job> = [
+    Job { day: 35, minutes: 7, is_design: false },
+    Job { day: 70, minutes: 90, is_design: false },
+    Job { day: 71, minutes: 65, is_design: true },
+  ]
+  busy = Account { start: 0, end: 100, deal, changes: [], pauses: [], jobs }
+  check_against_model(World([Account { ..busy, pauses: [(0, 121)], jobs: [] }, busy]))
+}
