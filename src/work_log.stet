@@ -42,7 +42,8 @@ pub fn read(text: Str, clients: [Client]) -> WorkLog {
 }
 
 fn WorkLog.add_rows(edit self, text: Str, clients: [Client], edit mistakes: List<Problem>) {
-  var rows = csv.named_reader(text, csv.guess_separator(text))
+  separator = csv.guess_separator(text)
+  var rows = csv.named_reader(text, separator)
   rows.rename_columns(name => unicode.lower(unicode.trim(name)))
   problems.refuse_if_any(missing_columns(rows.names, clients))
 
@@ -50,6 +51,13 @@ fn WorkLog.add_rows(edit self, text: Str, clients: [Client], edit mistakes: List
   var unknown = Set<Text>(), first_lines = Map<List<Text>, Size>()
   while rows.next() {
     if rows.row.all(value => value.is_blank()) { continue }
+    if rows.row.any(value => hides_a_row(value, separator, agreements)) {
+      mistakes.push(Problem {
+        line: rows.line,
+        message: "a cell seems to hold another row. Is there a stray quote?",
+      })
+    }
+
     id = unicode.lower(cell(rows, "client"))
     entry = read_entry(rows, edit mistakes)
     agreement = agreements.get(id) else {
@@ -73,6 +81,15 @@ fn WorkLog.add_rows(edit self, text: Str, clients: [Client], edit mistakes: List
 
     @by_client.get_or_insert(id, []).push(valid)
   }
+}
+
+// Two stray quotes are valid CSV. They make one cell of the rows between them, whose work would go
+// unbilled.
+fn hides_a_row(value: Str, separator: csv.Separator, agreements: Map<Text, Agreement>) -> Bool {
+  if not value.has('\n') { return false }
+  cells = value.lines().flat_map(line => line.split(separator).map(each => unicode.trim(each)))
+  cells.any(each => Date.parse(each) is not none)
+    and cells.any(each => agreements.has(unicode.lower(each)))
 }
 
 fn missing_columns(names: [Text], clients: [Client]) -> List<Problem> {

@@ -58,6 +58,25 @@ test "reports every row that can't be billed, and an unknown client once" {
   ]
 }
 
+test "two stray quotes, such as ditto marks, can't hide the rows between them" {
+  text = each(
+    "date,client,hours,description\n2027-01-06,acme,1,\"\n2027-01-07,acme,2,\"\n",
+    "date;description;client;hours\r\n2027-01-06;\"Big;ACME;1\r\n2027-01-07;Banner, 12\";acme;2\r\n",
+  )
+  expect mistakes_in(text) == ["f:2: a cell seems to hold another row. Is there a stray quote?"]
+}
+
+test "a description may have several lines, and mention a date or a client" {
+  description = each("Call\n2027-01-05, agreed", "For\nacme, again", "2027-01-05,acme,1")
+  expect entries("date,client,hours,description\n2027-01-06,acme,1,\"{description}\"\n")
+    == [Entry { ..work("2027-01-06", 60), description }]
+}
+
+test "a column can't be given twice" {
+  expect mistakes_in("date,client,hours,Hours\n2027-01-06,acme,1,2\n")
+    == ["f:1: two columns have the same name"]
+}
+
 test "a damaged log is refused, or keeps all its rows" (position: u16, new_byte: Ascii) {
   var bytes = copy "date,client,hours\n2027-01-06,acme,1:30\n2027-01-07,acme,2.5\n".bytes
   bytes[Int(position) % bytes.size] = new_byte
