@@ -48,6 +48,8 @@ SPEC.md doesn't settle these. Each has the answer that the program uses today.
 - A fee or a rate is at most a billion, and a length of time at most a million hours.
 - A cell of the log may have several lines. It's refused if, split at its line ends and separators,
   it holds both a date and a client's id, since that's how two stray quotes hide a row.
+- A line of either file ends with LF or CR LF. A CR in the middle of one is refused, unless it's in
+  a quoted cell of the log.
 - A mistake anywhere in either file stops all billing, even if it's in another month's rows.
 - The summary warns of identical rows, work on a paused day, charged work of a kind that's missing
   from a client's rates, and entries after the month. None of them stops the billing.

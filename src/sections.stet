@@ -18,6 +18,12 @@ pub fn parse(text: Str, edit mistakes: List<Problem>) -> List<Section> {
   for index, raw in text.trim_prefix("\u{feff}").lines() {
     line = index + 1
     content = unicode.trim(raw)
+
+    // An editor shows it as a new line, but what follows would be lost in a comment or a value.
+    if content.has('\r') {
+      mistakes.push(Problem { line, message: "a CR isn't followed by an LF" })
+    }
+
     if content.is_empty() or content.starts_with("#") { continue }
 
     if content.strip_prefix("[")?.strip_suffix("]") is some(heading) {

@@ -19,6 +19,12 @@ test "reports each line that isn't a heading or a field of one" {
   ]
 }
 
+test "a lone CR, which an editor shows as a new line, can't hide what follows it" {
+  var mistakes = List<Problem>()
+  _ = parse("[a]\n{each("# Left early", "address: 1 Quay")}\rend: 2027-01-10\n", edit mistakes)
+  expect describe(mistakes) == ["f:2: a CR isn't followed by an LF"]
+}
+
 test "reports keys that are repeated, unreadable, missing or unknown" {
   var mistakes = List<Problem>()
   var sections = parse("[s]\na: 1\na: 2\nb: x\nd: 4\n", edit mistakes)
