@@ -62,12 +62,15 @@ table Mistake    | rest: Str                                    | message: Str {
   early_end      | "end: 2026-12-31"                            | "f:1: the agreement ends on 2026-12-31, before it starts"
   early_pause    | "pause: 2026-01-05 to 2026-01-09"            | "f:1: the pause from 2026-01-05 is over before"
   reversed_pause | "pause: 2027-01-09 to 2027-01-05"            | "f:6: pause should be"
+  open_pause     | "pause: 2027-01-09"                          | "f:6: pause should be"
   no_such_day    | "end: 2027-02-29"                            | "f:6: end should be a date"
   limit_alone    | "carryover limit: 5"                         | `f:1: this section needs a line for "carryover months"`
   later_limit    | "[2027-02-01]\ncarryover limit: 5"           | "f:6: this section needs a line for"
   misspelled     | "carry over months: 2"                       | `f:6: "carry over months" doesn't belong`
   early_change   | "[2027-01-01]\nfee: 1"                       | "f:6: a change has to come after the start"
   same_day       | "[2027-02-01]\nfee: 1\n[2027-02-01]\nfee: 2" | "f:8: this client has another change"
+  changed_end    | "[2027-02-01]\nend: 2027-03-01"              | `f:7: "end" doesn't belong`
+  changed_amount | "[2027-02-01]\noverage for design: 1,50"     | "f:7: overage for design should be"
   empty_change   | "[2027-02-01]"                               | "f:6: this change is empty"
 }
 

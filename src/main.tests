@@ -66,6 +66,15 @@ test "a due date has to be on the calendar" with scenarios {
   })
 }
 
+test "charges that are too large to add up are refused" with scenarios {
+  with_example(() => {
+    write_file("terms", agreements.replace("overage: 165", "overage: 1,000,000,000"))
+    write_file("work", "{work}" + "2027-01-13,cove,1000000,,\n".repeat(100))
+    expect bill("2027-01") == refusal(["the charges are too large to add up"])
+    expect read_file("out/2027-01/import.csv") is none
+  })
+}
+
 test "a missing or unreadable file, or a wrong month, exits with 2" with scenarios {
   with_example(() => {
     expect run_command("2027-01 --agreements x --log work --out out")

@@ -50,6 +50,11 @@ test "the agency has to be there, and a client needs a name" {
     == [`f:5: name should be some text, not ""`]
 }
 
+test "a mistake in an optional line of the agency's is refused too" {
+  line = each("payment days: soon", "payment day: 14", "fee account:")
+  expect mistakes_in("{agency}{line}\n{acme}").size == 1
+}
+
 test "a damaged file is refused, or still has its client" (position: u16, new_byte: Ascii) {
   var bytes = copy "{agency}{acme}[change acme 2027-02-01]\nfee: 4000\n".bytes
   bytes[Int(position) % bytes.size] = new_byte

@@ -1,5 +1,5 @@
 import ./agreement { Rate }
-import ./samples { acme, date, starting, work }
+import ./samples { acme, change, date, starting, terms, work }
 
 fn client() -> Client {
   acme(Agreement { ..starting("2027-01-05"), end: date("2027-02-10") })
@@ -36,6 +36,23 @@ test "needs a kind column once a rate depends on it" {
   with_rate.agreement.terms.rates_by_kind.push(Rate { kind: "design", hourly: 175 })
   expect mistakes_in("date,client,hours,type\n", with_rate)
     == [`f: the first row needs a column named "kind"`]
+}
+
+test "needs it even if just one client gets such a rate, and only in a change" {
+  var changed = Client { ..client(), id: "birch" }, with_rate = terms(3000, 1200)
+  with_rate.rates_by_kind.push(Rate { kind: "design", hourly: 175 })
+  changed.agreement.changes = [change("2027-02-01", with_rate)]
+  expect read("date,client,hours\n", [client(), changed]) fails problems.Invalid { .. }
+}
+
+test "a row with an empty date, client or hours is refused, and not skipped" {
+  row = each(",acme,1", "2027-01-06,,1", "2027-01-06,acme,")
+  expect mistakes_in("date,client,hours\n{row}\n").size == 1
+}
+
+test "identical rows are all counted" {
+  expect entries("date,client,hours\n" + "2027-01-06,acme,1\n".repeat(3))
+    == List.filled(3, work("2027-01-06", 60))
 }
 
 test "reports every row that can't be billed, and an unknown client once" {
