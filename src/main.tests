@@ -1,6 +1,7 @@
 // These tests run the real main on a simulated machine, with the files in example/.
 import server/scenarios {
-  CommandResult, check_all_or_nothing, check_concurrent, read_file, run_command, write_file,
+  CommandResult, check_all_or_nothing, check_concurrent, read_file, remove_file, run_command,
+  write_file,
 }
 
 const agreements: Str = embed "../example/agreements.txt"
@@ -139,6 +140,35 @@ test "replacing a month never deletes an input, or any other file of the user's"
   })
 }
 
+test "a file is the user's even if its name is close to a page's" with scenarios {
+  name = each("2027-01-acme-invoice.pdf", "2026-12-acme-invoice.html")
+  with_example(() => {
+    _ = bill("2027-01")
+    write_file("out/2027-01/{name}", "mine")
+    expect bill("2027-01 --replace").exit_code == 2
+    expect read_file("out/2027-01/{name}") == "mine"
+  })
+}
+
+test "what a file browser leaves behind doesn't stop a month from being replaced" with scenarios {
+  with_example(() => {
+    _ = bill("2027-01")
+    for name in [".DS_Store", "Thumbs.db"] { write_file("out/2027-01/{name}", "") }
+    expect bill("2027-01 --replace") == CommandResult { stdout: january_summary }
+  })
+}
+
+test "every one of the month's files reaches its folder unaltered" with scenarios {
+  agreed = roster.read(agreements)
+  log = work_log.read(work, agreed.clients)
+  expected = output.files(billing.bill_month(agreed, log, YearMonth { year: 2027, month: 1 }))
+  expect expected.size == 8
+  with_example(() => {
+    _ = bill("2027-01")
+    for file in expected { expect read_file("out/2027-01/{file.name}") == file.text }
+  })
+}
+
 test "whatever fails, a new month's folder is whole or missing" with scenarios {
   with_example(() => check_all_or_nothing("2026-10 {files}"))
 }
@@ -210,6 +240,23 @@ test "warns of repeated rows, paused work, unknown kinds and work that's left" w
   })
 }
 
+test "doesn't warn of work on the last day, or of a kind that changes no price" with scenarios {
+  with_example(() => {
+    rows = "2027-01-31,birch,1,,\n2027-01-02,acme,1,meeting,\n2027-01-19,cove,1,meeting,\n"
+    write_file("work", "{work}{rows}")
+    result = bill("2027-01")
+    expect result.exit_code == 0 and warnings_in(result).is_empty()
+  })
+}
+
+test "the log's text can't send commands to the terminal" with scenarios {
+  with_example(() => {
+    write_file("work", "{work}2027-01-29,acme,1,\u{1b}[2J,\n")
+    result = bill("2027-01")
+    expect warnings_in(result).size == 1 and not result.stdout.contains("\u{1b}")
+  })
+}
+
 test "warns when late work changes a month that was billed, until it's billed again"
     with scenarios {
   with_example(() => {
@@ -243,5 +290,51 @@ test "warns of a client who was left out of a month, and of a damaged record" wi
     write_file("out/2026-11/billed.json", "[")
     expect warnings_in(bill("2027-02"))
       == ["2026-11 couldn't be checked for late changes: its billed.json is damaged"]
+  })
+}
+
+fn subjects(result: CommandResult) -> List<Text> {
+  warnings_in(result).map(warning => "{warning.cut_text(" was billed").0}")
+}
+
+table Edit     | before: Str      | after: Str          | client: Str {
+  only_total   | "fee: 620"       | "fee: 630"          | "cove"
+  only_carried | "limit: 9"       | "limit: 8"          | "birch"
+  only_logged  | "12-10,birch,1," | "12-10,birch,1:01," | "birch"
+}
+
+test "a change to just a month's total, hours carried or hours logged is noticed" with scenarios {
+  made = each(Edit.all)
+  with_example(() => {
+    _ = bill("2026-12")
+    write_file("terms", agreements.replace(made.before, made.after))
+    write_file("work", work.replace(made.before, made.after))
+    expect subjects(bill("2027-01")) == ["{made.client}'s 2026-12"]
+  })
+}
+
+test "warns of a client who was billed for a month before their new start" with scenarios {
+  with_example(() => {
+    _ = bill("2026-12")
+    write_file("terms", agreements.replace("start: 2026-12-01", "start: 2027-01-01"))
+    write_file("work", work.replace("2026-12-08,cove", "2027-01-08,cove"))
+    expect subjects(bill("2027-01")) == ["cove's 2026-12"]
+  })
+}
+
+test "every client and month is checked, whatever else is in the folder" with scenarios {
+  with_example(() => {
+    for month in ["2026-10", "2026-11", "2026-12", "2027-01"] { _ = bill(month) }
+    write_file("out/2026 notes.txt", "")
+    remove_file("out/2026-10/billed.json")
+    write_file("terms", agreements.replace("fee: 1,200", "fee: 1,300").replace("620", "630"))
+    expect subjects(bill("2026-11 --replace")) == [
+      "birch's 2026-12",
+      "birch's 2027-01",
+      "cove's 2026-12",
+      "cove's 2027-01",
+      "Left for later months: 13 entries, up to 2027-01-28.",
+      "2026-10 couldn't be checked for late changes: out/2026-10/billed.json: no such file or folder",
+    ]
   })
 }
