@@ -5,7 +5,9 @@ import ./model {
   Account, Deal, DoneJob, DrawnAccounts, Expected, Job, World, cents_text, clock_text, date_text,
 }
 import ./samples { bill_world }
+import ./roster
 import ./summary
+import ./work_log
 
 // The world's months, and the two after them in which its hours may expire.
 const calendar: [(Str, Int); 6] = [
@@ -194,4 +196,92 @@ test "they do so when no two columns are alike, and after a client who owes noth
   ]
   busy = Account { start: 0, end: 100, deal, changes: [], pauses: [], jobs }
   check_against_model(World([Account { ..busy, pauses: [(0, 121)], jobs: [] }, busy]))
+}
+
+// Nothing here has its default or the example's value.
+const bakery = """
+  [agency]
+  name: Atelier
+  address: 3 Quai Vert
+  currency: EUR
+  payment days: 14
+  payment note: Pay by transfer.
+  fee account: 706
+  [client bakery]
+  name: Le Four
+  address: 9 Rue Haute
+  address: Lyon
+  start: 2027-04-01
+  pause: 2027-04-01 to 2027-04-10
+  fee: 1,800
+  hours: 9
+  overage: 80
+  carryover months: 1
+  """
+
+fn bakery_april() -> Batch {
+  agreed = roster.read(bakery)
+  log = work_log.read("date,client,hours,description\n2027-04-12,bakery,6:30,Menu", agreed.clients)
+  billing.bill_month(agreed, log, YearMonth { year: 2027, month: 4 })
+}
+
+fn check_wording(page: Str, title: Str, body: Str) {
+  (head, some(rest)) = page.cut_text("<header>") else panic("it has no header")
+  expect head.contains("<title>{title}</title>")
+  expect visible(rest) == single_spaced(body)
+}
+
+test "an invoice, word for word" {
+  body = """
+    Invoice April 2027
+    From Atelier 3 Quai Vert
+    To Le Four 9 Rue Haute Lyon
+    Invoice number 2027-04-bakery Issued 30 April 2027 Due 14 May 2027
+    Charge EUR
+    Retainer, 11 to 30 April 2027
+    20 of 30 days at 1,800.00 a month, which include 6:00 of the monthly 9:00 hours. 1,200.00
+    Extra hours, 12 April 2027
+    0:30 hours (30 minutes) beyond the included hours, at 80.00 an hour. 40.00
+    Total due EUR 1,240.00
+    About this month
+    1 to 10 April 2027: paused, with no fee and no included hours.
+    You had 6:00 hours available. We logged 6:30, so 0:30 are charged as extra, starting on
+    12 April 2027. Your statement of hours lists the work.
+    Pay by transfer.
+    """
+  page = text_of(files(bakery_april()), "2027-04-bakery-invoice.html")
+  check_wording(page, "Invoice: Le Four, April 2027", body)
+}
+
+test "a statement, word for word" {
+  body = """
+    Statement of hours April 2027
+    From Atelier 3 Quai Vert
+    To Le Four 9 Rue Haute Lyon
+    Hours remaining 0:00 after 30 April 2027
+    You had 6:00 hours available. We logged 6:30, so 0:30 are charged as extra, starting on
+    12 April 2027.
+    1 to 10 April 2027: paused, with no fee and no included hours.
+    Included hours
+    From Available Used Expired Over the limit Remaining Use by
+    April 2027 6:00 6:00 0:00 0:00 0:00
+    Total 6:00 6:00 0:00 0:00 0:00
+    The oldest hours are used first. This month's unused hours last for 1 more month.
+    Work
+    Date Description Logged Covered Charged
+    2027-04-12 Menu 6:00 from April 2027, 0:30 charged at 80.00 an hour 6:30 6:00 0:30
+    Total 6:30 6:00 0:30
+    """
+  page = text_of(files(bakery_april()), "2027-04-bakery-statement.html")
+  check_wording(page, "Statement of hours: Le Four, April 2027", body)
+}
+
+test "the books and the summary have the agency's own currency, due date and accounts" {
+  batch = bakery_april()
+  rows = csv.rows(text_of(files(batch), "import.csv"), ',')
+  expect rows[1..].map(row => (row[..4] + row[5..]).join("|")) == [
+    "Le Four|2027-04-bakery|2027-04-30|2027-05-14|1|1200.00|706|EUR",
+    "Le Four|2027-04-bakery|2027-04-30|2027-05-14|1|40.00||EUR",
+  ]
+  expect summary.of(batch, []).lines()[0].ends_with(" EUR")
 }
