@@ -15,6 +15,8 @@ pub data Repeat { date: Date, line: Size, first_line: Size }
 pub type WorkLog { by_client: Map<Text, List<Entry>>, pub readonly repeats: List<Repeat> = [] }
 
 pub fn WorkLog.entries_of(self, client: Client) -> [Entry] {
+  claim @by_client.get(client.id) is some(own) and result == own
+
   @by_client.get(client.id) else panic("the log was read for these clients")
 }
 
