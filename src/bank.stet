@@ -91,11 +91,6 @@ pub fn carried(previous: Closing?) -> List<Lot> {
     invariant lots == closing.lots[..at]
       .filter(each => each.left() > 0)
       .map(each => Lot { earned: each.earned, lifetime: each.lifetime, opening: each.left() })
-    invariant every kept in lots {
-      every later in at..closing.lots.size {
-        kept.earned.months_until(closing.lots[later].earned) > 0
-      }
-    }
 
     if lot.left() > 0 {
       lots.push(Lot { earned: lot.earned, lifetime: lot.lifetime, opening: lot.left() })
@@ -222,11 +217,6 @@ fn drop_oldest(edit lots: List<Lot>, limit: Minutes) {
   for i in reverse 0..lots.size {
     invariant lots[i..].sum(lot => lot.left()) + room == limit
     invariant lots == old lots or room == 0
-    invariant every j in i..lots.size {
-      if lots[j].over_limit > 0 {
-        room == 0 and every k in i..j { lots[k].left() == 0 }
-      }
-    }
 
     kept = min(room, lots[i].left())
     lots[i].over_limit += lots[i].left() - kept

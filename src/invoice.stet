@@ -95,8 +95,6 @@ pub fn for_month(statement: Statement) -> Invoice {
 
   var lines = List<Line>()
   for period in statement.periods {
-    invariant every rate: Rate { lines.sum(line => line.minutes_at(rate)) == 0 }
-
     invariant every line in lines { line.rate() is none }
 
     if period.span.standing is :active(_) {

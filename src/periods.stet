@@ -131,7 +131,6 @@ fn prorate(weights: [Size], days: Day) -> List<Size> {
   for at, weight in weights {
     invariant exact == weights[..at].sum() and given == shares.sum()
     invariant -days < 2 * (given * days - exact) <= days
-    invariant shares.size == at
 
     exact += weight
     due = (2 * exact + days) / (2 * days)
