@@ -57,20 +57,43 @@ A UTF-8 CSV file, such as [example/work.csv](example/work.csv), with the columns
 rate depends on it. Other columns are ignored. [NOTES.md](NOTES.md) has the finer rules.
 
 ## What's proved
-- Each entry is on its own month's statement once, and its covered and charged minutes add up to
-  its length. Only the time beyond the month's available hours is charged.
-- The oldest hours are used first, and expired hours never are. A month's hours are its own and
-  what the month before left, which is never over the carryover limit.
-- Each day of a month is in exactly one period, with that day's fee and hours. A period's share of
-  them is less than a cent and a minute from exact, and is nothing if it's paused or outside the
-  agreement.
-- An invoice has each charged minute once, priced at its rate to the nearest cent. Its lines add up
-  to its total.
-- No month is saved if either input was refused.
+The proofs start from the agreements and entries as they were read, and hold for any run that gets
+as far as a bill. They don't say that good input is accepted.
+
+- **Clients.** Each client whose agreement covers some of the month has just one bill, and nobody
+  else has any. It's made from their own agreement and the entries under their id, which no other
+  client has.
+- **Work.** Each entry in a month of its agreement is on that month's statement once, in date order.
+  Its covered and charged minutes add up to its length, and it has its day's rate for its kind.
+- **Using hours.** Work uses a month's hours only when all older ones are gone, and is charged only
+  when none are left. It never uses hours that have expired. The months that it's said to draw on
+  are the ones whose hours went down, by those amounts.
+- **Carrying hours.** A month has its own hours and just what the month before left. Unused hours
+  expire when their terms say, or when the agreement ends. No more than the limit is carried over,
+  and only the excess is dropped, oldest first.
+- **Fees.** Each day of a month is in exactly one period, with that day's fee and hours. A period's
+  share of them is less than a cent and a minute from exact, and is nothing if it's paused or
+  outside the agreement. The month's fee and hours are each rounded once.
+- **Invoices.** An invoice's fee lines add up to the month's fee. It has each charged minute once,
+  on one line for each rate, priced to the nearest cent. Its lines add up to its total.
+- **The books.** The CSV writer is given one row for each line of each invoice that's owed, with its
+  client, number and amount, and no other rows. How it writes them is only tested.
+- **Saving.** No month is saved if either input was refused. What's passed on to be saved has a
+  statement for each of that month's bills, and an invoice for each that's owed. What those pages
+  say is only tested.
 
 ## What's only tested
-Reading the two files, matching a kind of work to its rate, choosing which terms set a month's
-carryover, and the order in which work uses hours. Joining the proved steps, which is compared with
-a minute-by-minute model from the inputs' text to the amounts in import.csv. The wording, the pages
-and the warnings. That a month's folder is whole or unchanged after a crash, a power cut or two runs
-at once. A script bills 200 clients from a log of 480,000 rows, which takes about a second.
+- **Whole runs,** for up to four clients, are compared with a minute-by-minute model, from the
+  inputs' text to the figures on the pages, in import.csv and billed.json, and in the summary.
+- **Reading the two files:** finding their mistakes, refusing work that's outside its agreement, and
+  filing each row under its client.
+- The order of work within a day, the due date, the wording, and the warnings, including the one for
+  a month that has changed since it was billed.
+- That a month's folder gets all its files, and is whole or unchanged after a crash, a power cut or
+  two runs at once. That `--replace` refuses a folder that holds a file of yours. It goes by name,
+  so one that's named like that month's pages is deleted.
+- A script bills 200 clients from a log of 480,000 rows, which takes about a second.
+
+## What's checked as it runs
+Arithmetic that would overflow, or a value outside its range, stops the run and never gives a wrong
+amount. It isn't proved that a run can't stop that way.
