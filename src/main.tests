@@ -150,6 +150,26 @@ test "a file is the user's even if its name is close to a page's" with scenarios
   })
 }
 
+test "replacing a month keeps a signed copy of an invoice" with scenarios {
+  with_example(() => {
+    _ = bill("2027-01")
+    write_file("out/2027-01/2027-01-acme-signed-invoice.html", "signed")
+    expect bill("2027-01 --replace") == CommandResult {
+      exit_code: 2,
+      stderr: "retainer: replacing out/2027-01 would delete 2027-01-acme-signed-invoice.html. Move that out first\n",
+    }
+  })
+}
+
+test "a log named import.csv, in a folder that the user made, isn't overwritten" with scenarios {
+  with_example(() => {
+    log = "out/2027-01/import.csv"
+    write_file(log, work)
+    expect run_command("2027-01 --agreements terms --log {log} --out out --replace").exit_code == 2
+    expect read_file(log) == work
+  })
+}
+
 test "what a file browser leaves behind doesn't stop a month from being replaced" with scenarios {
   with_example(() => {
     _ = bill("2027-01")
