@@ -170,6 +170,31 @@ test "a log named import.csv, in a folder that the user made, isn't overwritten"
   })
 }
 
+// Whose page a file may look like, if birch is paused and owes nothing, and cove hasn't started.
+const lookalikes: [Str; 5] = ["acme", "birch", "cove", "acme-signed", ""]
+
+test "whatever it's called, what no run wrote outlives a --replace" with scenarios {
+  pages =
+    lookalikes.flat_map(id => ["invoice", "statement"].map(page => "2026-11-{id}-{page}.html"))
+  name = each(pages + ["import.csv", "billed.json"])
+  (was_billed, is_folder) = (each(true, false), each(true, false))
+  with_example(() => {
+    write_file("terms", agreements.replace("2026-12-21 to", "2026-11-01 to"))
+    if was_billed { expect bill("2026-11").exit_code == 0 }
+
+    var path = "out/2026-11/{name}"
+    if read_file(path) is not none {
+      if not is_folder { return }
+      remove_file(path)
+    }
+
+    if is_folder { path += "/notes" }
+    write_file(path, "mine")
+    expect bill("2026-11 --replace").exit_code == 2
+    expect read_file(path) == "mine"
+  })
+}
+
 test "what a file browser leaves behind doesn't stop a month from being replaced" with scenarios {
   with_example(() => {
     _ = bill("2027-01")
