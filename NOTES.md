@@ -56,4 +56,5 @@ SPEC.md doesn't settle these. Each has the answer that the program uses today.
 - An invoice's number is its month and the client's id. A client who owes nothing gets only a
   statement, and a month that no agreement covers is refused.
 - A month that already has a folder is refused without `--replace`. Even with it, a folder that
-  holds any other file, such as a printed invoice, is refused.
+  holds anything that its billed.json doesn't account for, such as a printed invoice, is refused.
+  So a folder whose billed.json is missing or damaged has to be moved away by hand.

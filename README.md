@@ -90,8 +90,8 @@ as far as a bill. They don't say that good input is accepted.
 - The order of work within a day, the due date, the wording, and the warnings, including the one for
   a month that has changed since it was billed.
 - That a month's folder gets all its files, and is whole or unchanged after a crash, a power cut or
-  two runs at once. That `--replace` refuses a folder that holds a file of yours. It goes by name,
-  so one that's named like that month's pages is deleted.
+  two runs at once. That `--replace` refuses a folder that holds a file of yours. It doesn't notice
+  edits to a file that a run wrote, and replaces that too.
 - A script bills 200 clients from a log of 480,000 rows, which takes about a second.
 
 ## What's checked as it runs

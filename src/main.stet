@@ -22,6 +22,7 @@ claim never uses files except [
   io.read,
   io.read_text,
   io.exists,
+  io.list,
   io.list_names,
   io.make_folders,
   io.lock,
@@ -75,8 +76,16 @@ fn check_destination(options: Options, folder: Path) {
     fail Failure.cannot_start("{folder} already exists. To bill that month again, add --replace")
   }
 
-  if output.find_foreign(folder, options.month) is some(name) {
-    fail Failure.cannot_start("replacing {folder} would delete {name}. Move that out first")
+  // Without a record, all of the folder's files count as the user's.
+  record = some(output.read_record(folder)) catch _ { none }
+  if output.find_foreign(folder, options.month, record) is some(name) {
+    advice = if record is none {
+      "The folder has no readable record of a run, so move all of it away first"
+    } else {
+      "Move that out first"
+    }
+
+    fail Failure.cannot_start("replacing {folder} would delete {name}. {advice}")
   }
 }
 

@@ -115,14 +115,16 @@ test "the import file has each invoice's lines" with scenarios {
 
 test "a month that has been billed is replaced only on request, and then wholly" with scenarios {
   with_example(() => {
+    gone = "[client gone]\nname: Gone\nstart: 2027-01-01\nfee: 1\nhours: 1\noverage: 1\n"
+    write_file("terms", "{agreements}{gone}")
     _ = bill("2027-01")
-    write_file("out/2027-01/2027-01-gone-invoice.html", "")
+    write_file("terms", agreements)
     expect bill("2027-01") == CommandResult {
       exit_code: 2,
       stderr: "retainer: out/2027-01 already exists. To bill that month again, add --replace\n",
     }
 
-    expect read_file("out/2027-01/2027-01-gone-invoice.html") == ""
+    expect read_file("out/2027-01/2027-01-gone-invoice.html") is not none
     expect bill("2027-01 --replace") == CommandResult { stdout: january_summary }
     expect read_file("out/2027-01/2027-01-gone-invoice.html") is none
   })
@@ -192,6 +194,17 @@ test "whatever it's called, what no run wrote outlives a --replace" with scenari
     write_file(path, "mine")
     expect bill("2026-11 --replace").exit_code == 2
     expect read_file(path) == "mine"
+  })
+}
+
+test "a month whose record is damaged has to be moved away" with scenarios {
+  with_example(() => {
+    _ = bill("2027-01")
+    write_file("out/2027-01/billed.json", "[")
+    expect bill("2027-01 --replace") == CommandResult {
+      exit_code: 2,
+      stderr: "retainer: replacing out/2027-01 would delete 2027-01-acme-invoice.html. The folder has no readable record of a run, so move all of it away first\n",
+    }
   })
 }
 

@@ -37,25 +37,40 @@ pub fn files(batch: Batch) -> List<File> {
   all
 }
 
+fn page_name(month: YearMonth, id: Str, ending: Str) -> Text { "{month}-{id}{ending}" }
+
 fn statement_file(batch: Batch, bill: Bill) -> File {
   File {
-    name: "{bill.number()}{statement_ending}",
+    name: page_name(batch.month, bill.client.id, statement_ending),
     text: statement_page.render(batch, bill).text(),
   }
 }
 
 fn invoice_file(batch: Batch, bill: Bill) -> File {
-  File { name: "{bill.number()}{invoice_ending}", text: invoice_page.render(batch, bill).text() }
+  File {
+    name: page_name(batch.month, bill.client.id, invoice_ending),
+    text: invoice_page.render(batch, bill).text(),
+  }
 }
 
-// Finds something in a month's folder that this program didn't write, such as a printed invoice.
-// The files that a Mac or Windows leaves in a folder that it has shown don't count.
-pub fn find_foreign(folder: Path, month: YearMonth) -> Text? {
-  io.list_names(folder).first_where(name => {
-    is_page = name.starts_with("{month}-")
-      and (name.ends_with(invoice_ending) or name.ends_with(statement_ending))
-    not is_page and not [import_name, record_name, ".DS_Store", "Thumbs.db"].has(name)
-  })
+// The files of the run that saved this record.
+fn names_saved_with(record: Record, month: YearMonth) -> List<Text> {
+  var names: List<Text> = [import_name, record_name]
+  for id, outcome in record.clients {
+    names.push(page_name(month, id, statement_ending))
+    if outcome.total > 0 { names.push(page_name(month, id, invoice_ending)) }
+  }
+
+  names
+}
+
+// Finds something in a month's folder that its record doesn't account for, such as a printed
+// invoice. The files that a Mac or Windows leaves in a folder that it has shown don't count.
+pub fn find_foreign(folder: Path, month: YearMonth, record: Record?) -> Text? {
+  var disposable: Set<Text> = Set.of([".DS_Store", "Thumbs.db"])
+  if record is some(saved) { disposable.extend(names_saved_with(saved, month)) }
+  io.list(folder)
+    .first_where(entry => entry.stat.kind != :file or not disposable.has(entry.name))?.name
 }
 
 // The folder appears whole or not at all, so invoices from two runs are never mixed.
@@ -72,6 +87,10 @@ pub fn save(folder: Path, contents: [File], replace: Bool) {
   })
 }
 
+pub fn read_record(folder: Path) -> Record {
+  json.decode<Record>(io.read("{folder}/{record_name}"))
+}
+
 // Reads what was billed in each month but `current`, and warns of a record that can't be read.
 pub fn read_records(
   out: Path,
@@ -82,7 +101,7 @@ pub fn read_records(
   for name in io.list_names(out) {
     month = YearMonth.parse(name) else continue
     if month == current { continue }
-    records[month] = json.decode<Record>(io.read("{out}/{name}/{record_name}")) catch e {
+    records[month] = read_record("{out}/{name}") catch e {
       reason = match e {
         io.Error(failure) => failure.unquoted()
         json.Error(_) => "its {record_name} is damaged"

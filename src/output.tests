@@ -159,6 +159,7 @@ fn check_files(world: World, batch: Batch, month: Int, clients: Map<Text, Expect
   }
 
   expect saved.map(file => file.name) == names
+  expect names_saved_with(record, batch.month) == names
   expect posted.size == posted_count
 }
 
