@@ -331,6 +331,18 @@ test "warns when late work changes a month that was billed, until it's billed ag
   })
 }
 
+test "billing a month again for one client says who else's bill has changed" with scenarios {
+  with_example(() => {
+    _ = bill("2026-12")
+    write_file("work", "{work}2026-12-30,cove,2,,The correction\n2026-12-30,acme,20,,Unnoticed\n")
+    expect warnings_in(bill("2026-12 --replace")) == [
+      "acme's 2026-12 was billed as 3,000.00 (17:00 logged, 7:00 carried), but is now 4,950.00 (37:00 logged, 0:00 carried). Send them the correction, and update the books.",
+      "cove's 2026-12 was billed as 620.00 (4:00 logged, 0:00 carried), but is now 950.00 (6:00 logged, 0:00 carried). Send them the correction, and update the books.",
+      "Left for later months: 9 entries, up to 2027-01-28.",
+    ]
+  })
+}
+
 test "correcting a month warns of the later ones that it changes" with scenarios {
   with_example(() => {
     _ = bill("2027-01")
