@@ -3,6 +3,7 @@ import server/scenarios {
   CommandResult, check_all_or_nothing, check_concurrent, read_file, remove_file, run_command,
   write_file,
 }
+import ./model { Account, DrawnAccounts, World }
 
 const agreements: Str = embed "../example/agreements.txt"
 const work: Str = embed "../example/work.csv"
@@ -406,5 +407,42 @@ test "every client and month is checked, whatever else is in the folder" with sc
       "Left for later months: 13 entries, up to 2027-01-28.",
       "2026-10 couldn't be checked for late changes: out/2026-10/billed.json: no such file or folder",
     ]
+  })
+}
+
+// What the model says that a client is told: the total, and the minutes logged and carried.
+fn told(world: World, month: Int, id: Str) -> (Int, Int, Int) {
+  expected = copy world.model()[month].get(id) else return (0, 0, 0)
+  figures = expected.figures
+  (figures.fees + figures.extra, expected.work.sum(done => done.job.minutes), figures.carried)
+}
+
+fn bill_from(world: World, arguments: Str) -> CommandResult {
+  write_file("terms", world.agreements_text())
+  write_file("work", world.log_text())
+  bill(arguments)
+}
+
+// One client stays as they are. The others are added, removed, or changed in any way.
+test "the next run names just the clients whose bill has changed, whichever month it's for" (
+  kept: Account,
+  first: DrawnAccounts,
+  second: DrawnAccounts,
+  is_same_month: Bool,
+) with scenarios {
+  before = World.drawn([(kept, true)] + first.first_items(3))
+  after = World.drawn([(kept, true)] + second.first_items(3))
+  var ids = Set.of(after.accounts.keys())
+
+  // A client who has left the agreements matters only once their pages are about to be deleted.
+  if is_same_month { ids.extend(before.accounts.keys()) }
+  changed = ids.filter(id => told(before, 1, id) != told(after, 1, id))
+  with_example(() => {
+    expect bill_from(before, "2028-01").exit_code == 0
+    result = bill_from(after, if is_same_month { "2028-01 --replace" } else { "2028-02" })
+    expect subjects(result)
+        .filter_map(subject => subject.strip_suffix("'s 2028-01").map(id => "{id}"))
+        .sorted()
+      == changed.keys().sorted()
   })
 }
