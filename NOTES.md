@@ -53,6 +53,8 @@ SPEC.md doesn't settle these. Each has the answer that the program uses today.
 - A mistake anywhere in either file stops all billing, even if it's in another month's rows.
 - The summary warns of identical rows, work on a paused day, charged work of a kind that's missing
   from a client's rates, and entries after the month. None of them stops the billing.
+- A client's month counts as changed if its total, its hours logged or its hours carried differ from
+  billed.json. A client who's no longer in the agreements is reported only by a `--replace`.
 - An invoice's number is its month and the client's id. A client who owes nothing gets only a
   statement, and a month that no agreement covers is refused.
 - A month that already has a folder is refused without `--replace`. Even with it, a folder that

@@ -26,7 +26,8 @@ That prints:
 
 Use the same `--out` folder every month, and keep the whole history in the log. If late work or an
 edit changes a month that's in that folder, the summary says so. Bill that month again with
-`--replace`, and send the corrected invoice, since no later invoice makes up the difference.
+`--replace`, which lists the clients whose bills have changed. Send them the corrected invoices,
+since no later invoice makes up the difference.
 
 It exits with 1 for mistakes in the input, which it lists by line, with 2 if it can't start, and
 with 3 if it can't write.

@@ -50,13 +50,27 @@ pub fn differences(records: Map<YearMonth, Record>, clients: [Client], log: Work
 
       if now != then {
         found.push(
-          "{client.id}'s {month} was billed as {describe(then)}, but is now {describe(now)}. Undo that edit, or bill {month} again with --replace."
+          "{contrast(client.id, month, then, now)} Undo that edit, or bill {month} again with --replace."
         )
       }
     }
   }
 
   found
+}
+
+// Says whose bills differ from those that they replace, since no later run could tell.
+pub fn corrections(replaced: Record, batch: Batch) -> List<Text> {
+  latest = record(batch)
+  Set.of(replaced.clients.keys() + latest.clients.keys()).filter_map(id => {
+    (then, now) = (replaced.clients.get(id) else nothing, latest.clients.get(id) else nothing)
+    if now == then { return none }
+    some("{contrast(id, batch.month, then, now)} Send them the correction, and update the books.")
+  })
+}
+
+fn contrast(id: Str, month: YearMonth, then: Outcome, now: Outcome) -> Text {
+  "{id}'s {month} was billed as {describe(then)}, but is now {describe(now)}."
 }
 
 fn describe(of: Outcome) -> Text {

@@ -6,7 +6,7 @@ import io
 import system
 import time { YearMonth }
 import ./billing
-import ./history
+import ./history { Record }
 import ./money
 import ./output
 import ./problems { Invalid }
@@ -70,8 +70,9 @@ fn read_inputs(options: Options) -> (Roster, WorkLog) {
   (agreed, log)
 }
 
-fn check_destination(options: Options, folder: Path) {
-  if not io.exists(folder) { return }
+// Returns the record of the run that's about to be replaced, if there is one.
+fn check_destination(options: Options, folder: Path) -> Record? {
+  if not io.exists(folder) { return none }
   if not options.replace {
     fail Failure.cannot_start("{folder} already exists. To bill that month again, add --replace")
   }
@@ -87,6 +88,8 @@ fn check_destination(options: Options, folder: Path) {
 
     fail Failure.cannot_start("replacing {folder} would delete {name}. {advice}")
   }
+
+  record
 }
 
 fn run(options: Options) {
@@ -119,11 +122,12 @@ fn run(options: Options) {
   folder: Path = "{out}/{options.month}"
   io.make_folders(out)
   _lock = io.lock("{out}/")
-  check_destination(options, folder)
+  replaced = check_destination(options, folder)
 
   var to_check = warnings.about(batch, log)
   records = output.read_records(out, options.month, edit to_check)
   to_check = history.differences(records, agreed.clients, log) + to_check
+  if replaced is some(record) { to_check = history.corrections(record, batch) + to_check }
 
   output.save(folder, output.files(batch), options.replace) catch e {
     fail Failure.write_failed("couldn't save {folder}: {e}")

@@ -126,7 +126,12 @@ test "a month that has been billed is replaced only on request, and then wholly"
     }
 
     expect read_file("out/2027-01/2027-01-gone-invoice.html") is not none
-    expect bill("2027-01 --replace") == CommandResult { stdout: january_summary }
+    notice = """
+      Check before you send:
+      - gone's 2027-01 was billed as 1.00 (0:00 logged, 0:00 carried), but is now 0.00 (0:00 logged, 0:00 carried). Send them the correction, and update the books.
+      """
+    expect bill("2027-01 --replace")
+      == CommandResult { stdout: january_summary.replace("Saved in", "{notice}\n\nSaved in") }
     expect read_file("out/2027-01/2027-01-gone-invoice.html") is none
   })
 }
@@ -400,6 +405,7 @@ test "every client and month is checked, whatever else is in the folder" with sc
     remove_file("out/2026-10/billed.json")
     write_file("terms", agreements.replace("fee: 1,200", "fee: 1,300").replace("620", "630"))
     expect subjects(bill("2026-11 --replace")) == [
+      "birch's 2026-11",
       "birch's 2026-12",
       "birch's 2027-01",
       "cove's 2026-12",
