@@ -83,6 +83,17 @@ test "two stray quotes, such as ditto marks, can't hide the rows between them" {
   expect mistakes_in(text) == ["f:2: a cell seems to hold another row. Is there a stray quote?"]
 }
 
+test "a stray quote in the header can't hide the rows below it" {
+  text = "date,client,hours,\"description\n2027-01-06,acme,5,Banner 12\"\n2027-01-07,acme,1,\n"
+  expect mistakes_in(text) == ["f:1: a cell seems to hold another row. Is there a stray quote?"]
+}
+
+test "ditto marks can't hide a row whose date or client is mistyped or left out" {
+  start = each("2027-1-7,acme", "2027-01-07,Acme Corp", ",")
+  expect mistakes_in("date,client,hours,description\n2027-01-06,acme,1,\"\n{start},5,\"\n")
+    == ["f:2: a cell seems to hold another row. Is there a stray quote?"]
+}
+
 test "a description may have several lines, and mention a date or a client" {
   description = each("Call\n2027-01-05, agreed", "For\nacme, again", "2027-01-05,acme,1")
   expect entries("date,client,hours,description\n2027-01-06,acme,1,\"{description}\"\n")
