@@ -94,6 +94,43 @@ test "ditto marks can't hide a row whose date or client is mistyped or left out"
     == ["f:2: a cell seems to hold another row. Is there a stray quote?"]
 }
 
+// A row that still has something to show that it's work.
+table Row    | date: Str    | client: Str | hours: Str {
+  flawless   | "2027-01-06" | "acme"      | "1:30"
+  bad_date   | "6 Jan"      | "acme"      | "2"
+  bad_client | "2027-01-06" | "Acme Corp" | "2"
+  only_date  | "2027-01-06" | ""          | ""
+  only_id    | ""           | "ACME"      | "all day"
+  only_hours | ""           | ""          | "0.5"
+}
+
+type Notes = List<(Row, Note)> where it.size <= 4
+
+table Note | text: Str {
+  empty    | ""
+  plain    | "Logo"
+  ditto    | "\""
+  opens    | "\"Big banner"
+  closes   | "Banner 12\""
+}
+
+test "wherever quotes stray, a log is refused or has an entry for each row" (
+  heading: Note,
+  rows: Notes,
+) {
+  (column, separator, ending) = (each(0..=3), each(",", ";"), each("\n", "\r\n", "\r", "\u{2028}"))
+  var lines: List<List<Text>> = [["date", "client", "hours"]]
+  lines[0].insert(column, heading.text)
+  for (row, note) in rows {
+    var cells: List<Text> = [row.date, row.client, row.hours]
+    cells.insert(column, note.text)
+    lines.push(cells)
+  }
+
+  found = entries(lines.map(cells => cells.join(separator)).join(ending)) catch _ { return }
+  expect found.size == rows.size
+}
+
 test "a description may have several lines, and mention a date or a client" {
   description = each("Call\n2027-01-05, agreed", "For\nacme, again", "2027-01-05,acme,1")
   expect entries("date,client,hours,description\n2027-01-06,acme,1,\"{description}\"\n")
