@@ -46,8 +46,10 @@ SPEC.md doesn't settle these. Each has the answer that the program uses today.
   column names may be in any letter case.
 - Decimal hours go to the nearest minute, so 0.33 is 20 minutes. Negative hours are refused.
 - A fee or a rate is at most a billion, and a length of time at most a million hours.
-- A cell of the log may have several lines. It's refused if, split at its line ends and separators,
-  it holds both a date and a client's id, since that's how two stray quotes hide a row.
+- A cell of the log may have several lines, unless it looks as if two stray quotes hid a row in it.
+  Split at its line breaks and separators, it may not hold both a date and a client's id. If it's
+  in the header, or has enough separators to end one row and begin another, it may hold no date,
+  id or number of hours at all, and each separator needs a space after it.
 - A line of either file ends with LF or CR LF. A CR in the middle of one is refused, unless it's in
   a quoted cell of the log.
 - A mistake anywhere in either file stops all billing, even if it's in another month's rows.

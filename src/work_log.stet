@@ -3,6 +3,7 @@ import csv
 import time { Date }
 import unicode
 import ./agreement { Agreement }
+import ./hidden_rows { Layout }
 import ./hours
 import ./ledger { Entry }
 import ./problems { Problem, a_date, some_hours }
@@ -43,21 +44,25 @@ pub fn read(text: Str, clients: [Client]) -> WorkLog {
   log
 }
 
+const hidden_row = "a cell seems to hold another row. Is there a stray quote?"
+
 fn WorkLog.add_rows(edit self, text: Str, clients: [Client], edit mistakes: List<Problem>) {
   separator = csv.guess_separator(text)
   var rows = csv.named_reader(text, separator)
+  agreements = Map.of(clients, client => ("{client.id}", client.agreement))
+  layout = Layout { separator, ids: Set.of(agreements.keys()) }
+  if layout.header_hides_a_row(rows.names) {
+    mistakes.push(Problem { line: rows.line, message: hidden_row })
+  }
+
   rows.rename_columns(name => unicode.lower(unicode.trim(name)))
   problems.refuse_if_any(missing_columns(rows.names, clients))
 
-  agreements = Map.of(clients, client => ("{client.id}", client.agreement))
   var unknown = Set<Text>(), first_lines = Map<List<Text>, Size>()
   while rows.next() {
     if rows.row.all(value => value.is_blank()) { continue }
-    if rows.row.any(value => hides_a_row(value, separator, agreements)) {
-      mistakes.push(Problem {
-        line: rows.line,
-        message: "a cell seems to hold another row. Is there a stray quote?",
-      })
+    if layout.row_hides_another(rows.row) {
+      mistakes.push(Problem { line: rows.line, message: hidden_row })
     }
 
     id = unicode.lower(cell(rows, "client"))
@@ -83,15 +88,6 @@ fn WorkLog.add_rows(edit self, text: Str, clients: [Client], edit mistakes: List
 
     @by_client.get_or_insert(id, []).push(valid)
   }
-}
-
-// Two stray quotes are valid CSV. They make one cell of the rows between them, whose work would go
-// unbilled.
-fn hides_a_row(value: Str, separator: csv.Separator, agreements: Map<Text, Agreement>) -> Bool {
-  if not value.has('\n') { return false }
-  cells = value.lines().flat_map(line => line.split(separator).map(each => unicode.trim(each)))
-  cells.any(each => Date.parse(each) is not none)
-    and cells.any(each => agreements.has(unicode.lower(each)))
 }
 
 fn missing_columns(names: [Text], clients: [Client]) -> List<Problem> {

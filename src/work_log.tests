@@ -88,13 +88,25 @@ test "a stray quote in the header can't hide the rows below it" {
   expect mistakes_in(text) == ["f:1: a cell seems to hold another row. Is there a stray quote?"]
 }
 
+test "nor can a line break that makes them part of the header" {
+  text = each(
+    "date,Logo,client,hours\u{2028},\",,0.5\u{2028}6 Jan,Banner 12\",acme,2",
+    "Logo,date,client,hours\u{2028},6 Jan,Acme Corp,all day",
+  )
+  expect mistakes_in(text) == ["f:1: a cell seems to hold another row. Is there a stray quote?"]
+}
+
 test "ditto marks can't hide a row whose date or client is mistyped or left out" {
-  start = each("2027-1-7,acme", "2027-01-07,Acme Corp", ",")
+  start = each("2027-1-7,acme", "7 Jan, Acme Corp", "2027-01-07,Acme Corp", ",")
   expect mistakes_in("date,client,hours,description\n2027-01-06,acme,1,\"\n{start},5,\"\n")
     == ["f:2: a cell seems to hold another row. Is there a stray quote?"]
 }
 
-// A row that still has something to show that it's work.
+test "ditto marks can't splice two broken rows into a valid one" {
+  expect mistakes_in("date,description,client,hours\n2027-01-06,\",,\n6 Jan,\",acme,2\n")
+    == ["f:2: a cell seems to hold another row. Is there a stray quote?"]
+}
+
 table Row    | date: Str    | client: Str | hours: Str {
   flawless   | "2027-01-06" | "acme"      | "1:30"
   bad_date   | "6 Jan"      | "acme"      | "2"
@@ -102,6 +114,7 @@ table Row    | date: Str    | client: Str | hours: Str {
   only_date  | "2027-01-06" | ""          | ""
   only_id    | ""           | "ACME"      | "all day"
   only_hours | ""           | ""          | "0.5"
+  all_wrong  | "6 Jan"      | "Acme Corp" | "all day"
 }
 
 type Notes = List<(Row, Note)> where it.size <= 4
@@ -132,9 +145,20 @@ test "wherever quotes stray, a log is refused or has an entry for each row" (
 }
 
 test "a description may have several lines, and mention a date or a client" {
-  description = each("Call\n2027-01-05, agreed", "For\nacme, again", "2027-01-05,acme,1")
+  description = each(
+    "Call\n2027-01-05, agreed",
+    "For\nacme, again",
+    "2027-01-05,acme,1",
+    "Call\nDraft, review, send, file",
+    "Pages 1, 2, 3, 4\nand 5, 6, 7",
+  )
   expect entries("date,client,hours,description\n2027-01-06,acme,1,\"{description}\"\n")
     == [Entry { ..work("2027-01-06", 60), description }]
+}
+
+test "a column's name may have several lines" {
+  expect entries("date,client,hours,\"Rate\n(per hour)\",Person\n2027-01-06,acme,1,,Ann\n").size
+    == 1
 }
 
 test "a column can't be given twice" {
