@@ -55,6 +55,11 @@ test "a mistake in an optional line of the agency's is refused too" {
   expect mistakes_in("{agency}{line}\n{acme}").size == 1
 }
 
+test "a word processor's soft line break can't hide an end date" {
+  expect mistakes_in("{agency}{acme}# Left early\u{2028}end: 2027-01-10\n")
+    == ["f:10: this line has a break in it that isn't an LF or a CR LF"]
+}
+
 test "a damaged file is refused, or still has its client" (position: u16, new_byte: Ascii) {
   var bytes = copy "{agency}{acme}[change acme 2027-02-01]\nfee: 4000\n".bytes
   bytes[Int(position) % bytes.size] = new_byte
