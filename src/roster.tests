@@ -1,3 +1,5 @@
+import unicode
+
 const agency = "[agency]\nname: Northlight\ncurrency: USD\n"
 
 const acme =
@@ -58,6 +60,22 @@ test "a mistake in an optional line of the agency's is refused too" {
 test "a word processor's soft line break can't hide an end date" {
   expect mistakes_in("{agency}{acme}# Left early\u{2028}end: 2027-01-10\n")
     == ["f:10: this line has a break in it that isn't an LF or a CR LF"]
+}
+
+// Unicode's white space, less the tab and the kinds that stay on one line.
+fn line_ends() -> List<Char> {
+  List
+    .filled_by(0x1_0000, code => Char.of(u32(code)))
+    .filter_map(c => c)
+    .filter(c => c.is_space() and c != '\t' and unicode.category(c) != :space_separator)
+}
+
+test "however one of its lines ends, a file is refused or reads the same" {
+  text = "{agency}payment note: Thanks\npayment days: 14\n{acme}# Left\nend: 2027-03-10\naddress: 1 Quay\npause: from 2027-03-01\n"
+  lines = text.lines()
+  (at, ending) = (each(1..lines.size), each(line_ends()))
+  found = read("{lines[..at].join("\n")}{ending}{lines[at..].join("\n")}") catch _ { return }
+  expect found == read(text)
 }
 
 test "a damaged file is refused, or still has its client" (position: u16, new_byte: Ascii) {
