@@ -50,8 +50,9 @@ SPEC.md doesn't settle these. Each has the answer that the program uses today.
   Split at its line breaks and separators, it may not hold both a date and a client's id. If it's
   in the header, or has enough separators to end one row and begin another, it may hold no date,
   id or number of hours at all, and each separator needs a space after it.
-- A line of either file ends with LF or CR LF. A CR in the middle of one is refused, unless it's in
-  a quoted cell of the log.
+- A line of either file ends with LF or CR LF. Any other line break, such as a lone CR or a word
+  processor's soft return, is refused inside a line of the agreements or the log's header. In the
+  log's rows, a lone CR needs quotes around its cell.
 - A mistake anywhere in either file stops all billing, even if it's in another month's rows.
 - The summary warns of identical rows, work on a paused day, charged work of a kind that's missing
   from a client's rates, and entries after the month. None of them stops the billing.

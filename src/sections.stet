@@ -1,5 +1,6 @@
 // The syntax of the agreements file: a [heading] and then lines of `key: value`.
 import unicode
+import ./line_breaks
 import ./problems { Problem }
 
 pub data Field { line: Size, key: Text, value: Text }
@@ -20,8 +21,11 @@ pub fn parse(text: Str, edit mistakes: List<Problem>) -> List<Section> {
     content = unicode.trim(raw)
 
     // An editor shows it as a new line, but what follows would be lost in a comment or a value.
-    if content.has('\r') {
-      mistakes.push(Problem { line, message: "a CR isn't followed by an LF" })
+    if line_breaks.has_unusual(content) {
+      mistakes.push(Problem {
+        line,
+        message: "this line has a break in it that isn't an LF or a CR LF",
+      })
     }
 
     if content.is_empty() or content.starts_with("#") { continue }

@@ -22,7 +22,7 @@ test "reports each line that isn't a heading or a field of one" {
 test "a lone CR, which an editor shows as a new line, can't hide what follows it" {
   var mistakes = List<Problem>()
   _ = parse("[a]\n{each("# Left early", "address: 1 Quay")}\rend: 2027-01-10\n", edit mistakes)
-  expect describe(mistakes) == ["f:2: a CR isn't followed by an LF"]
+  expect describe(mistakes) == ["f:2: this line has a break in it that isn't an LF or a CR LF"]
 }
 
 test "reports keys that are repeated, unreadable, missing or unknown" {
