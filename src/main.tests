@@ -313,6 +313,16 @@ test "doesn't warn of work on the last day, or of a kind that changes no price" 
   })
 }
 
+// Some programs write an accented letter as two characters.
+test "a kind with an accent gets its own rate" with scenarios {
+  (agreed, logged) = each(("İzleme", "İzleme"), ("r\u{e9}daction", "re\u{301}daction"))
+  with_example(() => {
+    write_file("terms", agreements.replace("design", agreed))
+    write_file("work", work.replace("design", logged))
+    expect bill("2027-01") == CommandResult { stdout: january_summary }
+  })
+}
+
 test "the log's text can't send commands to the terminal" with scenarios {
   with_example(() => {
     write_file("work", "{work}2027-01-29,acme,1,\u{1b}[2J,\n")
