@@ -91,9 +91,9 @@ pub fn Rate.is_for(self, kind: Str) -> Bool {
 // A kind of work that has no rate of its own gets the standard one.
 pub fn Terms.rate_for(self, kind: Str) -> Rate {
   claim match result.kind {
-    some(own) => @rates_by_kind.has(result) and unicode.equals_no_case(own, kind)
+    some(own) => @rates_by_kind.has(result) and unicode.name_key(own) == unicode.name_key(kind)
     none => result.hourly == @overage and every rate in @rates_by_kind {
-      if rate.kind is some(own) { not unicode.equals_no_case(own, kind) }
+      if rate.kind is some(own) { unicode.name_key(own) != unicode.name_key(kind) }
     }
   }
 

@@ -80,3 +80,16 @@ test "each mistake is reported at its line" {
   expect messages.size == 1
   expect messages[0].starts_with(mistake.message)
 }
+
+test "every letter of a kind matches however it's encoded, and can't be given twice" {
+  for code in 0x41..0x2200 {
+    letter = Char.of(u32(code)) else continue
+    if not unicode.is_upper(letter) and not unicode.is_lower(letter) { continue }
+    kind = "x{letter}"
+    (some(agreement), []) = read_text("overage for {kind}: 175") else panic("it's valid")
+    for spelling in [kind, unicode.nfc(kind), unicode.nfd(kind), unicode.lower(kind)] {
+      expect agreement.terms.rate_for(spelling).hourly == 175
+      expect read_text("overage for {kind}: 175\noverage for {spelling}: 90").1.size == 1
+    }
+  }
+}
