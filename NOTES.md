@@ -43,7 +43,7 @@ SPEC.md doesn't settle these. Each has the answer that the program uses today.
 - A change has to come after the start, and a client may have only one on a date. Pauses may
   overlap, but one that's over before the start is refused.
 - A kind of work with no rate of its own is charged at the standard rate. Kinds, ids, keys and
-  column names may be in any letter case.
+  column names may be in any letter case. Accents count in a kind, but how they're encoded doesn't.
 - Decimal hours go to the nearest minute, so 0.33 is 20 minutes. Negative hours are refused.
 - A fee or a rate is at most a billion, and a length of time at most a million hours.
 - A cell of the log may have several lines, unless it looks as if two stray quotes hid a row in it.

@@ -85,7 +85,7 @@ pub fn Agreement.standing_on(self, date: Date) -> Standing {
 }
 
 pub fn Rate.is_for(self, kind: Str) -> Bool {
-  @kind is some(own) and unicode.equals_no_case(own, kind)
+  @kind is some(own) and unicode.name_key(own) == unicode.name_key(kind)
 }
 
 // A kind of work that has no rate of its own gets the standard one.

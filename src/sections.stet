@@ -5,6 +5,9 @@ import ./problems { Problem }
 
 pub data Field { line: Size, key: Text, value: Text }
 
+// A key may name a kind of work, so it's compared as those are.
+fn Field.has_key(self, key: Str) -> Bool { unicode.name_key(@key) == unicode.name_key(key) }
+
 // Reading a field removes it, so that `finish` can report the ones that nothing asked for. Keys and
 // the heading's words are in lower case.
 pub type Section {
@@ -54,7 +57,7 @@ pub fn Section.report(edit self, line: Size, take message: Text) {
   @mistakes.push(Problem { line, message })
 }
 
-pub fn Section.has(self, key: Str) -> Bool { @fields.any(field => field.key == key) }
+pub fn Section.has(self, key: Str) -> Bool { @fields.any(field => field.has_key(key)) }
 
 pub fn Section.report_missing(edit self, key: Str) {
   @report(@line, "this section needs a line for \"{key}\"")
@@ -67,8 +70,8 @@ pub fn Section.require_key(edit self, key: Str) {
 pub fn Section.keys(self) -> List<Text> { Set.of(@fields.map(field => field.key)).keys() }
 
 fn Section.remove(edit self, key: Str) -> List<Field> {
-  found = @fields.filter(field => field.key == key)
-  @fields.retain(field => field.key != key)
+  found = @fields.filter(field => field.has_key(key))
+  @fields.retain(field => not field.has_key(key))
   found
 }
 
@@ -96,7 +99,7 @@ pub fn Section.optional<T: Owned>(
   expected: Str,
   convert: fn(Str) -> T?,
 ) -> T? {
-  if @fields.filter(field => field.key == key) is [first, second, ..] {
+  if @fields.filter(field => field.has_key(key)) is [first, second, ..] {
     @report(second.line, "{key} was already given on line {first.line}")
   }
 
