@@ -14,6 +14,15 @@ SPEC.md doesn't settle these. Each has the answer that the program uses today.
   refused. To bill work after the end, move the end and pause the added days.
 - **What if work is logged after its month was billed?** It belongs to its own month. Each run warns
   until that month is billed again, and no adjustment goes on a later invoice.
+- **Should a month that was never billed get a warning?** It gets none, as it may have been billed
+  some other way. So if December is skipped, or a row is misdated into a month that has no folder,
+  that month's charges go unmentioned. The program could warn of each month that has no folder.
+- **May `--replace` drop a client who has been removed from the agreements?** Yes. Their pages are
+  deleted, and the summary says that their bill is now 0.00. It could refuse instead.
+- **Does the log need descriptions of several lines?** They're allowed, so stray quotes can only be
+  guessed at, and now and then a real description is refused. One line for each row would be exact.
+- **How old may an agreement be?** There's no limit. A start that's mistyped as 1027, with 999
+  carryover months, is billed as written and takes 700 MB. A limit such as 100 years would catch it.
 - **Is there tax?** No. Invoices and the import file have none.
 - **Which accounting package reads the import file?** None is named, so it's a CSV file with
   commonly used column names and ISO dates. It hasn't been tried in a real package.
@@ -43,7 +52,8 @@ SPEC.md doesn't settle these. Each has the answer that the program uses today.
 - A change has to come after the start, and a client may have only one on a date. Pauses may
   overlap, but one that's over before the start is refused.
 - A kind of work with no rate of its own is charged at the standard rate. Kinds, ids, keys and
-  column names may be in any letter case. Accents count in a kind, but how they're encoded doesn't.
+  column names may be in any letter case. Accents count in a kind, but how they're encoded
+  doesn't.
 - Decimal hours go to the nearest minute, so 0.33 is 20 minutes. Negative hours are refused.
 - A fee or a rate is at most a billion, and a length of time at most a million hours.
 - A cell of the log may have several lines, unless it looks as if two stray quotes hid a row in it.

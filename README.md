@@ -77,17 +77,19 @@ as far as a bill. They don't say that good input is accepted.
   outside the agreement. The month's fee and hours are each rounded once.
 - **Invoices.** An invoice's fee lines add up to the month's fee. It has each charged minute once,
   on one line for each rate, priced to the nearest cent. Its lines add up to its total.
-- **The books.** The CSV writer is given one row for each line of each invoice that's owed, with its
-  client, number and amount, and no other rows. How it writes them is only tested.
-- **Saving.** No month is saved if either input was refused. What's passed on to be saved has a
-  statement for each of that month's bills, and an invoice for each that's owed. What those pages
-  say is only tested.
+- **The books.** One row is made for each line of each invoice that's owed, with its client, number
+  and amount, and each is given to the CSV writer once. That import.csv holds just those rows is
+  only tested.
+- **Saving.** No month is saved if either input was refused, or until its folder has passed the
+  check for files of yours. What's passed on to be saved has a statement for each of that month's
+  bills, and an invoice for each that's owed. The check, and what those pages say, are only tested.
 
 ## What's only tested
 - **Whole runs,** for up to four clients, are compared with a minute-by-minute model, from the
   inputs' text to the figures on the pages, in import.csv and billed.json, and in the summary.
 - **Reading the two files:** finding their mistakes, refusing work that's outside its agreement, and
-  filing each row under its client.
+  filing each row under its client. A row that stray quotes have hidden is found by how it looks,
+  so one with several mistakes of its own could still be missed.
 - The order of work within a day, the due date, the wording, and the warnings, including the one for
   a month that has changed since it was billed.
 - That a month's folder gets all its files, and is whole or unchanged after a crash, a power cut or

@@ -97,7 +97,7 @@ fn run(options: Options) {
   claim before output.save(_, _, replace) { read_inputs returned _ and replace == options.replace }
 
   // Nor is anything saved until the month's folder has been checked for files of the user's.
-  claim before output.save(_, _, _) { check_destination returned _ }
+  claim before output.save(target, _, _) { check_destination(_, target) returned _ }
 
   // What's saved is the files for the month that was asked for, billed from those inputs.
   claim before billing.bill_month(billed_roster, billed_log, month) {
