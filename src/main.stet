@@ -22,7 +22,7 @@ claim never uses files except [
   io.read,
   io.read_text,
   io.exists,
-  io.list,
+  io.stat,
   io.list_names,
   io.make_folders,
   io.lock,

@@ -69,8 +69,8 @@ fn names_saved_with(record: Record, month: YearMonth) -> List<Text> {
 pub fn find_foreign(folder: Path, month: YearMonth, record: Record?) -> Text? {
   var disposable: Set<Text> = Set.of([".DS_Store", "Thumbs.db"])
   if record is some(saved) { disposable.extend(names_saved_with(saved, month)) }
-  io.list(folder)
-    .first_where(entry => entry.stat.kind != :file or not disposable.has(entry.name))?.name
+  io.list_names(folder)
+    .first_where(name => not disposable.has(name) or io.stat("{folder}/{name}")?.kind != :file)
 }
 
 // The folder appears whole or not at all, so invoices from two runs are never mixed.
