@@ -462,3 +462,16 @@ test "the next run names just the clients whose bill has changed, whichever mont
       == changed.keys().sorted()
   })
 }
+
+test "a skipped month is named by every later run, until it's saved" with scenarios {
+  december = "2026-12 hasn't been billed. It comes to 4,394.19."
+  with_example(() => {
+    for month in ["2026-10", "2026-11"] { _ = bill(month) }
+    for later in ["2027-01", "2027-02", "2027-01 --replace"] {
+      expect warnings_in(bill(later)) == [december]
+    }
+
+    expect bill("2026-12").stdout.contains(" 4,394.19\n")
+    expect warnings_in(bill("2027-03")).is_empty()
+  })
+}
