@@ -475,3 +475,74 @@ test "a skipped month is named by every later run, until it's saved" with scenar
     expect warnings_in(bill("2027-03")).is_empty()
   })
 }
+
+// What --out holds under a month's name.
+type Held = nothing | billed | damaged_record | empty_folder | plain_file
+
+fn Held.is_saved(self) -> Bool { self is :billed | :damaged_record | :empty_folder }
+
+fn Held.put_in_place(self, month: Str) {
+  match self {
+    :nothing => {}
+    :billed => expect bill(month).exit_code == 0
+    :damaged_record => write_file("out/{month}/billed.json", "[")
+    :empty_folder => {
+      write_file("out/{month}/billed.json", "")
+      remove_file("out/{month}/billed.json")
+    }
+    :plain_file => write_file("out/{month}", "")
+  }
+}
+
+// What the model says of the months before `current`. `held` has an item for each of its months.
+fn reminders(world: World, held: [Held], current: Int) -> List<Text> {
+  var lines = List<Text>(), has_begun = false
+  for month, clients in world.model()[..current] {
+    cents = clients.values().sum(expected => expected.figures.fees + expected.figures.extra)
+    if held[month].is_saved() {
+      has_begun = true
+    } else if has_begun and cents > 0 {
+      amount = model.cents_text(cents).with_commas()
+      lines.push("{model.month_names[month]} hasn't been billed. It comes to {amount}.")
+    }
+  }
+
+  first = world.model()[..current].find_where(clients => not clients.is_empty())
+  if not has_begun and first is some(month) { return [first_run(model.month_names[month])] }
+  lines
+}
+
+fn first_run(start: Str) -> Text {
+  "No earlier month is saved here, though the agreements begin in {start}. Check that those months were billed, and that the log has their work."
+}
+
+test "whatever is saved, a run begins by naming just the months that may be unbilled" (
+  drawn: DrawnAccounts,
+  held: [Held; 4],
+  stays: Account,
+) with scenarios {
+  // One client stays to the end, so that the month after the model's can be billed.
+  world = World.drawn([(Account { ..stays, end: none }, false)] + drawn.first_items(3))
+  months = model.month_names.map(name => "{name}") + ["2028-04"]
+  is_covered = world.model().map(clients => not clients.is_empty()) + [true]
+  var there = held.map(each => each) + [Held.nothing]
+  for at in 0..held.size {
+    if there[at] is :billed and not is_covered[at] { there[at] = :empty_folder }
+  }
+
+  with_example(() => {
+    write_file("terms", world.agreements_text())
+    write_file("work", world.log_text())
+    for at, month in months { there[at].put_in_place(month) }
+
+    // The latest goes first, so that no run saves a month that the next one looks at.
+    for at, month in reverse months {
+      if not is_covered[at] or there[at] is :damaged_record | :plain_file { continue }
+      result = bill("{month} --replace")
+      (lines, expected) = (warnings_in(result), reminders(world, there, at))
+      expect result.exit_code == 0 and lines.first_items(expected.size) == expected
+      expect lines.count(line => line.contains("been billed") or line.starts_with("No earlier"))
+        == expected.size
+    }
+  })
+}
