@@ -10,6 +10,8 @@
 5. Invoice lines add up to the total in whole cents, and the books get the same amounts.
 6. A mistake in the input never turns into an invoice, and a month's files are written whole or not
    at all.
+7. Once billing into a folder has begun, no month with money owed can be skipped without each later
+   month's run naming it, with the right amount.
 
 ## Other rules
 - Months are calendar months, and a part of one is prorated by calendar days.
@@ -48,6 +50,13 @@
 - A mistake anywhere in either file stops all billing, even if it's in another month's rows.
 - The summary warns of identical rows, work on a paused day, charged work of a kind that's missing
   from a client's rates, and entries after the month. None of them stops the billing.
+- The lines about unbilled months come first in the summary's list, and stop nothing. A run that's
+  refused has no summary, and so none of them.
+- A skipped month's amount is the Total that billing it would print, from today's two files. If its
+  charges are too large to add up, the line says that in place of an amount.
+- A month's folder counts as saved even if it's empty, or its billed.json is damaged, but a plain
+  file of that name doesn't. A name that can't be looked up, such as a link out of `--out`, counts,
+  and the summary says that it couldn't be checked.
 - Work that's logged after its month was billed belongs to its own month. Each run warns until that
   month is billed again, and no adjustment goes on a later invoice.
 - A client's month counts as changed if its total, its hours logged or its hours carried differ from

@@ -15,6 +15,9 @@ That prints:
     cove      3:15     2:35     0:40     0:00    510.00
     Total                                      6,041.11
 
+    Check before you send:
+    - No earlier month is saved here, though the agreements begin in 2026-10. Check that those months were billed, and that the log has their work.
+
     Saved in /tmp/invoices/2027-01
 
 | File | What it is |
@@ -28,6 +31,14 @@ Use the same `--out` folder every month, and keep the whole history in the log. 
 edit changes a month that's in that folder, the summary says so. Bill that month again with
 `--replace`, which lists the clients whose bills have changed. Send them the corrected invoices,
 since no later invoice makes up the difference.
+
+A month counts as saved if `--out` holds a folder named for it. If you skip a month that comes to
+more than 0.00, the summary of each later month names it, with its amount, until it's saved. If you
+billed it by hand, quiet that line by running the month and sending nothing.
+
+Months before the earliest saved one are taken as billed some other way. A run that finds no earlier
+month saved asks you to check them, but later runs don't mention them, even if a row is misdated
+into one.
 
 It exits with 1 for mistakes in the input, which it lists by line, with 2 if it can't start, and
 with 3 if it can't write.
@@ -83,10 +94,14 @@ as far as a bill. They don't say that good input is accepted.
 - **Saving.** No month is saved if either input was refused, or until its folder has passed the
   check for files of yours. What's passed on to be saved has a statement for each of that month's
   bills, and an invoice for each that's owed. The check, and what those pages say, are only tested.
+- **Skipped months.** Given the saved months, those that are checked for money owed are just the
+  unsaved ones between the earliest and the month being billed, oldest first. Finding the folders,
+  adding up those months and printing their lines are only tested.
 
 ## What's only tested
 - **Whole runs,** for up to four clients, are compared with a minute-by-minute model, from the
   inputs' text to the figures on the pages, in import.csv and billed.json, and in the summary.
+  So are the lines about unbilled months, with any of the earlier months saved.
 - **Reading the two files:** finding their mistakes, refusing work that's outside its agreement, and
   filing each row under its client. A row that stray quotes have hidden is found by how it looks,
   so one with several mistakes of its own could still be missed.

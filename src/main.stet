@@ -12,6 +12,7 @@ import ./output
 import ./problems { Invalid }
 import ./roster { Roster }
 import ./summary
+import ./unbilled
 import ./warnings
 import ./work_log { WorkLog }
 
@@ -128,6 +129,8 @@ fn run(options: Options) {
   records = output.read_records(out, options.month, edit to_check)
   to_check = history.differences(records, agreed.clients, log) + to_check
   if replaced is some(record) { to_check = history.corrections(record, batch) + to_check }
+  saved = output.saved_months(out)
+  to_check = unbilled.warnings(saved, options.month, agreed.clients, log) + to_check
 
   output.save(folder, output.files(batch), options.replace) catch e {
     fail Failure.write_failed("couldn't save {folder}: {e}")

@@ -21,6 +21,15 @@ fn refusal(messages: [Str]) -> CommandResult {
   CommandResult { exit_code: 1, stderr: "{lines}retainer: nothing was billed\n" }
 }
 
+fn first_run(start: Str) -> Text {
+  "No earlier month is saved here, though the agreements begin in {start}. Check that those months were billed, and that the log has their work."
+}
+
+// What the example's later months begin with, in a folder that has no earlier one.
+const no_earlier = first_run("2026-10")
+
+const no_december = "2026-12 hasn't been billed. It comes to 4,394.19."
+
 // Acme pays 1,451.61 and 2,064.52 in fees, 4:35 of design at 175, and 2:30 at 160.
 const january_summary = """
   Client  Logged  Covered  Charged  Carried       USD
@@ -28,6 +37,9 @@ const january_summary = """
   birch     1:30     1:30     0:00     9:00    812.90
   cove      3:15     2:35     0:40     0:00    510.00
   Total                                      6,041.11
+
+  Check before you send:
+  - {no_earlier}
 
   Saved in out/2027-01
 
@@ -127,11 +139,10 @@ test "a month that has been billed is replaced only on request, and then wholly"
 
     expect read_file("out/2027-01/2027-01-gone-invoice.html") is not none
     notice = """
-      Check before you send:
       - gone's 2027-01 was billed as 1.00 (0:00 logged, 0:00 carried), but is now 0.00 (0:00 logged, 0:00 carried). Send them the correction, and update the books.
       """
     expect bill("2027-01 --replace")
-      == CommandResult { stdout: january_summary.replace("Saved in", "{notice}\n\nSaved in") }
+      == CommandResult { stdout: january_summary.replace("\nSaved in", "{notice}\n\nSaved in") }
     expect read_file("out/2027-01/2027-01-gone-invoice.html") is none
   })
 }
@@ -296,6 +307,7 @@ test "warns of repeated rows, paused work, unknown kinds and work that's left" w
       """
     write_file("work", "{work}{rows}")
     expect warnings_in(bill("2027-01")) == [
+      no_earlier,
       "Line 19 of the log is the same as line 13. Both were counted.",
       `acme has no rate for "desgin", so the standard one was charged.`,
       "birch was paused on 2027-01-04, but 0:10 was logged and counted.",
@@ -309,7 +321,7 @@ test "doesn't warn of work on the last day, or of a kind that changes no price" 
     rows = "2027-01-31,birch,1,,\n2027-01-02,acme,1,meeting,\n2027-01-19,cove,1,meeting,\n"
     write_file("work", "{work}{rows}")
     result = bill("2027-01")
-    expect result.exit_code == 0 and warnings_in(result).is_empty()
+    expect result.exit_code == 0 and warnings_in(result) == [no_earlier]
   })
 }
 
@@ -327,7 +339,8 @@ test "the log's text can't send commands to the terminal" with scenarios {
   with_example(() => {
     write_file("work", "{work}2027-01-29,acme,1,\u{1b}[2J,\n")
     result = bill("2027-01")
-    expect warnings_in(result).size == 1 and not result.stdout.contains("\u{1b}")
+    expect warnings_in(result).size == 2 and warnings_in(result)[0] == no_earlier
+    expect not result.stdout.contains("\u{1b}")
   })
 }
 
@@ -352,6 +365,7 @@ test "billing a month again for one client says who else's bill has changed" wit
     _ = bill("2026-12")
     write_file("work", "{work}2026-12-30,cove,2,,The correction\n2026-12-30,acme,20,,Unnoticed\n")
     expect warnings_in(bill("2026-12 --replace")) == [
+      no_earlier,
       "acme's 2026-12 was billed as 3,000.00 (17:00 logged, 7:00 carried), but is now 4,950.00 (37:00 logged, 0:00 carried). Send them the correction, and update the books.",
       "cove's 2026-12 was billed as 620.00 (4:00 logged, 0:00 carried), but is now 950.00 (6:00 logged, 0:00 carried). Send them the correction, and update the books.",
       "Left for later months: 9 entries, up to 2027-01-28.",
@@ -363,7 +377,8 @@ test "correcting a month warns of the later ones that it changes" with scenarios
   with_example(() => {
     _ = bill("2027-01")
     write_file("work", "{work}2026-12-30,acme,1,,Late entry\n")
-    expect warnings_in(bill("2026-12"))[0].starts_with("acme's 2027-01 was billed as 4,718.21")
+    lines = warnings_in(bill("2026-12"))
+    expect lines[0] == no_earlier and lines[1].starts_with("acme's 2027-01 was billed as 4,718.21")
   })
 }
 
@@ -371,11 +386,12 @@ test "warns of a client who was left out of a month, and of a damaged record" wi
   with_example(() => {
     _ = bill("2026-11")
     write_file("terms", agreements.replace("start: 2026-12-01", "start: 2026-11-01"))
-    expect warnings_in(bill("2027-01"))[0].starts_with("cove's 2026-11 was billed as 0.00")
+    lines = warnings_in(bill("2027-01"))
+    expect lines[0] == no_december and lines[1].starts_with("cove's 2026-11 was billed as 0.00")
 
     write_file("out/2026-11/billed.json", "[")
     expect warnings_in(bill("2027-02"))
-      == ["2026-11 couldn't be checked for late changes: its billed.json is damaged"]
+      == [no_december, "2026-11 couldn't be checked for late changes: its billed.json is damaged"]
   })
 }
 
@@ -464,11 +480,10 @@ test "the next run names just the clients whose bill has changed, whichever mont
 }
 
 test "a skipped month is named by every later run, until it's saved" with scenarios {
-  december = "2026-12 hasn't been billed. It comes to 4,394.19."
   with_example(() => {
     for month in ["2026-10", "2026-11"] { _ = bill(month) }
     for later in ["2027-01", "2027-02", "2027-01 --replace"] {
-      expect warnings_in(bill(later)) == [december]
+      expect warnings_in(bill(later)) == [no_december]
     }
 
     expect bill("2026-12").stdout.contains(" 4,394.19\n")
@@ -512,10 +527,6 @@ fn reminders(world: World, held: [Held], current: Int) -> List<Text> {
   lines
 }
 
-fn first_run(start: Str) -> Text {
-  "No earlier month is saved here, though the agreements begin in {start}. Check that those months were billed, and that the log has their work."
-}
-
 test "whatever is saved, a run begins by naming just the months that may be unbilled" (
   drawn: DrawnAccounts,
   held: [Held; 4],
@@ -544,5 +555,119 @@ test "whatever is saved, a run begins by naming just the months that may be unbi
       expect lines.count(line => line.contains("been billed") or line.starts_with("No earlier"))
         == expected.size
     }
+  })
+}
+
+test "a skipped month's amount is from today's files, and it comes before a correction"
+    with scenarios {
+  with_example(() => {
+    for month in ["2026-11", "2027-01"] { _ = bill(month) }
+    write_file("work", "{work}2026-12-30,cove,2,,\n2027-01-13,cove,1,,\n")
+    expect subjects(bill("2027-01 --replace"))
+      == ["2026-12 hasn't been billed. It comes to 4,724.19.", "cove's 2027-01"]
+  })
+}
+
+test "a skipped month that's too large to add up stops nothing" with scenarios {
+  // Either one invoice is too large, or only the sum of two is.
+  rows = each(
+    "2026-12-13,cove,1000000,,\n".repeat(100),
+    "2026-12-13,cove,1000000,,\n2026-12-13,birch,1000000,,\n".repeat(50),
+  )
+  with_example(() => {
+    dear = "overage: 1,000,000,000"
+    write_file("terms", agreements.replace("overage: 165", dear).replace("overage: 140", dear))
+    _ = bill("2026-11")
+    write_file("work", "{work}{rows}")
+    result = bill("2027-01")
+    expect result.exit_code == 0
+    expect warnings_in(result)
+      == ["2026-12 hasn't been billed. Its charges are too large to add up."]
+  })
+}
+
+test "a month that can't be looked up counts as saved, with a warning" with scenarios {
+  with_example(() => {
+    _ = bill("2026-11")
+    scenarios.main_host().edit_disk(disk => { disk.denied = ["out/2026-11"] })
+    expect warnings_in(bill("2027-01")) == [
+      no_december,
+      "2026-11 couldn't be checked for late changes: out/2026-11/billed.json: access is denied",
+    ]
+  })
+}
+
+// The first to start isn't the first in the file, and January comes to nothing.
+const two_clients = """
+  [agency]
+  name: Northlight Studio
+  currency: USD
+
+  [client birch]
+  name: Birch & Daughters
+  start: 2026-11-16
+  end: 2026-12-31
+  fee: 600
+  hours: 4
+  overage: 120
+
+  [client acme]
+  name: Acme Corp
+  start: 2026-10-01
+  fee: 1,000
+  hours: 10
+  overage: 150
+  pause: 2027-01-01 to 2027-01-31
+  """
+
+const their_work = """
+  date,client,hours
+  2026-10-05,acme,4
+  2026-11-10,acme,12
+  2026-11-20,birch,2:30
+  2026-12-08,acme,10
+  """
+
+fn with_two_clients(scene: fn()) {
+  with_example(() => {
+    write_file("terms", two_clients)
+    write_file("work", their_work)
+    scene()
+  })
+}
+
+fn check_run(arguments: Str, total: Str, to_check: [Text]) {
+  result = bill(arguments)
+  expect result.exit_code == 0 and result.stdout.contains(" {total}\n\n")
+  expect warnings_in(result) == to_check
+}
+
+const november_owed = "2026-11 hasn't been billed. It comes to 1,660.00."
+const december_owed = "2026-12 hasn't been billed. It comes to 1,600.00."
+const left_for_december = "Left for later months: 1 entry, up to 2026-12-08."
+
+test "skipped months come oldest first, without one that comes to nothing" with scenarios {
+  with_two_clients(() => {
+    check_run("2026-10", "1,000.00", ["Left for later months: 3 entries, up to 2026-12-08."])
+    check_run("2027-02", "1,000.00", [november_owed, december_owed])
+    check_run("2026-11", "1,660.00", [left_for_december])
+    check_run("2027-02 --replace", "1,000.00", [december_owed])
+  })
+}
+
+test "months before the earliest saved one are mentioned only by a run with none before it"
+    with scenarios {
+  with_two_clients(() => {
+    check_run("2026-12", "1,600.00", [no_earlier])
+    check_run("2027-02", "1,000.00", [])
+    check_run("2026-11", "1,660.00", [no_earlier, left_for_december])
+  })
+}
+
+test "a month whose record is damaged counts as saved" with scenarios {
+  with_two_clients(() => {
+    write_file("out/2026-11/billed.json", "oops\n")
+    damaged = "2026-11 couldn't be checked for late changes: its billed.json is damaged"
+    check_run("2027-02", "1,000.00", [december_owed, damaged])
   })
 }

@@ -91,6 +91,16 @@ pub fn read_record(folder: Path) -> Record {
   json.decode<Record>(io.read("{folder}/{record_name}"))
 }
 
+// The months that have a folder, whatever is in it. A name that can't be looked up, such as a link
+// to another disk, is taken for one, and `read_records` warns of it.
+pub fn saved_months(out: Path) -> List<YearMonth> {
+  io.list_names(out).filter_map(name => {
+    month = try YearMonth.parse(name)
+    is_folder = (io.stat("{out}/{name}")?.kind == :folder) catch _ { true }
+    if is_folder { month } else { none }
+  })
+}
+
 // Reads what was billed in each month but `current`, and warns of a record that can't be read.
 pub fn read_records(
   out: Path,

@@ -27,3 +27,9 @@ grep -q '^Total  *645,200.00$' december
 test "$(grep -c 'Check before' december)" = 0
 test "$(ls out/2026-12 | wc -l)" -eq 402
 test "$(wc -l < out/2026-12/import.csv)" -eq 401
+
+# With only the first month saved before it, October names the 116 between them.
+"$PROGRAM" 2017-01 --agreements agreements.txt --log work.csv --out out > first
+"$PROGRAM" 2026-10 --agreements agreements.txt --log work.csv --out out > october
+test "$(grep -c "hasn't been billed" october)" -eq 116
+grep -q "^- 2026-08 hasn't been billed. It comes to 645,200.00.$" october
