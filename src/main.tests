@@ -671,3 +671,29 @@ test "a month whose record is damaged counts as saved" with scenarios {
     check_run("2027-02", "1,000.00", [december_owed, damaged])
   })
 }
+
+// Runs with a standard output that can't be written.
+fn bill_unheard(arguments: Str) -> CommandResult {
+  process = scenarios.start_command("{arguments} {files}")
+  process.close_output()
+  exit_code = process.wait_for_exit(60s) else panic("it's still running")
+  CommandResult { exit_code, stdout: process.stdout(), stderr: process.stderr() }
+}
+
+const late_work = "2026-11-20,acme,7,,Late\n"
+const acme_corrected = "- acme's 2026-11 was billed as 1,500.00 (6:00 logged, 4:00 carried), but is now 1,950.00 (13:00 logged, 0:00 carried). Send them the correction, and update the books.\n"
+
+test "if the summary is lost, its lines to check go to standard error" with scenarios {
+  with_example(() => {
+    _ = bill("2026-11")
+    write_file("work", "{work}{late_work}")
+    expect bill_unheard("2026-11 --replace") == CommandResult {
+      exit_code: 3,
+      stderr: "{summary_lost("2026-11")}- {no_earlier}\n{acme_corrected}- Left for later months: 13 entries, up to 2027-01-28.\n",
+    }
+  })
+}
+
+fn summary_lost(month: Str) -> Text {
+  "retainer: out/{month} is saved, but the summary was lost: standard output: it's closed\n"
+}
