@@ -697,3 +697,39 @@ test "if the summary is lost, its lines to check go to standard error" with scen
 fn summary_lost(month: Str) -> Text {
   "retainer: out/{month} is saved, but the summary was lost: standard output: it's closed\n"
 }
+
+const most_changes = 50
+
+test "whatever fails, a --replace says that a bill has changed just when it has" with scenarios {
+  (can_print, changes_that_work) = (each(true, false), each(0..=most_changes))
+  with_example(() => {
+    _ = bill("2026-11")
+    before = read_file("out/2026-11/billed.json")
+    write_file("work", "{work}{late_work}")
+    scenarios.main_host().edit_disk(disk => { disk.failing_changes = [changes_that_work] })
+    result = if can_print { bill("2026-11 --replace") } else { bill_unheard("2026-11 --replace") }
+    has_changed = read_file("out/2026-11/billed.json") != before
+    expect (result.stdout + result.stderr).contains(acme_corrected) == has_changed
+
+    // The last choice comes after all of a run's changes, so each of them has failed in turn.
+    if changes_that_work == most_changes {
+      expect has_changed and scenarios.main_host().edit_disk(disk => disk.failing_changes.size) == 1
+    }
+  })
+}
+
+test "a lost summary's lines arrive as they'd be printed, whatever they hold" with scenarios {
+  kind = each("design", "\u{1b}[31m", "\u{202e}", "long".repeat(2000))
+  with_example(() => {
+    _ = bill("2026-10")
+    if each(true, false) {
+      _ = bill("2026-11")
+      _ = bill("2026-12")
+    }
+
+    write_file("work", "{work}2027-01-29,acme,1,{kind},\n")
+    lines = warnings_in(bill("2027-01")).map(line => "- {line}\n").join("")
+    expect bill_unheard("2027-01 --replace")
+      == CommandResult { exit_code: 3, stderr: summary_lost("2027-01") + lines }
+  })
+}
