@@ -12,6 +12,8 @@
    at all.
 7. Once billing into a folder has begun, no month with money owed can be skipped without each later
    month's run naming it, with the right amount.
+8. Whenever `--replace` changes a client's bill, the user is told, so long as standard output or
+   standard error can be written.
 
 ## Other rules
 - Months are calendar months, and a part of one is prorated by calendar days.

@@ -41,7 +41,9 @@ month saved asks you to check them, but later runs don't mention them, even if a
 into one.
 
 It exits with 1 for mistakes in the input, which it lists by line, with 2 if it can't start, and
-with 3 if it can't write.
+with 3 if it can't write. If it's the summary that can't be written, its lines to check go to
+standard error. So they do if a `--replace` fails to save after it has changed a bill. A `--replace`
+that's killed, or loses power, between saving and printing can't list the bills that it changed.
 
 ## The agreements
 [example/agreements.txt](example/agreements.txt) is a whole file. Each section has a heading and
@@ -110,6 +112,8 @@ as far as a bill. They don't say that good input is accepted.
 - That a month's folder gets all its files, and is whole or unchanged after a crash, a power cut or
   two runs at once. That `--replace` refuses a folder that holds a file of yours. It doesn't notice
   edits to a file that a run wrote, and replaces that too.
+- That a `--replace` which changes a bill says so, even if standard output or any one change to the
+  disk fails.
 - A script bills 200 clients from a log of 480,000 rows, which takes about a second.
 
 ## What's checked as it runs

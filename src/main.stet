@@ -47,7 +47,7 @@ Options is cli.Cli {
 }
 
 // The ways that a run can fail, with the lines to show the user.
-type Failure = mistakes(List<Text>) | cannot_start(Text) | write_failed(Text)
+type Failure = mistakes(List<Text>) | cannot_start(Text) | write_failed(Text, to_check: List<Text>)
 
 fn read_input(file: cli.File) -> Text {
   io.read_text(file.path()) catch e {
@@ -71,6 +71,10 @@ fn read_inputs(options: Options) -> (Roster, WorkLog) {
   (agreed, log)
 }
 
+fn readable_record(folder: Path) -> Record? {
+  some(output.read_record(folder)) catch _ { none }
+}
+
 // Returns the record of the run that's about to be replaced, if there is one.
 fn check_destination(options: Options, folder: Path) -> Record? {
   if not io.exists(folder) { return none }
@@ -79,7 +83,7 @@ fn check_destination(options: Options, folder: Path) -> Record? {
   }
 
   // Without a record, all of the folder's files count as the user's.
-  record = some(output.read_record(folder)) catch _ { none }
+  record = readable_record(folder)
   if output.find_foreign(folder, options.month, record) is some(name) {
     advice = if record is none {
       "The folder has no readable record of a run, so move all of it away first"
@@ -133,11 +137,20 @@ fn run(options: Options) {
   to_check = unbilled.warnings(saved, options.month, agreed.clients, log) + to_check
 
   output.save(folder, output.files(batch), options.replace) catch e {
-    fail Failure.write_failed("couldn't save {folder}: {e}")
+    // A save can fail after it has replaced the folder, and then no later run could list the
+    // changes.
+    is_old_record_gone = replaced is not none and readable_record(folder) != replaced
+    fail Failure.write_failed(
+      "couldn't save {folder}: {e}",
+      if is_old_record_gone { to_check } else { [] },
+    )
   }
 
   io.write_stdout("{summary.of(batch, to_check)}\nSaved in {folder}\n") catch e {
-    fail Failure.write_failed("{folder} is saved, but the summary was lost: {e.unquoted()}")
+    fail Failure.write_failed(
+      "{folder} is saved, but the summary was lost: {e.unquoted()}",
+      to_check,
+    )
   }
 }
 
@@ -151,6 +164,12 @@ fn report_mistakes(messages: [Text]) -> u8 {
   report(1, "nothing was billed")
 }
 
+fn report_failed_write(message: Str, to_check: [Text]) -> u8 {
+  exit_code = report(3, message)
+  for warning in to_check { io.print_error(summary.line(warning)) }
+  exit_code
+}
+
 fn main() -> u8 {
   options = cli.read<Options>("retainer") catch e { return cli.report(e) }
   run(options) catch e {
@@ -159,7 +178,7 @@ fn main() -> u8 {
       money.TooLarge(_) => report_mistakes(["the charges are too large to add up"])
       billing.DueTooLate(_) => report_mistakes(["the invoices would be due after the year 9999"])
       Failure(:cannot_start(message)) => report(2, message)
-      Failure(:write_failed(message)) => report(3, message)
+      Failure(:write_failed(message, to_check)) => report_failed_write(message, to_check)
       io.Error(failure) => report(3, failure.unquoted())
     }
   }

@@ -8,9 +8,11 @@ import ./money
 pub fn of(batch: Batch, warnings: [Text]) -> Text {
   var text = totals(batch)
   if not warnings.is_empty() { text += "\nCheck before you send:\n" }
-  for warning in warnings { text += "- {printf.replace_control_chars(warning)}\n" }
+  for warning in warnings { text += "{line(warning)}\n" }
   text
 }
+
+pub fn line(warning: Str) -> Text { "- {printf.replace_control_chars(warning)}" }
 
 fn totals(batch: Batch) -> Text {
   var rows: List<List<Text>> = [
