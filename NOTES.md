@@ -13,7 +13,7 @@
 7. Once billing into a folder has begun, no month with money owed can be skipped without each later
    month's run naming it, with the right amount.
 8. Whenever `--replace` changes a client's bill, the user is told, so long as standard output or
-   standard error can be written.
+   standard error can be written. README.md gives the limit, for a run that's killed.
 
 ## Other rules
 - Months are calendar months, and a part of one is prorated by calendar days.

@@ -96,9 +96,9 @@ as far as a bill. They don't say that good input is accepted.
 - **Saving.** No month is saved if either input was refused, or until its folder has passed the
   check for files of yours. What's passed on to be saved has a statement for each of that month's
   bills, and an invoice for each that's owed. The check, and what those pages say, are only tested.
-- **Skipped months.** Given the saved months, those that are checked for money owed are just the
-  unsaved ones between the earliest and the month being billed, oldest first. Finding the folders,
-  adding up those months and printing their lines are only tested.
+- **Skipped months.** Given the saved months, the list of skipped ones has just those that aren't
+  saved between the earliest and the month being billed, oldest first. Finding the folders, and
+  turning that list into amounts and lines of the summary, are only tested.
 
 ## What's only tested
 - **Whole runs,** for up to four clients, are compared with a minute-by-minute model, from the
