@@ -1,5 +1,12 @@
 # Notes
 
+## Open questions
+- Should a plain `--replace` be refused while a later month's record can't be read? That record may
+  hold a correction to the month. Only `--adjust` is refused for now, and the summary says which
+  month couldn't be checked. Once it can be read again, `--adjust` credits what was charged twice.
+- Should `--replace` be able to withdraw the corrections of a month that no agreement covers? If it
+  would then correct nothing, it's refused, so they stay until a later `--adjust` reverses them.
+
 ## Rules that must always hold
 1. Every logged minute is either covered or charged, exactly once.
 2. Nobody pays overage while they have hours left, and the oldest unexpired hours are used first.
@@ -7,13 +14,18 @@
    from a statement.
 4. Each day is billed under just one set of terms, and nobody pays a fee for a day that's paused or
    outside their agreement.
-5. Invoice lines add up to the total in whole cents, and the books get the same amounts.
+5. Invoice lines add up to the total in whole cents, and the books get the same amounts, credits
+   included.
 6. A mistake in the input never turns into an invoice, and a month's files are written whole or not
    at all.
 7. Once billing into a folder has begun, no month with money owed can be skipped without each later
    month's run naming it, with the right amount.
 8. Whenever `--replace` changes a client's bill, the user is told, so long as standard output or
    standard error can be written. README.md gives the limit, for a run that's killed.
+9. After a run with `--adjust`, what each client in the agreements has been invoiced for each
+   earlier saved month, corrections included, is what today's two files say, to the cent. No
+   difference is billed twice or lost, in whatever order months are billed and replaced.
+10. No run changes another month's folder.
 
 ## Other rules
 - Months are calendar months, and a part of one is prorated by calendar days.
@@ -54,18 +66,35 @@
   from a client's rates, and entries after the month. None of them stops the billing.
 - The lines about unbilled months come first in the summary's list, and stop nothing. A run that's
   refused has no summary, and so none of them.
-- A skipped month's amount is the Total that billing it would print, from today's two files. If its
-  charges are too large to add up, the line says that in place of an amount.
+- A skipped month's amount is the Total that billing it without `--adjust` would print, from today's
+  two files. If its charges are too large to add up, the line says that in place of an amount.
 - A month's folder counts as saved even if it's empty, or its billed.json is damaged, but a plain
   file of that name doesn't. A name that can't be looked up, such as a link out of `--out`, counts,
   and the summary says that it couldn't be checked.
 - Work that's logged after its month was billed belongs to its own month. Each run warns until that
-  month is billed again, and no adjustment goes on a later invoice.
-- A client's month counts as changed if its total, its hours logged or its hours carried differ from
-  billed.json. A client who's no longer in the agreements is reported only by a `--replace`, which
-  deletes their pages and says that their bill is now 0.00.
-- An invoice's number is its month and the client's id. A client who owes nothing gets only a
-  statement, and a month that no agreement covers is refused.
+  month is billed again, or a later one corrects it with `--adjust`.
+- A client's saved month was billed as its own charges, plus every correction to it that other
+  months have saved. Its hours are the ones last saved for it, by the order of the runs and not of
+  the months. Corrections that it carries for other months don't count.
+- A client's month counts as changed if its amount, its hours logged or its hours carried differ
+  from that. A client who's no longer in the agreements is never corrected. They're reported only by
+  a `--replace`, which deletes their pages and says that their bill is now 0.00.
+- `--adjust` corrects each changed month that's saved and earlier. The lines come after the
+  invoice's own, oldest first. A difference of 0.00 has no line, but is a correction in every other
+  way: it's saved, it gets its revised statement, and its month can't be replaced.
+- A corrected month gets a revised statement only if the agreement now covers some of it.
+- An invoice's number is its month and the client's id. A client who owes nothing and has no
+  correction line gets no invoice. One with such a line always does, even for 0.00.
+- An invoice below zero is a credit note, with the same number and file name, and no due date or
+  payment note. Its rows of the import file still have a due date, like any others.
+- A client whose agreement doesn't cover the month gets no statement for it. If they have a
+  correction line, they get an invoice of just those, and a row of the summary with 0:00 for each
+  time. A month that no agreement covers is refused unless it corrects something.
+- `--replace` discards the corrections that the month carried. It reports a client whose invoice's
+  total, corrections included, or whose hours for that month have changed.
+- A month that another saved month has corrected can't be billed again, even if its own folder has
+  been moved away.
+- `--adjust` is refused if any other saved month, earlier or later, has no readable billed.json.
 - The import file is a CSV file with commonly used column names and ISO dates, and isn't made for
   any one accounting package.
 - A month that already has a folder is refused without `--replace`. Even with it, a folder that
