@@ -35,6 +35,7 @@ fn row(batch: Batch, bill: Bill, line: Line) -> Row {
     account_code: match line.charge {
       :fee(_) => batch.agency.fee_account
       :overage(_) => batch.agency.overage_account
+      :correction(_) => batch.agency.correction_account else batch.agency.overage_account
     },
     currency: batch.agency.currency,
   }
@@ -50,18 +51,19 @@ spec fn Row.posts(self, bill: Bill, line: Line) -> Bool {
 
 fn rows(batch: Batch) -> List<Row> {
   // The books get each line of each invoice once, in order, and nothing else.
-  spec owed = batch.bills.filter(bill => bill.invoice.total > 0)
-  claim result == owed.flat_map(bill => bill.invoice.lines.map(line => row(batch, bill, line)))
-  claim result.sum(each => each.unit_amount.units) == owed.sum(bill => bill.invoice.total.units)
+  spec sent = batch.bills.filter(bill => bill.invoice.is_sent())
+  claim result == sent.flat_map(bill => bill.invoice.lines.map(line => row(batch, bill, line)))
+
+  // No charge or credit is left out of them.
+  claim result.sum(each => each.unit_amount.units)
+    == batch.bills.sum(bill => bill.invoice.total.units)
 
   var all = List<Row>()
   for at, bill in batch.bills {
     invariant all.sum(each => each.unit_amount.units)
-      == batch.bills[..at]
-        .filter(done => done.invoice.total > 0)
-        .sum(done => done.invoice.total.units)
+      == batch.bills[..at].sum(done => done.invoice.total.units)
 
-    if not bill.invoice.is_owed() { continue }
+    if not bill.invoice.is_sent() { continue }
     own = bill.invoice.lines.map(line => row(batch, bill, line))
     prove every i in 0..own.size { own[i].unit_amount == bill.invoice.lines[i].amount }
     prove own.sum(each => each.unit_amount.units) == bill.invoice.total.units

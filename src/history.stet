@@ -5,22 +5,17 @@
 import json { Json }
 import time { YearMonth }
 import ./billing { Batch }
-import ./hours
+import ./difference { Outcome, nothing }
 import ./invoice
 import ./ledger { Statement }
 import ./money { Money }
 import ./roster { Client }
 import ./work_log { WorkLog }
 
-// What a client was told for a month, with times in minutes. It's all 0 if they weren't billed.
-pub data Outcome { total: Money, logged: Size, remaining: Size }
-
 // What's saved in each month's folder, by client id.
 pub data Record { clients: Map<Text, Outcome> }
 
 pub Record is Json { is_saved = true }
-
-const nothing = Outcome { total: 0, logged: 0, remaining: 0 }
 
 fn outcome(statement: Statement, total: Money) -> Outcome {
   Outcome { total, logged: statement.logged(), remaining: statement.remaining() }
@@ -70,9 +65,5 @@ pub fn corrections(replaced: Record, batch: Batch) -> List<Text> {
 }
 
 fn contrast(id: Str, month: YearMonth, then: Outcome, now: Outcome) -> Text {
-  "{id}'s {month} was billed as {describe(then)}, but is now {describe(now)}."
-}
-
-fn describe(of: Outcome) -> Text {
-  "{money.show(of.total)} ({hours.show(of.logged)} logged, {hours.show(of.remaining)} carried)"
+  "{id}'s {month} was billed as {then.describe()}, but is now {now.describe()}."
 }

@@ -1,6 +1,7 @@
 // Turns a month's statement into charges.
 import time { Date }
 import ./agreement { Rate }
+import ./difference { Difference }
 import ./ledger { Statement, Usage }
 import ./money { Money }
 import ./periods { Period }
@@ -8,15 +9,19 @@ import ./periods { Period }
 // All of a month's minutes that are charged at one rate, and the days that they span.
 pub data Overage { rate: Rate, minutes: Size, first: Date, last: Date }
 
-pub type Charge = fee(Period) | overage(Overage)
+pub type Charge = fee(Period) | overage(Overage) | correction(Difference)
 
 pub data Line { charge: Charge, amount: Money }
 
 pub type Invoice { pub readonly lines: List<Line>, pub readonly total: Money }
   claim @total.units == @lines.sum(line => line.amount.units)
 
-// An invoice for nothing isn't sent, and doesn't go in the books.
-pub fn Invoice.is_owed(self) -> Bool { @total > 0 }
+// An invoice for nothing isn't sent, and doesn't go in the books, unless it has a correction line.
+pub fn Invoice.is_sent(self) -> Bool {
+  claim result == (@total.units != 0 or any line in @lines { line.charge is :correction(_) })
+
+  @total != 0 or @lines.any(line => line.charge is :correction(_))
+}
 
 // Gathers the minutes by rate, so that each rate is rounded to cents only once.
 fn overages(work: [Usage]) -> List<Overage> {
@@ -56,12 +61,13 @@ spec fn Line.rate(self) -> Rate? {
   if @charge is :overage(overage) { overage.rate } else { none }
 }
 
-// A fee is its period's, and overage is its time at its rate, to the nearest cent.
+// A month's own line is a period's fee, or overage at its rate, to the nearest cent.
 spec fn Line.is_priced_right(self) -> Bool {
   match @charge {
     :fee(period) => @amount == period.fee
     :overage(overage) =>
       -30 < @amount.units * 60 - overage.minutes * overage.rate.hourly.units <= 30
+    :correction(_) => false
   }
 }
 
@@ -117,5 +123,29 @@ pub fn for_month(statement: Statement) -> Invoice {
     lines.push(Line { charge: :overage(overage), amount })
   }
 
+  Invoice { lines, total: money.total(lines.map(line => line.amount)) }
+}
+
+// For a client whose agreement doesn't cover the month.
+pub fn blank() -> Invoice { Invoice { lines: [], total: 0 } }
+
+fn correction_line(difference: Difference) -> Line {
+  Line { charge: :correction(difference), amount: difference.amount }
+}
+
+pub fn Invoice.with_corrections(self, corrections: [Difference]) -> Invoice {
+  // Its own lines come first, and then one for each difference that isn't 0.00, in order.
+  claim if succeeds {
+    result.lines
+      == @lines + corrections
+        .filter(each => each.amount != 0)
+        .map(each => Line { charge: :correction(each), amount: each.amount })
+  }
+
+  claim if succeeds {
+    result.total.units == @total.units + corrections.sum(each => each.amount.units)
+  }
+
+  lines = @lines + corrections.filter(each => each.amount != 0).map(each => correction_line(each))
   Invoice { lines, total: money.total(lines.map(line => line.amount)) }
 }

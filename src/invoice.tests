@@ -1,5 +1,5 @@
 import ./agreement { Agreement, Terms }
-import ./samples { change, pause, starting, statement, terms, work }
+import ./samples { change, changed_total, pause, starting, statement, terms, work }
 
 fn amounts(invoice: Invoice) -> List<Money> { invoice.lines.map(line => line.amount) }
 
@@ -25,11 +25,34 @@ test "minutes at one rate are added up before they're rounded" {
 test "nothing is owed for a paused month with no work" {
   agreement = Agreement { ..starting("2026-01-01"), pauses: [pause("2027-01-01", "2027-01-31")] }
   invoice = for_month(statement(agreement, [], "2027-01"))
-  expect invoice.lines.is_empty() and not invoice.is_owed()
+  expect invoice.lines.is_empty() and not invoice.is_sent()
 }
 
 test "a total that doesn't fit is refused" {
   agreement = Agreement { ..starting("2027-01-01"), terms: terms(0, 0, overage: 1_000_000_000) }
   log = List.filled(100, work("2027-01-02", 60_000_000))
   expect for_month(statement(agreement, log, "2027-01")) fails money.TooLarge {}
+}
+
+test "corrections follow the month's own lines, and one of 0.00 has no line" {
+  own = for_month(statement(starting("2027-01-01"), [], "2027-01"))
+  corrected = own.with_corrections([
+    changed_total("2026-10", 1000, 1450),
+    changed_total("2026-11", 600, 600),
+    changed_total("2026-12", 720, 660),
+  ])
+  expect amounts(corrected) == [3000, 450, -60]
+  expect corrected.total == 3390
+}
+
+test "an invoice with a correction line is sent, even for nothing or less" {
+  (credit, charge) = (changed_total("2026-10", 60, 0), changed_total("2026-11", 0, 60))
+  expect blank().with_corrections([credit]).is_sent()
+  expect blank().with_corrections([credit, charge]).is_sent()
+  expect not blank().with_corrections([changed_total("2026-10", 60, 60)]).is_sent()
+}
+
+test "corrections that don't fit in a total are refused" {
+  most = changed_total("2026-10", 0, Money.units(Int.max_value()))
+  expect blank().with_corrections([most, changed_total("2026-11", 0, 0.01)]) fails money.TooLarge {}
 }

@@ -18,11 +18,11 @@ const statement_ending = "-statement.html"
 pub data File { name: Text, text: Text }
 
 pub fn files(batch: Batch) -> List<File> {
-  // Each bill has its own statement, and its own invoice if anything is owed. There are no others.
-  claim result.size == 2 + batch.bills.size + batch.bills.count(bill => bill.invoice.total > 0)
+  // Each bill has its own statement, and its own invoice if that's to be sent. There are no others.
+  claim result.size == 2 + batch.bills.size + batch.bills.count(bill => bill.invoice.is_sent())
   claim every bill in batch.bills {
     result.has(statement_file(batch, bill))
-      and (if bill.invoice.total > 0 { result.has(invoice_file(batch, bill)) } else { true })
+      and (if bill.invoice.is_sent() { result.has(invoice_file(batch, bill)) } else { true })
   }
 
   var all: List<File> = [
@@ -31,7 +31,7 @@ pub fn files(batch: Batch) -> List<File> {
   ]
   for bill in batch.bills {
     all.push(statement_file(batch, bill))
-    if bill.invoice.is_owed() { all.push(invoice_file(batch, bill)) }
+    if bill.invoice.is_sent() { all.push(invoice_file(batch, bill)) }
   }
 
   all

@@ -7,7 +7,7 @@ import ./sections { Section }
 
 pub data Party { name: Text, address: List<Text> = [] }
 
-// The two accounts are the ones that the import file posts to.
+// The accounts are the ones that the import file posts to.
 pub data Agency {
   party: Party,
   currency: Text,
@@ -15,6 +15,7 @@ pub data Agency {
   payment_notes: List<Text> = [],
   fee_account: Text = "",
   overage_account: Text = "",
+  correction_account: Text? = none,
 }
 
 // An id goes into file names and invoice numbers.
@@ -106,6 +107,7 @@ fn read_agency(found: Section?, edit mistakes: List<Problem>) -> Agency? {
   payment_notes = section.all("payment note", some_text, filled)
   fee_account = section.optional("fee account", some_text, filled)
   overage_account = section.optional("overage account", some_text, filled)
+  correction_account = section.optional("correction account", some_text, filled)
   mistakes.append(section.finish())
   Agency {
     party: try party,
@@ -114,6 +116,7 @@ fn read_agency(found: Section?, edit mistakes: List<Problem>) -> Agency? {
     payment_notes,
     fee_account: fee_account else "",
     overage_account: overage_account else "",
+    correction_account,
   }
 }
 

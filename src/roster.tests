@@ -27,6 +27,10 @@ test "reads the agency and its clients, with sections in any order" {
   expect roster.clients[0].agreement.changes.size == 1
 }
 
+test "the agency may have an account for corrections" {
+  expect read("{agency}correction account: 4090\n{acme}").agency.correction_account == "4090"
+}
+
 test "reports every wrong heading at once, in the file's order" {
   headings = """
     [change nobody 2027-02-01]
@@ -53,7 +57,7 @@ test "the agency has to be there, and a client needs a name" {
 }
 
 test "a mistake in an optional line of the agency's is refused too" {
-  line = each("payment days: soon", "payment day: 14", "fee account:")
+  line = each("payment days: soon", "payment day: 14", "fee account:", "correction account:")
   expect mistakes_in("{agency}{line}\n{acme}").size == 1
 }
 

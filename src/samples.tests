@@ -2,10 +2,11 @@
 import time { Date, YearMonth }
 import ./agreement { Agreement, Carryover, Change, Pause, Retainer, Terms }
 import ./billing { Batch }
+import ./difference { Difference, Outcome, nothing }
 import ./hours { Minutes }
 import ./ledger { Entry, Statement }
 import ./model { World }
-import ./money { Price }
+import ./money { Money, Price }
 import ./roster { Client, Party }
 import ./work_log
 
@@ -39,6 +40,10 @@ pub fn work(on: Str, minutes: Minutes, kind: Str = "") -> Entry {
 
 pub fn statement(agreement: Agreement, log: [Entry], of: Str) -> Statement {
   ledger.statements(agreement, log, month(of)).last() else panic("it hasn't started")
+}
+
+pub fn changed_total(of: Str, then: Money, now: Money) -> Difference {
+  Difference(month(of), Outcome { ..nothing, total: then }, Outcome { ..nothing, total: now })
 }
 
 pub fn acme(take agreement: Agreement) -> Client {

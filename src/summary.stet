@@ -31,6 +31,6 @@ fn row(bill: Bill) -> List<Text> {
     hours.show(statement.covered()),
     hours.show(statement.charged()),
     hours.show(statement.remaining()),
-    if bill.invoice.is_owed() { money.show(bill.invoice.total) } else { "no invoice" },
+    if bill.invoice.is_sent() { money.show(bill.invoice.total) } else { "no invoice" },
   ]
 }

@@ -28,6 +28,7 @@ pub fn title(charge: Charge, month: YearMonth) -> Text {
       what = if overage.rate.kind is some(kind) { "Extra {kind} hours" } else { "Extra hours" }
       "{what}, {day_range(overage.first.day, overage.last.day, month)}"
     }
+    :correction(difference) => "Correction to {month_name(difference.month)}"
   }
 }
 
@@ -35,6 +36,8 @@ pub fn explanation(charge: Charge, month: YearMonth) -> Text {
   match charge {
     :fee(period) => explain_fee(period, month)
     :overage(overage) => explain_overage(overage)
+    :correction(difference) =>
+      "It was billed as {difference.then.describe()}, and is now {difference.now.describe()}."
   }
 }
 

@@ -1,5 +1,6 @@
 import ./agreement { Carryover, Rate }
-import ./samples { change, date, pause, starting, statement, terms, work }
+import ./difference { Difference, Outcome }
+import ./samples { change, date, month, pause, starting, statement, terms, work }
 
 fn lines(of: Statement) -> List<Text> {
   billed = invoice.for_month(of)
@@ -31,6 +32,15 @@ test "explains part of a month, and a cent that rounding moved" {
     "Retainer, 1 to 15 April 2027: 15 of 30 days at 100.01 a month, which include 5:00 of the monthly 10:00 hours.",
     "Retainer, 16 to 30 April 2027: 15 of 30 days at 100.01 a month, which include 10:00 of the monthly 20:00 hours. Adjusted by 0.01, so that the month's fee is rounded only once.",
   ]
+}
+
+test "explains a correction" {
+  then = Outcome { total: 1500, logged: 360, remaining: 240 }
+  now = Outcome { total: 1950, logged: 780, remaining: 0 }
+  charge = Charge.correction(Difference(month("2026-11"), then, now))
+  expect title(charge, month("2027-02")) == "Correction to November 2026"
+  expect explanation(charge, month("2027-02"))
+    == "It was billed as 1,500.00 (6:00 logged, 4:00 carried), and is now 1,950.00 (13:00 logged, 0:00 carried)."
 }
 
 test "says why days have no fee" {

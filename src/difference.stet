@@ -1,0 +1,28 @@
+// How a client's month now differs from what it was billed as.
+import time { YearMonth }
+import ./hours
+import ./money { Money }
+
+// What a client was told for a month, with times in minutes. It's all 0 if they weren't billed.
+pub data Outcome { total: Money, logged: Size, remaining: Size }
+
+pub const nothing = Outcome { total: 0, logged: 0, remaining: 0 }
+
+pub fn Outcome.describe(self) -> Text {
+  "{money.show(@total)} ({hours.show(@logged)} logged, {hours.show(@remaining)} carried)"
+}
+
+// `amount` is what the client still owes for the month. It's negative for a credit, and 0 if only
+// the hours differ.
+pub type Difference {
+  pub readonly month: YearMonth,
+  pub readonly then: Outcome,
+  pub readonly now: Outcome,
+  pub readonly amount: Money,
+}
+  claim @then.total.units + @amount.units == @now.total.units
+
+pub fn Difference.new(month: YearMonth, then: Outcome, now: Outcome) -> Difference {
+  amount = now.total.checked_sub(then.total) else fail money.TooLarge {}
+  Difference { month, then, now, amount }
+}
