@@ -1,17 +1,32 @@
 // Bills every client for one month.
 import time { Date, YearMonth }
+import ./difference { Difference }
 import ./invoice { Invoice }
 import ./ledger { Statement }
 import ./money { Money }
 import ./roster { Agency, Client, Roster }
 import ./work_log { WorkLog }
 
-pub data Bill { client: Client, statement: Statement, invoice: Invoice }
+// The differences that a month's invoices are to settle, by client id, and oldest first.
+pub data Corrections { by_client: Map<Text, List<Difference>> = Map() }
+
+pub fn Corrections.of(self, client: Client) -> List<Difference> {
+  @by_client.get(client.id) else []
+}
+
+pub data Bill {
+  client: Client,
+  month: YearMonth,
+  statement: Statement?,  // none if the agreement doesn't cover the month
+  own_total: Money,       // the invoice's total without the corrections
+  corrections: List<Difference>,
+  invoice: Invoice,
+}
 
 // It depends only on the month and the client, so billing a month again gives the same numbers.
-pub fn Bill.number(self) -> Text { "{@statement.month}-{@client.id}" }
+pub fn Bill.number(self) -> Text { "{@month}-{@client.id}" }
 
-// `bills` has each client whose agreement covers some of the month.
+// `bills` has each client whose agreement covers some of the month, or who has a correction.
 pub data Batch { agency: Agency, month: YearMonth, due: Date, bills: List<Bill>, total: Money }
 
 pub fn Batch.issued(self) -> Date { @month.last_day() }
@@ -19,12 +34,25 @@ pub fn Batch.issued(self) -> Date { @month.last_day() }
 // The failure for a due date that's after the year 9999.
 pub data DueTooLate {}
 
-pub fn bill_month(roster: Roster, log: WorkLog, month: YearMonth) -> Batch {
-  // Each client whose agreement covers some of the month has just one bill, and nobody else has
-  // any.
+fn own_invoice(statement: Statement?) -> Invoice {
+  if statement is some(covered) { invoice.for_month(covered) } else { invoice.blank() }
+}
+
+spec fn is_billed(client: Client, month: YearMonth, corrections: Corrections) -> Bool {
+  client.agreement.covers_some_of(month) or corrections.of(client).size > 0
+}
+
+pub fn bill_month(
+  roster: Roster,
+  log: WorkLog,
+  month: YearMonth,
+  corrections: Corrections = Corrections {},
+) -> Batch {
+  // Each client whose agreement covers some of the month, or who has a correction, has just one
+  // bill, and nobody else has any.
   claim if succeeds {
     result.bills.map(bill => bill.client)
-      == roster.clients.filter(client => client.agreement.covers_some_of(month))
+      == roster.clients.filter(client => is_billed(client, month, corrections))
   }
 
   claim if succeeds {
@@ -36,10 +64,21 @@ pub fn bill_month(roster: Roster, log: WorkLog, month: YearMonth) -> Batch {
   // A bill is this month's, made from its own client's agreement and entries, and no others.
   claim if succeeds {
     every bill in result.bills {
-      bill.statement.month == month
-        and ledger.statements(bill.client.agreement, log.entries_of(bill.client), month).last()
-          == bill.statement
-        and bill.invoice == invoice.for_month(bill.statement)
+      bill.month == month and match bill.statement {
+        some(statement) => statement.month == month
+          and ledger.statements(bill.client.agreement, log.entries_of(bill.client), month).last()
+            == statement
+        none => not bill.client.agreement.covers_some_of(month)
+      }
+    }
+  }
+
+  // Its invoice has that statement's charges, and then its own client's corrections.
+  claim if succeeds {
+    every bill in result.bills {
+      bill.corrections == corrections.of(bill.client)
+        and bill.own_total == own_invoice(bill.statement).total
+        and bill.invoice == own_invoice(bill.statement).with_corrections(bill.corrections)
     }
   }
 
@@ -51,12 +90,27 @@ pub fn bill_month(roster: Roster, log: WorkLog, month: YearMonth) -> Batch {
   var bills = List<Bill>()
   for at, client in roster.clients {
     invariant bills.map(bill => bill.client)
-      == roster.clients[..at].filter(each => each.agreement.covers_some_of(month))
+      == roster.clients[..at].filter(each => is_billed(each, month, corrections))
 
     history = ledger.statements(client.agreement, log.entries_of(client), month)
-    if history.last() is some(statement) and statement.month == month {
-      bills.push(Bill { client, statement, invoice: invoice.for_month(statement) })
+    statement: Statement? = if history.last() is some(latest) and latest.month == month {
+      latest
+    } else {
+      none
     }
+
+    to_correct = corrections.of(client)
+    if statement is none and to_correct.is_empty() { continue }
+
+    own = own_invoice(statement)
+    bills.push(Bill {
+      client,
+      month,
+      statement,
+      own_total: own.total,
+      corrections: to_correct,
+      invoice: own.with_corrections(to_correct),
+    })
   }
 
   due = month.last_day().plus_days(roster.agency.payment_days) else fail DueTooLate {}

@@ -11,14 +11,17 @@ fn posted(batch: Batch, id: Str, account: Str) -> Int {
     .sum(row => row[6].replace(".", "").to_int() else panic("not an amount"))
 }
 
+fn statement_of(bill: Bill) -> Statement { bill.statement else panic("it has no statement") }
+
 fn figures(batch: Batch, bill: Bill, month: Int) -> Figures {
+  statement = statement_of(bill)
   Figures {
     fees: posted(batch, bill.client.id, "fee"),
     extra: posted(batch, bill.client.id, "extra"),
-    charged: bill.statement.charged(),
-    lost: bill.statement.expired() + bill.statement.over_limit(),
-    carried: bill.statement.remaining(),
-    expiries: bill.statement.closing.lots.sum(
+    charged: statement.charged(),
+    lost: statement.expired() + statement.over_limit(),
+    carried: statement.remaining(),
+    expiries: statement.closing.lots.sum(
       lot => lot.left() * (month + lot.months_to_go(batch.month))
     ),
   }
@@ -32,7 +35,9 @@ fn check_against_model(world: World) {
     expected_figures = expected.map((_, each) => each.figures)
     expect batch.bills.map(bill => figures(batch, bill, month)) == expected_figures
     expect batch.total.units == expected_figures.sum(each => each.fees + each.extra)
-    billed_minutes += batch.bills.sum(bill => bill.statement.covered() + bill.statement.charged())
+    billed_minutes += batch.bills.sum(
+      bill => statement_of(bill).covered() + statement_of(bill).charged()
+    )
   }
 
   expect billed_minutes

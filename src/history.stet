@@ -4,7 +4,7 @@
 // change, alters a month whose invoice has gone out, and no later invoice would charge for it.
 import json { Json }
 import time { YearMonth }
-import ./billing { Batch }
+import ./billing { Batch, Bill }
 import ./difference { Outcome, nothing }
 import ./invoice
 import ./ledger { Statement }
@@ -21,13 +21,12 @@ fn outcome(statement: Statement, total: Money) -> Outcome {
   Outcome { total, logged: statement.logged(), remaining: statement.remaining() }
 }
 
+fn own_outcome(bill: Bill) -> Outcome {
+  if bill.statement is some(statement) { outcome(statement, bill.own_total) } else { nothing }
+}
+
 pub fn record(batch: Batch) -> Record {
-  Record {
-    clients: Map.of(
-      batch.bills,
-      bill => ("{bill.client.id}", outcome(bill.statement, bill.invoice.total)),
-    ),
-  }
+  Record { clients: Map.of(batch.bills, bill => ("{bill.client.id}", own_outcome(bill))) }
 }
 
 // Describes each difference. A client who has been removed from the agreements isn't compared.

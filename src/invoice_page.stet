@@ -7,11 +7,20 @@ import ./page
 import ./wording
 
 pub fn render(batch: Batch, bill: Bill) -> Html {
+  is_credit = bill.invoice.total < 0
+  (heading, total_label) = if is_credit {
+    ("Credit note", "Total")
+  } else {
+    ("Invoice", "Total due")
+  }
+
+  due: Html = if is_credit { "" } else { "<br>Due {wording.day_name(batch.due)}" }
+  payment_notes = if is_credit { [] } else { page.paragraphs(batch.agency.payment_notes) }
   details: Html = """
     <div>
-    <div class="label">Invoice number</div><strong>{bill.number()}</strong>
+    <div class="label">{heading} number</div><strong>{bill.number()}</strong>
     <br>Issued {wording.day_name(batch.issued())}
-    <br>Due {wording.day_name(batch.due)}
+    {due}
     </div>
     """
   currency = batch.agency.currency
@@ -19,14 +28,21 @@ pub fn render(batch: Batch, bill: Bill) -> Html {
     <table>
     <thead><tr><th>Charge</th><th class="number">{currency}</th></tr></thead>
     {bill.invoice.lines.map(line => row(batch, line))}
-    <tr class="total"><td>Total due</td><td class="number">{currency} {money.show(bill.invoice.total)}</td></tr>
+    <tr class="total"><td>{total_label}</td><td class="number">{currency} {money.show(bill.invoice.total)}</td></tr>
     </table>
-    <h2>About this month</h2>
-    {page.paragraphs(wording.unbilled_days(bill.statement))}
-    <p>{wording.hours_overview(bill.statement)} Your statement of hours lists the work.</p>
-    {page.paragraphs(batch.agency.payment_notes)}
+    {about_the_month(bill)}
+    {payment_notes}
     """
-  page.frame("Invoice", batch, bill, details, body)
+  page.frame(heading, batch, bill, details, body)
+}
+
+fn about_the_month(bill: Bill) -> Html {
+  statement = bill.statement else return ""
+  """
+    <h2>About this month</h2>
+    {page.paragraphs(wording.unbilled_days(statement))}
+    <p>{wording.hours_overview(statement)} Your statement of hours lists the work.</p>
+    """
 }
 
 fn row(batch: Batch, line: Line) -> Html {

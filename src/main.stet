@@ -105,7 +105,7 @@ fn run(options: Options) {
   claim before output.save(target, _, _) { check_destination(_, target) returned _ }
 
   // What's saved is the files for the month that was asked for, billed from those inputs.
-  claim before billing.bill_month(billed_roster, billed_log, month) {
+  claim before billing.bill_month(billed_roster, billed_log, month, _) {
     month == options.month
       and last read_inputs returned inputs
       and identical(inputs, (billed_roster, billed_log))

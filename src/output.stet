@@ -8,6 +8,7 @@ import ./billing { Batch, Bill }
 import ./books
 import ./history { Record }
 import ./invoice_page
+import ./ledger { Statement }
 import ./statement_page
 
 const import_name = "import.csv"
@@ -18,10 +19,13 @@ const statement_ending = "-statement.html"
 pub data File { name: Text, text: Text }
 
 pub fn files(batch: Batch) -> List<File> {
-  // Each bill has its own statement, and its own invoice if that's to be sent. There are no others.
-  claim result.size == 2 + batch.bills.size + batch.bills.count(bill => bill.invoice.is_sent())
+  // Each bill's statement has a page, and so does its invoice if that's sent. There are no others.
+  claim result.size
+    == 2
+      + batch.bills.count(bill => bill.statement is not none)
+      + batch.bills.count(bill => bill.invoice.is_sent())
   claim every bill in batch.bills {
-    result.has(statement_file(batch, bill))
+    (if bill.statement is some(own) { result.has(statement_file(batch, bill, own)) } else { true })
       and (if bill.invoice.is_sent() { result.has(invoice_file(batch, bill)) } else { true })
   }
 
@@ -30,7 +34,7 @@ pub fn files(batch: Batch) -> List<File> {
     File { name: record_name, text: json.encode(history.record(batch)) },
   ]
   for bill in batch.bills {
-    all.push(statement_file(batch, bill))
+    if bill.statement is some(own) { all.push(statement_file(batch, bill, own)) }
     if bill.invoice.is_sent() { all.push(invoice_file(batch, bill)) }
   }
 
@@ -39,10 +43,10 @@ pub fn files(batch: Batch) -> List<File> {
 
 fn page_name(month: YearMonth, id: Str, ending: Str) -> Text { "{month}-{id}{ending}" }
 
-fn statement_file(batch: Batch, bill: Bill) -> File {
+fn statement_file(batch: Batch, bill: Bill, statement: Statement) -> File {
   File {
     name: page_name(batch.month, bill.client.id, statement_ending),
-    text: statement_page.render(batch, bill).text(),
+    text: statement_page.render(batch, bill, statement).text(),
   }
 }
 

@@ -1,10 +1,12 @@
 // Reads the files that a month's run writes, as a client would, and compares them with the model.
 import csv
 import html
+import ./billing { Corrections }
+import ./difference { Difference }
 import ./model {
   Account, Deal, DoneJob, DrawnAccounts, Expected, Job, World, cents_text, clock_text, date_text,
 }
-import ./samples { bill_world }
+import ./samples { bill_world, changed_total }
 import ./roster
 import ./summary
 import ./work_log
@@ -220,11 +222,14 @@ const bakery = """
   carryover months: 1
   """
 
-fn bakery_april() -> Batch {
-  agreed = roster.read(bakery)
+fn bill_bakery(terms: Str, month: Str, differences: List<Difference> = []) -> Batch {
+  agreed = roster.read(terms)
   log = work_log.read("date,client,hours,description\n2027-04-12,bakery,6:30,Menu", agreed.clients)
-  billing.bill_month(agreed, log, YearMonth { year: 2027, month: 4 })
+  corrections = Corrections { by_client: Map.of_pairs([("bakery", differences)]) }
+  billing.bill_month(agreed, log, samples.month(month), corrections)
 }
+
+fn bakery_april() -> Batch { bill_bakery(bakery, "2027-04") }
 
 fn check_wording(page: Str, title: Str, body: Str) {
   (head, some(rest)) = page.cut_text("<header>") else panic("it has no header")
@@ -285,4 +290,74 @@ test "the books and the summary have the agency's own currency, due date and acc
     "Le Four|2027-04-bakery|2027-04-30|2027-05-14|1|40.00||EUR",
   ]
   expect summary.of(batch, []).lines()[0].ends_with(" EUR")
+}
+
+const bakery_until_may = "{bakery}\nend: 2027-05-31"
+
+fn summary_rows(batch: Batch) -> List<Text> {
+  summary.of(batch, []).lines()[1..].map(line => single_spaced(line))
+}
+
+test "an invoice that a credit brings to 0.00, word for word" {
+  body = """
+    Invoice May 2027
+    From Atelier 3 Quai Vert
+    To Le Four 9 Rue Haute Lyon
+    Invoice number 2027-05-bakery Issued 31 May 2027 Due 14 June 2027
+    Charge EUR
+    Retainer, May 2027
+    The monthly fee, which includes 9:00 hours. 1,800.00
+    Correction to April 2027
+    It was billed as 3,040.00 (0:00 logged, 0:00 carried),
+    and is now 1,240.00 (0:00 logged, 0:00 carried). -1,800.00
+    Total due EUR 0.00
+    About this month
+    You had 9:00 hours available. We logged 0:00, so there are no extra hours to pay for.
+    Your statement of hours lists the work.
+    Pay by transfer.
+    """
+  batch = bill_bakery(bakery, "2027-05", [changed_total("2027-04", 3040, 1240)])
+  page = text_of(files(batch), "2027-05-bakery-invoice.html")
+  check_wording(page, "Invoice: Le Four, May 2027", body)
+  expect summary_rows(batch) == ["bakery 0:00 0:00 0:00 9:00 0.00", "Total 0.00"]
+}
+
+test "a credit note for a client who has left, word for word" {
+  body = """
+    Credit note June 2027
+    From Atelier 3 Quai Vert
+    To Le Four 9 Rue Haute Lyon
+    Credit note number 2027-06-bakery Issued 30 June 2027
+    Charge EUR
+    Correction to April 2027
+    It was billed as 1,240.01 (0:00 logged, 0:00 carried),
+    and is now 1,240.00 (0:00 logged, 0:00 carried). -0.01
+    Total EUR -0.01
+    """
+  batch = bill_bakery(bakery_until_may, "2027-06", [changed_total("2027-04", 1240.01, 1240)])
+  page = text_of(files(batch), "2027-06-bakery-invoice.html")
+  check_wording(page, "Credit note: Le Four, June 2027", body)
+  expect summary_rows(batch) == ["bakery 0:00 0:00 0:00 0:00 -0.01", "Total -0.01"]
+  expect not files(batch).any(file => file.name.ends_with("statement.html"))
+}
+
+test "a client who has left, and whose correction is 0.00, has no row in the summary" {
+  batch = bill_bakery(bakery_until_may, "2027-06", [changed_total("2027-04", 1240, 1240)])
+  expect summary_rows(batch) == ["Total 0.00"]
+}
+
+test "a correction is booked to its own account, or else to the overage account" {
+  (keys, account) = each(
+    ("", ""),
+    ("overage account: 707\n", "707"),
+    ("correction account: 709\n", "709"),
+    ("overage account: 707\ncorrection account: 709\n", "709"),
+  )
+  terms = bakery.replace("[client", "{keys}[client")
+  batch = bill_bakery(terms, "2027-05", [changed_total("2027-04", 4000, 1240)])
+  rows = csv.rows(text_of(files(batch), "import.csv"), ',')
+  expect rows[1..].map(row => (row[..4] + row[5..]).join("|")) == [
+    "Le Four|2027-05-bakery|2027-05-31|2027-06-14|1|1800.00|706|EUR",
+    "Le Four|2027-05-bakery|2027-05-31|2027-06-14|1|-2760.00|{account}|EUR",
+  ]
 }

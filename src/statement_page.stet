@@ -8,8 +8,7 @@ import ./ledger { Statement, Usage }
 import ./page
 import ./wording
 
-pub fn render(batch: Batch, bill: Bill) -> Html {
-  statement = bill.statement
+pub fn render(batch: Batch, bill: Bill, statement: Statement) -> Html {
   details: Html = """
     <div><div class="label">Hours remaining</div><strong>{hours.show(statement.remaining())}</strong>
     <br>after {wording.day_name(batch.issued())}</div>

@@ -18,19 +18,31 @@ fn totals(batch: Batch) -> Text {
   var rows: List<List<Text>> = [
     ["Client", "Logged", "Covered", "Charged", "Carried", batch.agency.currency],
   ]
-  for bill in batch.bills { rows.push(row(bill)) }
+  for bill in batch.bills {
+    if bill.statement is not none or bill.invoice.is_sent() { rows.push(row(bill)) }
+  }
+
   rows.push(["Total", "", "", "", "", money.show(batch.total)])
   unicode.format_table(rows, [:left, :right, :right, :right, :right, :right])
 }
 
 fn row(bill: Bill) -> List<Text> {
-  statement = bill.statement
+  [logged, covered, charged, carried] = match bill.statement {
+    some(statement) => [
+      statement.logged(),
+      statement.covered(),
+      statement.charged(),
+      statement.remaining(),
+    ]
+    none => [0; 4]
+  }
+
   [
     bill.client.id,
-    hours.show(statement.logged()),
-    hours.show(statement.covered()),
-    hours.show(statement.charged()),
-    hours.show(statement.remaining()),
+    hours.show(logged),
+    hours.show(covered),
+    hours.show(charged),
+    hours.show(carried),
     if bill.invoice.is_sent() { money.show(bill.invoice.total) } else { "no invoice" },
   ]
 }

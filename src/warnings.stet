@@ -1,6 +1,8 @@
 // Things in the log that can be billed, but that the bookkeeper should look at before sending.
-import ./billing { Batch, Bill }
+import ./billing { Batch }
 import ./hours
+import ./ledger { Statement }
+import ./roster { Client }
 import ./work_log { WorkLog }
 
 pub fn about(batch: Batch, log: WorkLog) -> List<Text> {
@@ -14,8 +16,9 @@ pub fn about(batch: Batch, log: WorkLog) -> List<Text> {
   }
 
   for bill in batch.bills {
-    found.extend(paused_work(bill))
-    found.extend(kinds_without_rates(bill))
+    statement = bill.statement else continue
+    found.extend(paused_work(bill.client, statement))
+    found.extend(kinds_without_rates(bill.client, statement))
   }
 
   // A mistyped year would keep an entry off the invoices for good.
@@ -27,23 +30,21 @@ pub fn about(batch: Batch, log: WorkLog) -> List<Text> {
   found
 }
 
-fn paused_work(bill: Bill) -> List<Text> {
-  bill.statement.work
-    .filter(usage => bill.client.agreement.is_paused(usage.entry.date))
-    .map(usage => {
-      "{bill.client.id} was paused on {usage.entry.date}, but {hours.show(usage.entry.minutes)} was logged and counted."
-    })
+fn paused_work(client: Client, statement: Statement) -> List<Text> {
+  statement.work.filter(usage => client.agreement.is_paused(usage.entry.date)).map(usage => {
+    "{client.id} was paused on {usage.entry.date}, but {hours.show(usage.entry.minutes)} was logged and counted."
+  })
 }
 
 // Where some kinds of work have their own rates, any other kind may be a misspelling of one.
-fn kinds_without_rates(bill: Bill) -> List<Text> {
+fn kinds_without_rates(client: Client, statement: Statement) -> List<Text> {
   var kinds = Set<Text>()
-  for usage in bill.statement.work {
-    has_rates = not bill.client.agreement.terms_on(usage.entry.date).rates_by_kind.is_empty()
+  for usage in statement.work {
+    has_rates = not client.agreement.terms_on(usage.entry.date).rates_by_kind.is_empty()
     if has_rates and usage.charged > 0 and usage.rate.kind is none and usage.entry.kind != "" {
       kinds.add(usage.entry.kind)
     }
   }
 
-  kinds.map(kind => "{bill.client.id} has no rate for \"{kind}\", so the standard one was charged.")
+  kinds.map(kind => "{client.id} has no rate for \"{kind}\", so the standard one was charged.")
 }
