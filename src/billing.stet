@@ -20,6 +20,7 @@ pub data Bill {
   statement: Statement?,  // none if the agreement doesn't cover the month
   own_total: Money,       // the invoice's total without the corrections
   corrections: List<Difference>,
+  revised: List<Statement>,  // each corrected month that the agreement covers, as it now stands
   invoice: Invoice,
 }
 
@@ -109,6 +110,7 @@ pub fn bill_month(
       statement,
       own_total: own.total,
       corrections: to_correct,
+      revised: history.filter(past => to_correct.any(each => each.month == past.month)),
       invoice: own.with_corrections(to_correct),
     })
   }

@@ -33,7 +33,7 @@ pub fn render(batch: Batch, bill: Bill) -> Html {
     {about_the_month(bill)}
     {payment_notes}
     """
-  page.frame(heading, batch, bill, details, body)
+  page.frame(heading, batch.month, batch, bill, details, body)
 }
 
 fn about_the_month(bill: Bill) -> Html {

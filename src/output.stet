@@ -19,14 +19,20 @@ const statement_ending = "-statement.html"
 pub data File { name: Text, text: Text }
 
 pub fn files(batch: Batch) -> List<File> {
-  // Each bill's statement has a page, and so does its invoice if that's sent. There are no others.
+  // Each of a bill's statements has a page, and so does its invoice if that's sent. There are no
+  // others.
   claim result.size
     == 2
       + batch.bills.count(bill => bill.statement is not none)
       + batch.bills.count(bill => bill.invoice.is_sent())
+      + batch.bills.sum(bill => bill.revised.size)
   claim every bill in batch.bills {
     (if bill.statement is some(own) { result.has(statement_file(batch, bill, own)) } else { true })
       and (if bill.invoice.is_sent() { result.has(invoice_file(batch, bill)) } else { true })
+  }
+
+  claim every bill in batch.bills {
+    every past in bill.revised { result.has(revised_file(batch, bill, past)) }
   }
 
   var all: List<File> = [
@@ -36,6 +42,7 @@ pub fn files(batch: Batch) -> List<File> {
   for bill in batch.bills {
     if bill.statement is some(own) { all.push(statement_file(batch, bill, own)) }
     if bill.invoice.is_sent() { all.push(invoice_file(batch, bill)) }
+    all.append(bill.revised.map(past => revised_file(batch, bill, past)))
   }
 
   all
@@ -43,10 +50,19 @@ pub fn files(batch: Batch) -> List<File> {
 
 fn page_name(month: YearMonth, id: Str, ending: Str) -> Text { "{month}-{id}{ending}" }
 
+fn revised_ending(corrected: YearMonth) -> Text { "-revised-{corrected}.html" }
+
 fn statement_file(batch: Batch, bill: Bill, statement: Statement) -> File {
   File {
     name: page_name(batch.month, bill.client.id, statement_ending),
     text: statement_page.render(batch, bill, statement).text(),
+  }
+}
+
+fn revised_file(batch: Batch, bill: Bill, statement: Statement) -> File {
+  File {
+    name: page_name(batch.month, bill.client.id, revised_ending(statement.month)),
+    text: statement_page.render_revised(batch, bill, statement).text(),
   }
 }
 

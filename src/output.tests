@@ -361,3 +361,26 @@ test "a correction is booked to its own account, or else to the overage account"
     "Le Four|2027-05-bakery|2027-05-31|2027-06-14|1|-2760.00|{account}|EUR",
   ]
 }
+
+test "a revised statement is that month's own, marked as revised" {
+  original = text_of(files(bakery_april()), "2027-04-bakery-statement.html")
+  batch = bill_bakery(bakery, "2027-06", [changed_total("2027-04", 1200, 1240)])
+  body = visible(original.cut_text("<header>").1 else panic("it has no header"))
+    .replace("Statement of hours", "Revised statement of hours")
+    .replace(
+      "You had",
+      "Revised on 30 June 2027. This replaces any earlier statement for April 2027. You had",
+    )
+  page = text_of(files(batch), "2027-06-bakery-revised-2027-04.html")
+  check_wording(page, "Revised statement of hours: Le Four, April 2027", body)
+}
+
+test "a corrected month has a revised statement just if the agreement covers it" {
+  batch = bill_bakery(bakery_until_may, "2027-07", [
+    changed_total("2027-03", 1800, 0),
+    changed_total("2027-05", 1800, 1800),
+    changed_total("2027-06", 1800, 0),
+  ])
+  expect files(batch)[2..].map(file => file.name)
+    == ["2027-07-bakery-invoice.html", "2027-07-bakery-revised-2027-05.html"]
+}

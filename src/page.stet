@@ -1,14 +1,22 @@
 // What the invoice and the statement share: a printable page that names both parties.
 import markup
+import time { YearMonth }
 import ./billing { Batch, Bill }
 import ./roster { Party }
 import ./wording
 
 const style: Html = embed "style.html"
 
-// `details` goes beside the two addresses.
-pub fn frame(heading: Str, batch: Batch, bill: Bill, details: Html, body: Html) -> Html {
-  month = wording.month_name(batch.month)
+// `about` is the month that the page is for, and `details` goes beside the two addresses.
+pub fn frame(
+  heading: Str,
+  about: YearMonth,
+  batch: Batch,
+  bill: Bill,
+  details: Html,
+  body: Html,
+) -> Html {
+  month = wording.month_name(about)
   """
     <!doctype html>
     <html lang="en">

@@ -9,12 +9,26 @@ import ./page
 import ./wording
 
 pub fn render(batch: Batch, bill: Bill, statement: Statement) -> Html {
+  layout("Statement of hours", "", batch, bill, statement)
+}
+
+// For an earlier month that this batch corrects.
+pub fn render_revised(batch: Batch, bill: Bill, statement: Statement) -> Html {
+  notice: Html = """
+    <p>Revised on {wording.day_name(batch.issued())}.
+    This replaces any earlier statement for {wording.month_name(statement.month)}.</p>
+
+    """
+  layout("Revised statement of hours", notice, batch, bill, statement)
+}
+
+fn layout(heading: Str, notice: Html, batch: Batch, bill: Bill, statement: Statement) -> Html {
   details: Html = """
     <div><div class="label">Hours remaining</div><strong>{hours.show(statement.remaining())}</strong>
-    <br>after {wording.day_name(batch.issued())}</div>
+    <br>after {wording.day_name(statement.month.last_day())}</div>
     """
   body: Html = """
-    <p>{wording.hours_overview(statement)}</p>
+    {notice}<p>{wording.hours_overview(statement)}</p>
     {page.paragraphs(wording.unbilled_days(statement))}
     <h2>Included hours</h2>
     {lots_table(statement, bill.client.agreement)}
@@ -22,7 +36,7 @@ pub fn render(batch: Batch, bill: Bill, statement: Statement) -> Html {
     <h2>Work</h2>
     {work_table(statement)}
     """
-  page.frame("Statement of hours", batch, bill, details, body)
+  page.frame(heading, statement.month, batch, bill, details, body)
 }
 
 fn hour_cells(amounts: [Int]) -> List<Html> {
