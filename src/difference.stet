@@ -13,16 +13,23 @@ pub fn Outcome.describe(self) -> Text {
 }
 
 // `amount` is what the client still owes for the month. It's negative for a credit, and 0 if only
-// the hours differ.
+// the hours differ. `revision` is higher than that of any saved correction to the month. It tells
+// which was saved last, since months can be billed and replaced in any order.
 pub type Difference {
   pub readonly month: YearMonth,
   pub readonly then: Outcome,
   pub readonly now: Outcome,
   pub readonly amount: Money,
+  pub readonly revision: Size,
 }
   claim @then.total.units + @amount.units == @now.total.units
 
-pub fn Difference.new(month: YearMonth, then: Outcome, now: Outcome) -> Difference {
+pub fn Difference.new(
+  month: YearMonth,
+  then: Outcome,
+  now: Outcome,
+  revision: Size = 1,
+) -> Difference {
   amount = now.total.checked_sub(then.total) else fail money.TooLarge {}
-  Difference { month, then, now, amount }
+  Difference { month, then, now, amount, revision }
 }

@@ -131,8 +131,8 @@ fn run(options: Options) {
 
   var to_check = warnings.about(batch, log)
   records = output.read_records(out, options.month, edit to_check)
-  to_check = history.differences(records, agreed.clients, log) + to_check
-  if replaced is some(record) { to_check = history.corrections(record, batch) + to_check }
+  to_check = history.warnings(history.differences(records, agreed.clients, log)) + to_check
+  if replaced is some(record) { to_check = history.changed_bills(record, batch) + to_check }
   saved = output.saved_months(out)
   to_check = unbilled.warnings(saved, options.month, agreed.clients, log) + to_check
 

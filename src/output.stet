@@ -76,9 +76,15 @@ fn invoice_file(batch: Batch, bill: Bill) -> File {
 // The files of the run that saved this record.
 fn names_saved_with(record: Record, month: YearMonth) -> List<Text> {
   var names: List<Text> = [import_name, record_name]
-  for id, outcome in record.clients {
-    names.push(page_name(month, id, statement_ending))
-    if outcome.total > 0 { names.push(page_name(month, id, invoice_ending)) }
+  for id, billed in record.clients {
+    if billed.has_statement { names.push(page_name(month, id, statement_ending)) }
+    if billed.total != 0 or billed.corrections.any(each => each.amount != 0) {
+      names.push(page_name(month, id, invoice_ending))
+    }
+
+    for each in billed.corrections {
+      if each.has_statement { names.push(page_name(month, id, revised_ending(each.month))) }
+    }
   }
 
   names

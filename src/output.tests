@@ -3,6 +3,7 @@ import csv
 import html
 import ./billing { Corrections }
 import ./difference { Difference }
+import ./money { Money }
 import ./model {
   Account, Deal, DoneJob, DrawnAccounts, Expected, Job, World, cents_text, clock_text, date_text,
 }
@@ -383,4 +384,15 @@ test "a corrected month has a revised statement just if the agreement covers it"
   ])
   expect files(batch)[2..].map(file => file.name)
     == ["2027-07-bakery-invoice.html", "2027-07-bakery-revised-2027-05.html"]
+}
+
+test "a record accounts for just the files that were saved with it, whatever they correct" {
+  // The agreement covers April and May, and not March or June.
+  (current, corrected) = (each("2027-05", "2027-06"), each("2027-03", "2027-04"))
+  now: Money = each(0, 1800, 2000)
+  terms = bakery_until_may.replace("fee: 1,800", "fee: {each(0, 1800)}")
+  batch = bill_bakery(terms, current, [changed_total(corrected, 1800, now)])
+  saved = files(batch)
+  record = json.decode<Record>(text_of(saved, "billed.json"))
+  expect names_saved_with(record, batch.month) == saved.map(file => file.name)
 }
