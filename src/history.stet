@@ -5,7 +5,7 @@
 // correction is saved in that later month's record, since no run changes another month's folder.
 import json { Json }
 import time { YearMonth }
-import ./billing { Batch, Bill }
+import ./billing { Batch, Bill, Corrections }
 import ./difference { Difference, Outcome, nothing }
 import ./invoice
 import ./ledger { Statement }
@@ -115,11 +115,23 @@ pub fn differences(
   Map.of(clients, client => ("{client.id}", differences_of(records, client, log)))
 }
 
-pub fn warnings(changed: Map<Text, List<Difference>>) -> List<Text> {
+// What --adjust corrects: the months before the one that's being billed.
+pub fn to_correct(changed: Map<Text, List<Difference>>, current: YearMonth) -> Corrections {
+  var by_client = Map<Text, List<Difference>>()
+  for id, own in changed { by_client[id] = own.filter(each => each.month < current) }
+  Corrections { by_client }
+}
+
+pub fn warnings(changed: Map<Text, List<Difference>>, corrections: Corrections) -> List<Text> {
   var lines = List<Text>()
   for id, own in changed {
     for each in own {
-      ending = "Undo that edit, or bill {each.month} again with --replace."
+      ending = if corrections.by_client.get(id) is some(made) and made.has(each) {
+        "Corrected by {money.show(each.amount)}."
+      } else {
+        "Undo that edit, or bill a later month with --adjust."
+      }
+
       lines.push("{contrast(id, each.month, each.then, each.now)} {ending}")
     }
   }

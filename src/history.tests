@@ -1,4 +1,3 @@
-import ./billing { Corrections }
 import ./samples { month }
 
 const terms = """

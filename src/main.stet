@@ -1,11 +1,11 @@
-// retainer MONTH --agreements FILE --log FILE --out FOLDER [--replace]
+// retainer MONTH --agreements FILE --log FILE --out FOLDER [--replace] [--adjust]
 //
 // Reads the files, has the other modules bill the month, saves its folder and prints a summary.
 import cli
 import io
 import system
 import time { YearMonth }
-import ./billing
+import ./billing { Batch, Corrections }
 import ./history { Record }
 import ./money
 import ./output
@@ -37,6 +37,7 @@ data Options {
   log: cli.File,         // a CSV file with the columns date, client and hours
   out: cli.File,         // each month gets a folder of its own in here
   replace: Bool,         // bill a month again, and replace its files
+  adjust: Bool,          // correct earlier months that have changed, on this month's invoices
 }
 
 Options is cli.Cli {
@@ -97,6 +98,10 @@ fn check_destination(options: Options, folder: Path) -> Record? {
   record
 }
 
+fn refuse_if_empty(batch: Batch) {
+  if batch.bills.is_empty() { fail Failure.mistakes(["no agreement covers {batch.month}"]) }
+}
+
 fn run(options: Options) {
   // Nothing is saved unless both inputs were free of mistakes, and nothing is replaced unasked.
   claim before output.save(_, _, replace) { read_inputs returned _ and replace == options.replace }
@@ -118,12 +123,12 @@ fn run(options: Options) {
   claim if succeeds { output.save returned _ }
 
   (agreed, log) = read_inputs(options)
-  batch = billing.bill_month(agreed, log, options.month)
-  if batch.bills.is_empty() {
-    fail Failure.mistakes(["no agreement covers {options.month}"])
-  }
-
+  var batch = billing.bill_month(agreed, log, options.month)
   out = options.out.path()
+
+  // A run that can have nothing to correct is refused before it makes any folder.
+  if not (options.adjust and io.exists(out)) { refuse_if_empty(batch) }
+
   folder: Path = "{out}/{options.month}"
   io.make_folders(out)
   _lock = io.lock("{out}/")
@@ -131,7 +136,15 @@ fn run(options: Options) {
 
   var to_check = warnings.about(batch, log)
   records = output.read_records(out, options.month, edit to_check)
-  to_check = history.warnings(history.differences(records, agreed.clients, log)) + to_check
+  changed = history.differences(records, agreed.clients, log)
+  var corrections = Corrections {}
+  if options.adjust {
+    corrections = history.to_correct(changed, options.month)
+    batch = billing.bill_month(agreed, log, options.month, corrections)
+    refuse_if_empty(batch)
+  }
+
+  to_check = history.warnings(changed, corrections) + to_check
   if replaced is some(record) { to_check = history.changed_bills(record, batch) + to_check }
   saved = output.saved_months(out)
   to_check = unbilled.warnings(saved, options.month, agreed.clients, log) + to_check

@@ -1,4 +1,5 @@
 // These tests run the real main on a simulated machine, with the files in example/.
+import csv
 import server/scenarios {
   CommandResult, check_all_or_nothing, check_concurrent, read_file, remove_file, run_command,
   write_file,
@@ -352,7 +353,7 @@ test "warns when late work changes a month that was billed, until it's billed ag
 
     write_file("work", "{work}2026-12-30,cove,2,,Late entry\n")
     expect warnings_in(bill("2027-02")) == [
-      "cove's 2026-12 was billed as 620.00 (4:00 logged, 0:00 carried), but is now 950.00 (6:00 logged, 0:00 carried). Undo that edit, or bill 2026-12 again with --replace.",
+      "cove's 2026-12 was billed as 620.00 (4:00 logged, 0:00 carried), but is now 950.00 (6:00 logged, 0:00 carried). Undo that edit, or bill a later month with --adjust.",
     ]
 
     _ = bill("2026-12 --replace")
@@ -731,5 +732,192 @@ test "a lost summary's lines arrive as they'd be printed, whatever they hold" wi
     lines = warnings_in(bill("2027-01")).map(line => "- {line}\n").join("")
     expect bill_unheard("2027-01 --replace")
       == CommandResult { exit_code: 3, stderr: summary_lost("2027-01") + lines }
+  })
+}
+
+test "late work is corrected on the next invoice, and only once" with scenarios {
+  with_example(() => {
+    for month in ["2026-10", "2026-11", "2026-12", "2027-01"] { _ = bill(month) }
+    write_file("work", "{work}{late_work}")
+    endings = warnings_in(bill("2027-02 --adjust")).map(line => "{line.cut_text("). ").1 else ""}")
+    expect endings == ["Corrected by 450.00.", "Corrected by 0.00.", "Corrected by 668.75."]
+    expect posted("2027-02", "acme") == ["4000.00 to 4000", "450.00 to 4010", "668.75 to 4010"]
+    expect read_file("out/2027-02/2027-02-acme-revised-2026-11.html") is some(page)
+      and page.contains("Late")
+    check_run("2027-03", "5,200.00", [])
+    check_run("2027-04 --adjust", "5,200.00", [])
+  })
+}
+
+// The amount and the account of each of an invoice's rows in the import file.
+fn posted(month: Str, id: Str) -> List<Text> {
+  csv.rows(read_file("out/{month}/import.csv") else panic("it's missing"), ',')
+    .filter(row => row[1] == "{month}-{id}")
+    .map(row => "{row[6]} to {row[7]}")
+}
+
+const northlight = "[agency]\nname: Northlight Studio\ncurrency: USD\noverage account: 4010\n"
+
+const acme_terms = """
+  [client acme]
+  name: Acme Corp
+  start: 2026-10-01
+  fee: 1,000
+  hours: 10
+  overage: 150
+  carryover months: 1
+
+  """
+
+const birch_terms = """
+  [client birch]
+  name: Birch & Daughters
+  start: 2026-10-01
+  end: 2026-11-30
+  fee: 600
+  hours: 4
+  overage: 120
+
+  """
+
+const late_log = """
+  date,client,hours
+  2026-10-05,acme,6:00
+  2026-10-06,birch,2:00
+  2026-11-10,acme,12:00
+  2026-11-12,birch,4:30
+  2026-12-08,acme,9:00
+  2026-10-21,birch,1:00
+  2026-10-20,acme,7:00
+  """
+
+// October and November were saved before there were corrections, and both have changed since.
+fn with_changed_months(scene: fn()) {
+  with_example(() => {
+    write_file("terms", northlight + acme_terms + birch_terms)
+    write_file("work", late_log)
+    write_file(
+      "out/2026-10/billed.json",
+      `{"clients":{"acme":{"total":1000.00,"logged":360,"remaining":240},"birch":{"total":600.00,"logged":120,"remaining":0}}}`,
+    )
+    write_file(
+      "out/2026-11/billed.json",
+      `{"clients":{"acme":{"total":1000.00,"logged":720,"remaining":120},"birch":{"total":720.00,"logged":300,"remaining":0}}}`,
+    )
+    scene()
+  })
+}
+
+fn check_printed(arguments: Str, totals: Str, to_check: [Text]) {
+  lines = to_check.map(line => "- {line}\n").join("")
+  stdout = "{totals}\n\nCheck before you send:\n{lines}\nSaved in out/{arguments.cut(' ').0}\n"
+  expect bill(arguments) == CommandResult { stdout }
+}
+
+const undo = "Undo that edit, or bill a later month with --adjust."
+const resend = "Send them the correction, and update the books."
+
+const acme_october = "acme's 2026-10 was billed as 1,000.00 (6:00 logged, 4:00 carried), but is now 1,450.00 (13:00 logged, 0:00 carried)."
+const acme_november = "acme's 2026-11 was billed as 1,000.00 (12:00 logged, 2:00 carried), but is now 1,300.00 (12:00 logged, 0:00 carried)."
+const birch_october = "birch's 2026-10 was billed as 600.00 (2:00 logged, 0:00 carried), but is now 600.00 (3:00 logged, 0:00 carried)."
+const birch_november = "birch's 2026-11 was billed as 720.00 (5:00 logged, 0:00 carried), but is now 660.00 (4:30 logged, 0:00 carried)."
+
+test "changed months are only warned of, until a run has --adjust" with scenarios {
+  plain = """
+    Client  Logged  Covered  Charged  Carried       USD
+    acme      9:00     9:00     0:00     1:00  1,000.00
+    Total                                      1,000.00
+    """
+  adjusted = """
+    Client  Logged  Covered  Charged  Carried       USD
+    acme      9:00     9:00     0:00     1:00  1,750.00
+    birch     0:00     0:00     0:00     0:00    -60.00
+    Total                                      1,690.00
+    """
+  with_changed_months(() => {
+    changed = [acme_october, acme_november, birch_october, birch_november]
+    check_printed("2026-12", plain, changed.map(line => "{line} {undo}"))
+    check_printed("2026-12 --replace --adjust", adjusted, [
+      "acme's 2026-12 was billed as 1,000.00 (9:00 logged, 1:00 carried), but is now 1,750.00 (9:00 logged, 1:00 carried). {resend}",
+      "birch's 2026-12 was billed as 0.00 (0:00 logged, 0:00 carried), but is now -60.00 (0:00 logged, 0:00 carried). {resend}",
+      "{acme_october} Corrected by 450.00.",
+      "{acme_november} Corrected by 300.00.",
+      "{birch_october} Corrected by 0.00.",
+      "{birch_november} Corrected by -60.00.",
+    ])
+  })
+}
+
+test "a month that changes again is corrected again, and --replace discards that" with scenarios {
+  adjusted = """
+    Client  Logged  Covered  Charged  Carried     USD
+    acme      0:00     0:00     0:00    10:00  700.00
+    Total                                      700.00
+    """
+  plain = """
+    Client  Logged  Covered  Charged  Carried       USD
+    acme      0:00     0:00     0:00    10:00  1,000.00
+    Total                                      1,000.00
+    """
+  again = "acme's 2026-10 was billed as 1,450.00 (13:00 logged, 0:00 carried), but is now 1,150.00 (11:00 logged, 0:00 carried)."
+  with_changed_months(() => {
+    _ = bill("2026-12 --adjust")
+    write_file("work", late_log.replace("acme,7:00", "acme,5:00"))
+    check_printed("2027-01 --adjust", adjusted, ["{again} Corrected by -300.00."])
+    check_printed("2027-01 --replace", plain, [
+      "acme's 2027-01 was billed as 700.00 (0:00 logged, 10:00 carried), but is now 1,000.00 (0:00 logged, 10:00 carried). {resend}",
+      "{again} {undo}",
+    ])
+  })
+}
+
+test "a skipped month isn't corrected, and an invoice for 0.00 is still booked" with scenarios {
+  totals = """
+    Client  Logged  Covered  Charged  Carried   USD
+    acme      9:00     9:00     0:00     1:00  0.00
+    Total                                      0.00
+    """
+  with_example(() => {
+    write_file(
+      "terms",
+      "{northlight}correction account: 4090\n{acme_terms}pause: 2026-10-01 to 2026-10-31\n",
+    )
+    write_file("work", "date,client,hours\n2026-11-10,acme,12:00\n2026-12-08,acme,9:00\n")
+    write_file(
+      "out/2026-10/billed.json",
+      `{"clients":{"acme":{"total":1000.00,"logged":0,"remaining":600}}}`,
+    )
+    check_printed("2026-12 --adjust", totals, [
+      "2026-11 hasn't been billed. It comes to 1,300.00.",
+      "acme's 2026-10 was billed as 1,000.00 (0:00 logged, 10:00 carried), but is now 0.00 (0:00 logged, 0:00 carried). Corrected by -1,000.00.",
+    ])
+    expect posted("2026-12", "acme") == ["1000.00 to ", "-1000.00 to 4090"]
+  })
+}
+
+test "a month that no agreement covers is refused only if it corrects nothing" with scenarios {
+  totals = """
+    Client  Logged  Covered  Charged  Carried     USD
+    birch     0:00     0:00     0:00     0:00  240.00
+    Total                                      240.00
+    """
+  with_example(() => {
+    write_file("terms", northlight + birch_terms)
+    write_file(
+      "work",
+      "date,client,hours\n2026-11-12,birch,5:00\n2026-11-27,birch,2:00\n2026-10-27,birch,9:00\n",
+    )
+    expect bill("2026-12 --adjust") == refusal(["no agreement covers 2026-12"])
+    expect not scenarios.main_host().edit_disk(disk => disk.is_folder("out"))
+
+    write_file(
+      "out/2026-11/billed.json",
+      `{"clients":{"birch":{"total":720.00,"logged":300,"remaining":0}}}`,
+    )
+    expect bill("2026-12") == refusal(["no agreement covers 2026-12"])
+    check_printed("2026-12 --adjust", totals, [
+      "birch's 2026-11 was billed as 720.00 (5:00 logged, 0:00 carried), but is now 960.00 (7:00 logged, 0:00 carried). Corrected by 240.00.",
+    ])
+    expect bill("2027-01 --adjust") == refusal(["no agreement covers 2027-01"])
   })
 }
