@@ -74,6 +74,13 @@ fn Record.own(self, id: Str) -> Outcome {
 
 fn Record.carried(self, id: Str) -> List<Correction> { @clients.get(id)?.corrections else [] }
 
+// The saved months that carry a correction to this one, for any client.
+pub fn correctors(records: Records, month: YearMonth) -> List<YearMonth> {
+  records.keys().filter(carrier => {
+    records[carrier].clients.any((_, saved) => saved.corrections.any(each => each.month == month))
+  })
+}
+
 fn with_amounts(own: Outcome, corrections: [Correction]) -> Outcome {
   Outcome { ..own, total: money.total([own.total] + corrections.map(each => each.amount)) }
 }

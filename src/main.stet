@@ -6,7 +6,7 @@ import io
 import system
 import time { YearMonth }
 import ./billing { Batch, Corrections }
-import ./history { Record }
+import ./history { Record, Records }
 import ./money
 import ./output
 import ./problems { Invalid }
@@ -76,12 +76,36 @@ fn readable_record(folder: Path) -> Record? {
   some(output.read_record(folder)) catch _ { none }
 }
 
+fn listed(months: [YearMonth]) -> Text { months.map(month => "{month}").join(" and ") }
+
+fn check_uncorrected(month: YearMonth, records: Records) {
+  correctors = history.correctors(records, month)
+  if not correctors.is_empty() {
+    fail Failure.cannot_start(
+      "{month} was corrected in {listed(correctors)}, so billing it again would charge the difference twice. Bill a later month with --adjust"
+    )
+  }
+}
+
+fn check_readable(saved: [YearMonth], current: YearMonth, records: Records) {
+  unread = saved.filter(month => month != current and not records.has(month))
+  if not unread.is_empty() {
+    fail Failure.cannot_start(
+      "billed.json can't be read in {listed(unread)}, and may hold corrections. Restore it, or leave out --adjust"
+    )
+  }
+}
+
 // Returns the record of the run that's about to be replaced, if there is one.
-fn check_destination(options: Options, folder: Path) -> Record? {
-  if not io.exists(folder) { return none }
-  if not options.replace {
+fn check_destination(options: Options, folder: Path, records: Records) -> Record? {
+  exists = io.exists(folder)
+  if exists and not options.replace {
     fail Failure.cannot_start("{folder} already exists. To bill that month again, add --replace")
   }
+
+  // A correction stands even if the corrected month's folder has been moved away.
+  check_uncorrected(options.month, records)
+  if not exists { return none }
 
   // Without a record, all of the folder's files count as the user's.
   record = readable_record(folder)
@@ -107,7 +131,7 @@ fn run(options: Options) {
   claim before output.save(_, _, replace) { read_inputs returned _ and replace == options.replace }
 
   // Nor is anything saved until the month's folder has been checked for files of the user's.
-  claim before output.save(target, _, _) { check_destination(_, target) returned _ }
+  claim before output.save(target, _, _) { check_destination(_, target, _) returned _ }
 
   // What's saved is the files for the month that was asked for, billed from those inputs.
   claim before billing.bill_month(billed_roster, billed_log, month, _) {
@@ -132,13 +156,16 @@ fn run(options: Options) {
   folder: Path = "{out}/{options.month}"
   io.make_folders(out)
   _lock = io.lock("{out}/")
-  replaced = check_destination(options, folder)
 
   var to_check = warnings.about(batch, log)
   records = output.read_records(out, options.month, edit to_check)
+  saved = output.saved_months(out)
+  replaced = check_destination(options, folder, records)
+
   changed = history.differences(records, agreed.clients, log)
   var corrections = Corrections {}
   if options.adjust {
+    check_readable(saved, options.month, records)
     corrections = history.to_correct(changed, options.month)
     batch = billing.bill_month(agreed, log, options.month, corrections)
     refuse_if_empty(batch)
@@ -146,7 +173,6 @@ fn run(options: Options) {
 
   to_check = history.warnings(changed, corrections) + to_check
   if replaced is some(record) { to_check = history.changed_bills(record, batch) + to_check }
-  saved = output.saved_months(out)
   to_check = unbilled.warnings(saved, options.month, agreed.clients, log) + to_check
 
   output.save(folder, output.files(batch), options.replace) catch e {

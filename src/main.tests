@@ -921,3 +921,85 @@ test "a month that no agreement covers is refused only if it corrects nothing" w
     expect bill("2027-01 --adjust") == refusal(["no agreement covers 2027-01"])
   })
 }
+
+// Each file that's saved, by its path.
+fn saved_files() -> Map<Text, List<u8>> {
+  var all = scenarios.main_host().edit_disk(disk => copy disk.files)
+  all.retain((path, _) => path.starts_with("out/"))
+  all
+}
+
+fn check_refused(arguments: Str, message: Str) {
+  before = saved_files()
+  expect bill(arguments) == CommandResult { exit_code: 2, stderr: "retainer: {message}\n" }
+  expect not before.is_empty() and saved_files() == before
+}
+
+fn corrected_in(month: Str, correctors: Str) -> Text {
+  "{month} was corrected in {correctors}, so billing it again would charge the difference twice. Bill a later month with --adjust"
+}
+
+test "a corrected month can't be replaced, until its corrections are discarded" with scenarios {
+  with_changed_months(() => {
+    _ = bill("2026-12 --adjust")
+    check_refused("2026-10 --replace", corrected_in("2026-10", "2026-12"))
+    write_file("work", late_log.replace("acme,7:00", "acme,5:00"))
+    _ = bill("2027-01 --adjust")
+    check_refused("2026-10 --replace --adjust", corrected_in("2026-10", "2026-12 and 2027-01"))
+    for month in ["2026-12", "2027-01", "2026-10"] {
+      expect bill("{month} --replace").exit_code == 0
+    }
+  })
+}
+
+test "nor can one whose correction was 0.00, or was for a client who's been removed"
+    with scenarios {
+  with_example(() => {
+    _ = bill("2026-11")
+    write_file("work", "{work}2026-11-20,acme,1,,\n")
+    _ = bill("2026-12 --adjust")
+    write_file("terms", northlight + birch_terms)
+    write_file("work", "date,client,hours\n")
+    check_refused("2026-11 --replace", corrected_in("2026-11", "2026-12"))
+  })
+}
+
+test "a corrected month can't be billed again by moving its folder away" with scenarios {
+  with_changed_months(() => {
+    _ = bill("2026-12 --adjust")
+    scenarios.main_host().edit_disk(disk => {
+      _ = disk.files.swap_remove("out/2026-10/billed.json")
+      _ = disk.folders.swap_remove("out/2026-10")
+    })
+
+    expect not scenarios.main_host().edit_disk(disk => disk.is_folder("out/2026-10"))
+    check_refused("2026-10", corrected_in("2026-10", "2026-12"))
+  })
+}
+
+fn unreadable(months: Str) -> Text {
+  "billed.json can't be read in {months}, and may hold corrections. Restore it, or leave out --adjust"
+}
+
+test "--adjust needs the record of every other saved month, earlier or later" with scenarios {
+  (month, held) =
+    (each("2026-09", "2027-01"), each(Held.damaged_record, :empty_folder, :plain_file))
+  with_changed_months(() => {
+    held.put_in_place(month)
+    if held.is_saved() {
+      check_refused("2026-12 --adjust", unreadable(month))
+      expect bill("2026-12").exit_code == 0
+    } else {
+      expect bill("2026-12 --adjust").stdout.contains(" 1,690.00\n")
+    }
+  })
+}
+
+test "--adjust names each month whose record can't be read" with scenarios {
+  with_changed_months(() => {
+    write_file("out/2026-11/billed.json", "oops\n")
+    check_refused("2026-12 --adjust", unreadable("2026-11"))
+    scenarios.main_host().edit_disk(disk => { disk.denied = ["out/2026-10"] })
+    check_refused("2026-12 --adjust", unreadable("2026-10 and 2026-11"))
+  })
+}
