@@ -4,7 +4,8 @@ import server/scenarios {
   CommandResult, check_all_or_nothing, check_concurrent, read_file, remove_file, run_command,
   write_file,
 }
-import ./model { Account, DrawnAccounts, World }
+import ./adjust_model { MonthIndex, Revision, Saved, Verdict }
+import ./model { Account, Deal, DrawnAccounts, Job, World }
 
 const agreements: Str = embed "../example/agreements.txt"
 const work: Str = embed "../example/work.csv"
@@ -1001,5 +1002,137 @@ test "--adjust names each month whose record can't be read" with scenarios {
     check_refused("2026-12 --adjust", unreadable("2026-11"))
     scenarios.main_host().edit_disk(disk => { disk.denied = ["out/2026-10"] })
     check_refused("2026-12 --adjust", unreadable("2026-10 and 2026-11"))
+  })
+}
+
+// What a run did, in the model's terms.
+fn verdict(result: CommandResult, month: Str) -> Verdict {
+  if result.exit_code != 0 { return Verdict { exit_code: result.exit_code } }
+  totals = result.stdout.cut_text("\n\n").0.lines()
+  changes = warnings_in(result).filter(line => line.contains(" was billed as "))
+  Verdict {
+    rows: totals[1..].map(row => "{row.cut(' ').0} {row.split_text("  ").last()?.trim() else ""}"),
+    changed_bills: Set.of(
+      changes.filter_map(line => line.strip_suffix(" {resend}").map(start => "{start}"))
+    ),
+    changed_months: changes.filter(line => not line.ends_with(resend)),
+    pages: Set.of(saved_files().keys().filter_map(path => {
+      path.strip_prefix("out/{month}/{month}-")?.strip_suffix(".html").map(page => "{page}")
+    })),
+  }
+}
+
+const month_titles: [Str; 4] = ["December 2027", "January 2028", "February 2028", "March 2028"]
+
+// All that the import files charge a client for one month, in cents.
+fn booked(id: Str, month: Int) -> Int {
+  var cents = 0
+  for carrier, name in model.month_names {
+    for row in csv.rows(read_file("out/{name}/import.csv") else continue, ',') {
+      corrected = month_titles.find_where(title => row[4].starts_with("Correction to {title}."))
+      if row[1] == "{name}-{id}" and (corrected else carrier) == month {
+        cents += row[6].replace(".", "").to_int() else panic("not an amount")
+      }
+    }
+  }
+
+  cents
+}
+
+data Turn { revision: Revision, month: MonthIndex, adjust: Bool }
+
+fn check_turns(original: [Account], turns: [Turn]) {
+  with_example(() => {
+    // With --out already there, a run that's refused for two reasons gives the model's.
+    write_file("out/notes.txt", "")
+    var accounts = copy original, saved = Saved()
+    for turn in turns {
+      accounts = turn.revision.applied(accounts, original)
+      (world, name, before) = (World(accounts), model.month_names[turn.month], saved_files())
+      result = bill_from(world, "{name} --replace{if turn.adjust { " --adjust" } else { "" }}")
+      expect verdict(result, name) == saved.bill(world, turn.month, turn.adjust)
+
+      // No other month's folder changes, and a refused run changes none.
+      after = saved_files()
+      for path in before.keys() + after.keys() {
+        if result.exit_code == 0 and path.starts_with("out/{name}/") { continue }
+        expect after.get(path) == before.get(path)
+      }
+
+      // Nothing has been billed twice or lost, going by the books alone.
+      if not turn.adjust or result.exit_code == 2 { continue }
+      for month, clients in adjust_model.todays(world)[..turn.month] {
+        if not saved.has(month) { continue }
+        for id, _ in world.accounts { expect booked(id, month) == (clients.get(id)?.cents else 0) }
+      }
+    }
+  })
+}
+
+test "in whatever order months are billed and replaced, --adjust settles each earlier one" (
+  first: Account,
+  others: DrawnAccounts,
+  turns: [Turn; 8],
+) with scenarios {
+  set_time_limit(120s)
+  check_turns(World.drawn([(first, true)] + others.first_items(2)).accounts.values(), turns)
+}
+
+// Drawn turns seldom correct one month twice. Here the first month gets late work before each run,
+// which changes only its hours the first time. The second client leaves at its end.
+test "it does so in every order of four runs that correct the same month" with scenarios {
+  set_time_limit(120s)
+  deal = Deal { fee: 10_000, minutes: 60, rate: 6000, design_rate: none, lifetime: 0, limit: none }
+  stays = Account { start: 0, end: none, deal, changes: [], pauses: [], jobs: [] }
+  late = Revision.late_work(each(0, 1), Job { day: 5, minutes: 40, is_design: false })
+  var turns: List<Turn> = [Turn { revision: :unchanged, month: 0, adjust: false }]
+  for _ in 0..3 {
+    turns.push(Turn { revision: late, month: each(1, 2, 3), adjust: true })
+  }
+
+  turns.push(Turn { revision: :all_undone, month: each(0, 1, 2, 3), adjust: each(true, false) })
+  check_turns([stays, Account { ..stays, end: 30 }], turns)
+}
+
+// One client is owed a credit for October. Each file that a run writes makes these tests slower.
+fn with_credit_owed(scene: fn()) {
+  with_example(() => {
+    _ = bill("2026-10")
+    write_file("terms", northlight + birch_terms)
+    write_file("work", "date,client,hours\n")
+    scene()
+  })
+}
+
+test "whatever fails, corrections are saved with their invoices or not at all" with scenarios {
+  set_time_limit(120s)
+  with_credit_owed(() => check_all_or_nothing("2026-12 --adjust {files}"))
+}
+
+test "two runs at once don't both settle a difference" with scenarios {
+  set_time_limit(120s)
+  second = each("2027-01 --adjust", "2026-10 --replace")
+  with_credit_owed(() => check_concurrent("2026-12 --adjust {files}", "{second} {files}"))
+}
+
+test "a --replace that only discards corrections says so, even if the summary is lost"
+    with scenarios {
+  with_changed_months(() => {
+    _ = bill("2026-12 --adjust")
+    result = bill_unheard("2026-12 --replace")
+    expect result.exit_code == 3
+      and result.stderr.contains(
+        "- birch's 2026-12 was billed as -60.00 (0:00 logged, 0:00 carried), but is now 0.00 (0:00 logged, 0:00 carried). {resend}\n"
+      )
+  })
+}
+
+test "a difference that's too large to add up is refused" with scenarios {
+  with_changed_months(() => {
+    write_file("terms", northlight + acme_terms + birch_terms.replace("120", "1,000,000,000"))
+    rows = "\n2026-10-13,birch,1000000\n2026-11-13,birch,1000000".repeat(50)
+    write_file("work", "{late_log}{rows}")
+    expect bill("2026-12 --adjust") == refusal(["the charges are too large to add up"])
+    expect bill("2026-12").exit_code == 0
   })
 }
