@@ -33,3 +33,13 @@ test "$(wc -l < out/2026-12/import.csv)" -eq 401
 "$PROGRAM" 2026-10 --agreements agreements.txt --log work.csv --out out > october
 test "$(grep -c "hasn't been billed" october)" -eq 116
 grep -q "^- 2026-08 hasn't been billed. It comes to 645,200.00.$" october
+
+# An overage rate that's 1.00 dearer adds 10.00 to each client's October and December, once.
+sed 's/^overage: 120$/overage: 121/' agreements.txt > dearer.txt
+"$PROGRAM" 2027-01 --agreements dearer.txt --log work.csv --out out --adjust > january
+"$PROGRAM" 2027-02 --agreements dearer.txt --log work.csv --out out --adjust > february
+grep -q '^Total  *409,200.00$' january
+test "$(grep -c 'Corrected by 10.00.$' january)" -eq 400
+test "$(ls out/2027-01 | wc -l)" -eq 802
+grep -q '^Total  *405,200.00$' february
+test "$(grep -c 'was billed as' february)" = 0
