@@ -83,6 +83,13 @@ pub fn bill_month(
     }
   }
 
+  claim if succeeds {
+    every bill in result.bills {
+      bill.invoice.total.units
+        == bill.own_total.units + bill.corrections.sum(each => each.amount.units)
+    }
+  }
+
   claim if succeeds { result.month == month and result.agency == roster.agency }
   claim if succeeds {
     result.total.units == result.bills.sum(bill => bill.invoice.total.units)

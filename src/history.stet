@@ -47,6 +47,11 @@ fn outcome(statement: Statement, total: Money) -> Outcome {
 }
 
 fn billed(bill: Bill) -> Billed {
+  // A month's own charges are saved apart from its corrections, each under the month it corrects.
+  claim result.total == bill.own_total
+  claim result.corrections.map(each => (each.month, each.amount))
+    == bill.corrections.map(each => (each.month, each.amount))
+
   Billed {
     total: bill.own_total,
     logged: bill.statement?.logged() else 0,
@@ -74,8 +79,19 @@ fn Record.own(self, id: Str) -> Outcome {
 
 fn Record.carried(self, id: Str) -> List<Correction> { @clients.get(id)?.corrections else [] }
 
+pub spec fn is_uncorrected(records: Records, month: YearMonth) -> Bool {
+  opaque
+  every _, saved in records {
+    every _, client in saved.clients {
+      every each in client.corrections { each.month != month }
+    }
+  }
+}
+
 // The saved months that carry a correction to this one, for any client.
 pub fn correctors(records: Records, month: YearMonth) -> List<YearMonth> {
+  claim result.is_empty() == is_uncorrected(records, month)
+
   records.keys().filter(carrier => {
     records[carrier].clients.any((_, saved) => saved.corrections.any(each => each.month == month))
   })
@@ -87,24 +103,113 @@ fn with_amounts(own: Outcome, corrections: [Correction]) -> Outcome {
 
 // A month's own charges plus the corrections to it, with the hours that were saved last.
 fn billed_as(own: Outcome, corrections: [Correction]) -> Outcome {
+  claim if succeeds {
+    result.total.units == own.total.units + corrections.sum(each => each.amount.units)
+  }
+
   latest = corrections.max_by(each => each.revision) else return own
   with_amounts(Outcome { ..own, logged: latest.logged, remaining: latest.remaining }, corrections)
 }
 
 fn as_it_stands(statements: [Statement], month: YearMonth) -> Outcome {
+  claim if succeeds {
+    match statements.first_where(each => each.month == month) {
+      some(statement) => result.total == invoice.for_month(statement).total
+      none => result.total == 0
+    }
+  }
+
   statement = statements.first_where(each => each.month == month) else return nothing
   outcome(statement, invoice.for_month(statement).total)
 }
 
+spec fn cents_corrected(corrections: [Correction], month: YearMonth) -> Int {
+  corrections.sum(each => if each.month == month { each.amount.units } else { 0 })
+}
+
+spec fn cents_carried(records: [Record], id: Str, month: YearMonth) -> Int {
+  records.sum(saved => {
+    if saved.clients.get(id) is some(client) {
+      cents_corrected(client.corrections, month)
+    } else {
+      0
+    }
+  })
+}
+
+// All that the records say a client has been charged for a month.
+spec fn cents_invoiced(records: Records, id: Str, month: YearMonth) -> Int {
+  own = records.get(month)?.clients.get(id)?.total.units else 0
+  own + cents_carried(records.values(), id, month)
+}
+
+spec fn cents_differing(found: [Difference], month: YearMonth) -> Int {
+  found.sum(each => if each.month == month { each.amount.units } else { 0 })
+}
+
+fn all_carried(records: Records, id: Str) -> List<Correction> {
+  claim every month: YearMonth {
+    cents_corrected(result, month) == cents_carried(records.values(), id, month)
+  }
+
+  var all = List<Correction>()
+  for _, saved in records { all.append(saved.carried(id)) }
+  all
+}
+
 // Each of a client's saved months that has changed, oldest first.
 fn differences_of(records: Records, client: Client, log: WorkLog) -> List<Difference> {
+  // With its difference, each saved month comes to what the two files say, to the cent.
+  claim if succeeds and records.keys().max() is some(last) {
+    every month in records.keys() {
+      if as_it_stands(
+        ledger.statements(client.agreement, log.entries_of(client), last),
+        month,
+      ) returns today {
+        cents_invoiced(records, client.id, month) + cents_differing(result, month)
+          == today.total.units
+      }
+    }
+  }
+
+  // Only a saved month has a difference, and it has just one.
+  claim if succeeds {
+    every each in result { records.has(each.month) and each.then != each.now }
+  }
+
+  claim if succeeds {
+    every j in 0..result.size {
+      every i in 0..j { result[i].month < result[j].month }
+    }
+  }
+
   latest = records.keys().max() else return []
   statements = ledger.statements(client.agreement, log.entries_of(client), latest)
-  carried = records.map((_, saved) => saved.carried(client.id)).flat_map(each => each)
+  carried = all_carried(records, client.id)
+  months = records.keys().sorted()
+  prove every j in 0..months.size {
+    every i in 0..j { months[i] < months[j] }
+  }
+
   var found = List<Difference>()
-  for month in records.keys().sorted() {
+  for at, month in months {
+    invariant every each in found {
+      records.has(each.month) and every later in at..months.size { each.month < months[later] }
+    }
+
+    invariant every j in 0..found.size {
+      every i in 0..j { found[i].month < found[j].month }
+    }
+
+    invariant every later in at..months.size { cents_differing(found, months[later]) == 0 }
+    invariant every done in 0..at {
+      cents_invoiced(records, client.id, months[done]) + cents_differing(found, months[done])
+        == as_it_stands(statements, months[done]).total.units
+    }
+
     applied = carried.filter(each => each.month == month)
     then = billed_as(records[month].own(client.id), applied)
+    prove then.total.units == cents_invoiced(records, client.id, month)
     now = as_it_stands(statements, month)
     revision = (applied.map(each => each.revision).max() else 0) + 1
     if now != then { found.push(Difference(month, then, now, revision)) }
@@ -124,6 +229,10 @@ pub fn differences(
 
 // What --adjust corrects: the months before the one that's being billed.
 pub fn to_correct(changed: Map<Text, List<Difference>>, current: YearMonth) -> Corrections {
+  claim every id: Text {
+    result.by_client.get(id) == changed.get(id).map(own => own.filter(each => each.month < current))
+  }
+
   var by_client = Map<Text, List<Difference>>()
   for id, own in changed { by_client[id] = own.filter(each => each.month < current) }
   Corrections { by_client }

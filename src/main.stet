@@ -79,6 +79,8 @@ fn readable_record(folder: Path) -> Record? {
 fn listed(months: [YearMonth]) -> Text { months.map(month => "{month}").join(" and ") }
 
 fn check_uncorrected(month: YearMonth, records: Records) {
+  claim succeeds == history.is_uncorrected(records, month)
+
   correctors = history.correctors(records, month)
   if not correctors.is_empty() {
     fail Failure.cannot_start(
@@ -98,6 +100,8 @@ fn check_readable(saved: [YearMonth], current: YearMonth, records: Records) {
 
 // Returns the record of the run that's about to be replaced, if there is one.
 fn check_destination(options: Options, folder: Path, records: Records) -> Record? {
+  claim if succeeds { history.is_uncorrected(records, options.month) }
+
   exists = io.exists(folder)
   if exists and not options.replace {
     fail Failure.cannot_start("{folder} already exists. To bill that month again, add --replace")
@@ -142,6 +146,20 @@ fn run(options: Options) {
 
   claim before output.save(_, contents, _) {
     last billing.bill_month returned billed and contents == output.files(billed)
+  }
+
+  // A month that a readable record has corrected is never saved again.
+  claim before output.save(_, _, _) {
+    last output.read_records returned found and history.is_uncorrected(found, options.month)
+  }
+
+  // Nothing is corrected without --adjust, or while another saved month's record can't be read.
+  claim before billing.bill_month(_, _, _, corrected) {
+    corrected.by_client.is_empty()
+      or (options.adjust
+        and last output.read_records returned found
+        and last output.saved_months returned months
+        and every month in months { month == options.month or found.has(month) })
   }
 
   claim if succeeds { output.save returned _ }
