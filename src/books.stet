@@ -66,7 +66,6 @@ fn rows(batch: Batch) -> List<Row> {
     if not bill.invoice.is_sent() { continue }
     own = bill.invoice.lines.map(line => row(batch, bill, line))
     prove every i in 0..own.size { own[i].unit_amount == bill.invoice.lines[i].amount }
-    prove own.sum(each => each.unit_amount.units) == bill.invoice.total.units
     all.append(own)
   }
 

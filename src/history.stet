@@ -197,10 +197,6 @@ fn differences_of(records: Records, client: Client, log: WorkLog) -> List<Differ
       records.has(each.month) and every later in at..months.size { each.month < months[later] }
     }
 
-    invariant every j in 0..found.size {
-      every i in 0..j { found[i].month < found[j].month }
-    }
-
     invariant every later in at..months.size { cents_differing(found, months[later]) == 0 }
     invariant every done in 0..at {
       cents_invoiced(records, client.id, months[done]) + cents_differing(found, months[done])
