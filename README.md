@@ -24,13 +24,14 @@ That prints:
 |-|-|
 | 2027-01-acme-invoice.html | An invoice, to print or save as a PDF from a browser |
 | 2027-01-acme-statement.html | The hours used, lost and remaining, and what covered each piece of work |
+| 2027-01-acme-revised-2026-11.html | With `--adjust`, a corrected month's statement as it now stands |
 | import.csv | A row for each invoice line, for the books |
-| billed.json | What was billed, for later runs to check against |
+| billed.json | What was billed and corrected, for later runs to check against |
 
 Use the same `--out` folder every month, and keep the whole history in the log. If late work or an
-edit changes a month that's in that folder, the summary says so. Bill that month again with
-`--replace`, which lists the clients whose bills have changed. Send them the corrected invoices,
-since no later invoice makes up the difference.
+edit changes a month that's in that folder, the summary says so. Correct it on your next invoices
+with `--adjust`, as below. Or bill that month again with `--replace`, which lists the clients whose
+bills have changed, and send them the new invoices.
 
 A month counts as saved if `--out` holds a folder named for it. If you skip a month that comes to
 more than 0.00, the summary of each later month names it, with its amount, until it's saved. If you
@@ -45,6 +46,34 @@ with 3 if it can't write. If it's the summary that can't be written, its lines t
 standard error. So they do if a `--replace` fails to save after it has changed a bill. A `--replace`
 that's killed, or loses power, between saving and printing can't list the bills that it changed.
 
+## Correcting a billed month
+Say that the example is billed through January, and Acme's seven hours on 20 November turn up.
+
+1. Add the work to the log, under the day that it was done.
+2. Bill the next month with `--adjust`. It's safe to give that every month.
+
+       out/retainer 2027-02 --agreements example/agreements.txt --log example/work.csv --out /tmp/invoices --adjust
+
+3. Read the summary, whose amounts include the corrections:
+
+       - acme's 2026-11 was billed as 1,500.00 (6:00 logged, 4:00 carried), but is now 1,950.00 (13:00 logged, 0:00 carried). Corrected by 450.00.
+       - acme's 2026-12 was billed as 3,000.00 (17:00 logged, 7:00 carried), but is now 3,000.00 (17:00 logged, 3:00 carried). Corrected by 0.00.
+       - acme's 2027-01 was billed as 4,718.21 (39:15 logged, 0:00 carried), but is now 5,386.96 (39:15 logged, 0:00 carried). Corrected by 668.75.
+
+   If one comes from a mistake, mend the files and run the month again with `--replace --adjust`.
+4. Send the invoices with the revised statements, and import import.csv as usual. Acme's invoice has
+   a line for November and one for January. An invoice below zero is a credit note, and a client who
+   has left is billed for just their corrections.
+
+**Keep every month's folder.** A correction is recorded only in the folder of the month that billed
+it, so if that folder is deleted or moved away, its corrections are billed again. Keep each client's
+id too, since a new id counts as a client who was left out of every saved month.
+
+Only earlier months that are saved are corrected. `--replace` discards the corrections that a month
+carried, and works them out afresh if you also give `--adjust`. A month that another has corrected
+can't be billed again, and `--adjust` won't run while another month's billed.json can't be read.
+Both exit with 2, and name that other month.
+
 ## The agreements
 [example/agreements.txt](example/agreements.txt) is a whole file. Each section has a heading and
 lines of `key: value`, and a line that starts with # is a comment. Keys in bold are required.
@@ -55,6 +84,7 @@ lines of `key: value`, and a line that starts with # is a comment. Keys in bold 
 | | **currency** | A label, such as `USD` |
 | | payment days, payment note | Days until an invoice is due (30 unless you say), and lines to end it with |
 | | fee account, overage account | Account codes for import.csv |
+| | correction account | The code for corrections (the overage account unless you say) |
 | `[client ID]` | **name**, address | As for the agency |
 | | **start**, end | The first and last days to bill, such as `2026-11-16` |
 | | pause | `2026-12-21 to 2027-01-10`, or `from 2026-12-21`. It may be repeated |
@@ -74,9 +104,9 @@ rate depends on it. Other columns are ignored. [NOTES.md](NOTES.md) has the fine
 The proofs start from the agreements and entries as they were read, and hold for any run that gets
 as far as a bill. They don't say that good input is accepted.
 
-- **Clients.** Each client whose agreement covers some of the month has just one bill, and nobody
-  else has any. It's made from their own agreement and the entries under their id, which no other
-  client has.
+- **Clients.** Each client whose agreement covers some of the month, or who has a correction, has
+  just one bill, and nobody else has any. It's made from their own agreement, and the entries and
+  corrections under their id, which no other client has.
 - **Work.** Each entry in a month of its agreement is on that month's statement once, in date order.
   Its covered and charged minutes add up to its length, and it has its day's rate for its kind.
 - **Using hours.** Work uses a month's hours only when all older ones are gone, and is charged only
@@ -89,13 +119,21 @@ as far as a bill. They don't say that good input is accepted.
   share of them is less than a cent and a minute from exact, and is nothing if it's paused or
   outside the agreement. The month's fee and hours are each rounded once.
 - **Invoices.** An invoice's fee lines add up to the month's fee. It has each charged minute once,
-  on one line for each rate, priced to the nearest cent. Its lines add up to its total.
-- **The books.** One row is made for each line of each invoice that's owed, with its client, number
-  and amount, and each is given to the CSV writer once. That import.csv holds just those rows is
-  only tested.
+  on one line for each rate, priced to the nearest cent. After those comes a line for each
+  correction that isn't 0.00. Its lines add up to its total.
+- **The books.** One row is made for each line of each invoice that isn't 0.00 or has a correction
+  line, with its client, number and amount. The rows add up to all of the bills, credits included,
+  and each is given to the CSV writer once. That import.csv holds just those rows is only tested.
+- **Differences.** Given the saved records, a client's difference for a saved month is just what
+  brings its own charges and all of its saved corrections to what today's two files say. A month has
+  at most one, and an unsaved month has none. Nothing is corrected without `--adjust`, or while
+  another month that was found has no readable record. A month that a readable record has corrected
+  is never saved again. That `--adjust` bills just the earlier months' differences, and that the
+  next run reads them back, are only tested, and so are the hours.
 - **Saving.** No month is saved if either input was refused, or until its folder has passed the
-  check for files of yours. What's passed on to be saved has a statement for each of that month's
-  bills, and an invoice for each that's owed. The check, and what those pages say, are only tested.
+  check for files of yours. What's passed on to be saved has a statement for each client whose
+  agreement covers the month, and each invoice that goes in the books. The check, which statements
+  are revised, and what the pages say, are only tested.
 - **Skipped months.** Given the saved months, the list of skipped ones has just those that aren't
   saved between the earliest and the month being billed, oldest first. Finding the folders, and
   turning that list into amounts and lines of the summary, are only tested.
@@ -104,6 +142,9 @@ as far as a bill. They don't say that good input is accepted.
 - **Whole runs,** for up to four clients, are compared with a minute-by-minute model, from the
   inputs' text to the figures on the pages, in import.csv and billed.json, and in the summary.
   So are the lines about unbilled months, with any of the earlier months saved.
+- **Corrections over many runs** are compared with a model, as months are billed and replaced in any
+  order and the files change between them. After each `--adjust`, the import files together have to
+  charge each earlier saved month what today's files say. No run may change another month's folder.
 - **Reading the two files:** finding their mistakes, refusing work that's outside its agreement, and
   filing each row under its client. A row that stray quotes have hidden is found by how it looks,
   so one with several mistakes of its own could still be missed.
@@ -114,7 +155,8 @@ as far as a bill. They don't say that good input is accepted.
   edits to a file that a run wrote, and replaces that too.
 - That a `--replace` which changes a bill says so, even if standard output or any one change to the
   disk fails.
-- A script bills 200 clients from a log of 480,000 rows, which takes about a second.
+- A script bills 200 clients from a log of 480,000 rows, which takes about a second, and then
+  corrects two of their months.
 
 ## What's checked as it runs
 Arithmetic that would overflow, or a value outside its range, stops the run and never gives a wrong
