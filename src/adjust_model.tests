@@ -1,6 +1,5 @@
 // A model of what's saved as months are billed, corrected and replaced. It keeps the runs in the
 // order that they were made, and calls none of the program's code.
-import arrays
 import ./model { Account, Job, World, cents_text, clock_text, month_names }
 
 pub type MonthIndex = Int where 0 <= it < 4
@@ -33,12 +32,12 @@ fn amount_text(cents: Int) -> Text {
   "{if cents < 0 { "-" } else { "" }}{cents_text(cents.abs()).with_commas()}"
 }
 
-fn contrast(id: Str, month: Int, then: Told, now: Told) -> Text {
-  [before, after] = arrays.map([then, now], told => {
-    "{amount_text(told.cents)} ({clock_text(told.logged)} logged, {clock_text(told.carried)} carried)"
-  })
+fn Told.shown(self) -> Text {
+  "{amount_text(@cents)} ({clock_text(@logged)} logged, {clock_text(@carried)} carried)"
+}
 
-  "{id}'s {month_names[month]} was billed as {before}, but is now {after}."
+fn contrast(id: Str, month: Int, then: Told, now: Told) -> Text {
+  "{id}'s {month_names[month]} was billed as {then.shown()}, but is now {now.shown()}."
 }
 
 // What the two files say of each month, for the clients whose agreements cover it.
