@@ -1,11 +1,12 @@
 # Notes
 
 ## Open questions
-- Should a plain `--replace` be refused while a later month's record can't be read? That record may
-  hold a correction to the month. Only `--adjust` is refused for now, and the summary says which
-  month couldn't be checked. Once it can be read again, `--adjust` credits what was charged twice.
-- Should `--replace` be able to withdraw the corrections of a month that no agreement covers? If it
-  would then correct nothing, it's refused, so they stay until a later `--adjust` reverses them.
+- Should a discount also come off an invoice's correction lines? The ticket takes it off the
+  invoice's total, but a correction already has the discount of the month that it corrects, and
+  taking another off would break rule 9. So it comes off the month's own charges alone.
+- Should a month that has no folder be refused too, while a later month's record can't be read? It
+  may have been corrected there, and then moved away. Only replacing a saved month is refused for
+  now. Once the record can be read again, `--adjust` credits what was charged twice.
 
 ## Rules that must always hold
 1. Every logged minute is either covered or charged, exactly once.
@@ -14,8 +15,8 @@
    from a statement.
 4. Each day is billed under just one set of terms, and nobody pays a fee for a day that's paused or
    outside their agreement.
-5. Invoice lines add up to the total in whole cents, and the books get the same amounts, credits
-   included.
+5. Invoice lines, the discount included, add up to the total in whole cents, and the books get the
+   same amounts, credits included.
 6. A mistake in the input never turns into an invoice, and a month's files are written whole or not
    at all.
 7. Once billing into a folder has begun, no month with money owed can be skipped without each later
@@ -26,6 +27,7 @@
    earlier saved month, corrections included, is what today's two files say, to the cent. No
    difference is billed twice or lost, in whatever order months are billed and replaced.
 10. No run changes another month's folder.
+11. A client who has never had a discount is billed exactly as before there were discounts.
 
 ## Other rules
 - Months are calendar months, and a part of one is prorated by calendar days.
@@ -41,6 +43,14 @@
   that moves a cent between two fee lines, the line says so.
 - Overage is charged by the minute, at the rate of the day on which it was worked. The minutes at
   each rate make one line, which is rounded once.
+- A discount comes off the sum of the month's fee and overage lines. It's rounded once, and half a
+  cent goes to the client. Its line is the invoice's last, after any corrections, and gives that
+  sum. A discount of 0.00 has no line.
+- A month's own charges are counted after its discount: in the summary, in billed.json, and when
+  it's skipped, changed or corrected. So a correction has the corrected month's discount, and not
+  that of the month that carries it.
+- A percentage has only digits and a point before its sign, with no space. A change that names
+  `discount` has to be dated the first of a month, even if it repeats the old value.
 - Work uses hours in date order, and in the log's order within a day.
 - The terms on a month's last day set how long its hours last, and the limit at that month's end. A
   later change doesn't alter when they expire.
@@ -80,8 +90,8 @@
   from that. A client who's no longer in the agreements is never corrected. They're reported only by
   a `--replace`, which deletes their pages and says that their bill is now 0.00.
 - `--adjust` corrects each changed month that's saved and earlier. The lines come after the
-  invoice's own, oldest first. A difference of 0.00 has no line, but is a correction in every other
-  way: it's saved, it gets its revised statement, and its month can't be replaced.
+  fees and overage, oldest first. A difference of 0.00 has no line, but is a correction in every
+  other way: it's saved, it gets its revised statement, and its month can't be replaced.
 - A corrected month gets a revised statement only if the agreement now covers some of it.
 - An invoice's number is its month and the client's id. A client who owes nothing and has no
   correction line gets no invoice. One with such a line always does, even for 0.00.
@@ -89,11 +99,14 @@
   payment note. Its rows of the import file still have a due date, like any others.
 - A client whose agreement doesn't cover the month gets no statement for it. If they have a
   correction line, they get an invoice of just those, and a row of the summary with 0:00 for each
-  time. A month that no agreement covers is refused unless it corrects something.
+  time. A month that no agreement covers is refused unless it corrects something. So it can't be
+  replaced just to withdraw what it billed, which stays until a later `--adjust` reverses it.
 - `--replace` discards the corrections that the month carried. It reports a client whose invoice's
   total, corrections included, or whose hours for that month have changed.
 - A month that another saved month has corrected can't be billed again, even if its own folder has
   been moved away.
+- A saved month can't be replaced, with or without `--adjust`, while a later saved month has no
+  readable billed.json. That's reported before anything that's wrong with the month's own folder.
 - `--adjust` is refused if any other saved month, earlier or later, has no readable billed.json.
 - The import file is a CSV file with commonly used column names and ISO dates, and isn't made for
   any one accounting package.
