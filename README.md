@@ -71,8 +71,9 @@ id too, since a new id counts as a client who was left out of every saved month.
 
 Only earlier months that are saved are corrected. `--replace` discards the corrections that a month
 carried, and works them out afresh if you also give `--adjust`. A month that another has corrected
-can't be billed again, and `--adjust` won't run while another month's billed.json can't be read.
-Both exit with 2, and name that other month.
+can't be billed again. `--adjust` won't run while another month's billed.json can't be read, and a
+saved month can't be replaced while a later month's can't. All three exit with 2, and name that other
+month.
 
 ## The agreements
 [example/agreements.txt](example/agreements.txt) is a whole file. Each section has a heading and

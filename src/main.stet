@@ -98,6 +98,16 @@ fn check_readable(saved: [YearMonth], current: YearMonth, records: Records) {
   }
 }
 
+// Only a later month can hold a correction to this one.
+fn check_replaceable(saved: [YearMonth], current: YearMonth, records: Records) {
+  unread = saved.filter(month => month > current and not records.has(month))
+  if saved.has(current) and not unread.is_empty() {
+    fail Failure.cannot_start(
+      "billed.json can't be read in {listed(unread)}, and may hold corrections. Restore it before you replace {current}"
+    )
+  }
+}
+
 // Returns the record of the run that's about to be replaced, if there is one.
 fn check_destination(options: Options, folder: Path, records: Records) -> Record? {
   claim if succeeds { history.is_uncorrected(records, options.month) }
@@ -153,6 +163,15 @@ fn run(options: Options) {
     last output.read_records returned found and history.is_uncorrected(found, options.month)
   }
 
+  // A saved month is never replaced while a later one's record can't be read.
+  claim before output.save(_, _, replace) {
+    last output.read_records returned found
+      and last output.saved_months returned months
+      and every month in months {
+        if replace and months.has(options.month) and month > options.month { found.has(month) }
+      }
+  }
+
   // Nothing is corrected without --adjust, or while another saved month's record can't be read.
   claim before billing.bill_month(_, _, _, corrected) {
     corrected.by_client.is_empty()
@@ -178,6 +197,7 @@ fn run(options: Options) {
   var to_check = warnings.about(batch, log)
   records = output.read_records(out, options.month, edit to_check)
   saved = output.saved_months(out)
+  if options.replace { check_replaceable(saved, options.month, records) }
   replaced = check_destination(options, folder, records)
 
   changed = history.differences(records, agreed.clients, log)

@@ -497,6 +497,14 @@ test "a skipped month is named by every later run, until it's saved" with scenar
 type Held = nothing | billed | damaged_record | empty_folder | plain_file
 
 fn Held.is_saved(self) -> Bool { self is :billed | :damaged_record | :empty_folder }
+fn Held.is_unreadable(self) -> Bool { self is :damaged_record | :empty_folder }
+
+fn move_away(month: Str) {
+  scenarios.main_host().edit_disk(disk => {
+    disk.files.retain((path, _) => not path.starts_with("out/{month}/"))
+    _ = disk.folders.swap_remove("out/{month}")
+  })
+}
 
 fn Held.put_in_place(self, month: Str) {
   match self {
@@ -551,7 +559,13 @@ test "whatever is saved, a run begins by naming just the months that may be unbi
     // The latest goes first, so that no run saves a month that the next one looks at.
     for at, month in reverse months {
       if not is_covered[at] or there[at] is :damaged_record | :plain_file { continue }
+      if there[at].is_saved() and there[at + 1..].any(each => each.is_unreadable()) {
+        expect bill("{month} --replace").exit_code == 2
+        move_away(month)
+      }
+
       result = bill("{month} --replace")
+      there[at] = :billed
       (lines, expected) = (warnings_in(result), reminders(world, there, at))
       expect result.exit_code == 0 and lines.first_items(expected.size) == expected
       expect lines.count(line => line.contains("been billed") or line.starts_with("No earlier"))
@@ -968,11 +982,7 @@ test "nor can one whose correction was 0.00, or was for a client who's been remo
 test "a corrected month can't be billed again by moving its folder away" with scenarios {
   with_changed_months(() => {
     _ = bill("2026-12 --adjust")
-    scenarios.main_host().edit_disk(disk => {
-      _ = disk.files.swap_remove("out/2026-10/billed.json")
-      _ = disk.folders.swap_remove("out/2026-10")
-    })
-
+    move_away("2026-10")
     expect not scenarios.main_host().edit_disk(disk => disk.is_folder("out/2026-10"))
     check_refused("2026-10", corrected_in("2026-10", "2026-12"))
   })
@@ -1002,6 +1012,69 @@ test "--adjust names each month whose record can't be read" with scenarios {
     check_refused("2026-12 --adjust", unreadable("2026-11"))
     scenarios.main_host().edit_disk(disk => { disk.denied = ["out/2026-10"] })
     check_refused("2026-12 --adjust", unreadable("2026-10 and 2026-11"))
+  })
+}
+
+fn unreadable_after(month: Str, later: Str) -> Text {
+  "billed.json can't be read in {later}, and may hold corrections. Restore it before you replace {month}"
+}
+
+test "late work isn't charged twice while the record of its correction can't be read"
+    with scenarios {
+  with_example(() => {
+    _ = bill("2026-11")
+    write_file("work", "{work}{late_work}")
+    expect bill("2026-12 --adjust").stdout.contains("Corrected by 450.00.")
+    write_file("out/2026-12/billed.json", "oops\n")
+    check_refused("2026-11 --replace", unreadable_after("2026-11", "2026-12"))
+  })
+}
+
+test "replacing a saved month needs the record of every later one" with scenarios {
+  (flags, held) = (each("--replace", "--replace --adjust"), each(Held.all))
+  with_changed_months(() => {
+    held.put_in_place("2027-01")
+    if held.is_unreadable() {
+      check_refused("2026-10 {flags}", unreadable_after("2026-10", "2027-01"))
+    } else {
+      expect bill("2026-10 {flags}").exit_code == 0
+    }
+  })
+}
+
+test "each of those is named, before any advice to move the month's folder away" with scenarios {
+  with_changed_months(() => {
+    for month in ["2026-10", "2026-12"] { write_file("out/{month}/billed.json", "oops\n") }
+    scenarios.main_host().edit_disk(disk => { disk.denied = ["out/2026-11"] })
+    check_refused("2026-10 --replace", unreadable_after("2026-10", "2026-11 and 2026-12"))
+  })
+}
+
+test "a plain --replace needs no earlier record, nor any for a month that isn't saved"
+    with scenarios {
+  with_changed_months(() => {
+    write_file("out/2026-10/billed.json", "oops\n")
+    expect bill("2026-11 --replace").exit_code == 0
+    write_file("out/2027-01/billed.json", "oops\n")
+    expect bill("2026-12 --replace").exit_code == 0
+  })
+}
+
+test "a month that no agreement covers can't be replaced just to withdraw what it billed"
+    with scenarios {
+  flags = each("--replace", "--replace --adjust")
+  with_example(() => {
+    write_file("terms", northlight + birch_terms)
+    write_file("work", "date,client,hours\n")
+    _ = bill("2026-11")
+    write_file("work", "date,client,hours\n2026-11-12,birch,5:00\n")
+    expect bill("2026-12 --adjust").stdout.contains("Corrected by 120.00.")
+
+    write_file("work", "date,client,hours\n")
+    before = saved_files()
+    expect bill("2026-12 {flags}") == refusal(["no agreement covers 2026-12"])
+    expect saved_files() == before
+    expect bill("2027-01 --adjust").stdout.contains("Corrected by -120.00.")
   })
 }
 
