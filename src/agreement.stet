@@ -2,7 +2,7 @@
 import time { Date, YearMonth }
 import unicode
 import ./hours { Minutes }
-import ./money { Price }
+import ./money { Percent, Price }
 
 // A monthly fee and the time that it includes.
 pub data Retainer { fee: Price, minutes: Minutes }
@@ -18,6 +18,7 @@ pub data Terms {
   overage: Price,
   rates_by_kind: List<Rate> = [],
   carryover: Carryover = Carryover {},
+  discount: Percent = 0,
 }
 
 // Terms that replace the earlier ones, from the start of this date.

@@ -74,7 +74,7 @@ pub fn bill_month(
     }
   }
 
-  // Its invoice has that statement's charges, and then its own client's corrections.
+  // Its invoice has that statement's charges and discount, and its own client's corrections.
   claim if succeeds {
     every bill in result.bills {
       bill.corrections == corrections.of(bill.client)

@@ -3,15 +3,20 @@ import time { Date }
 import ./agreement { Rate }
 import ./difference { Difference }
 import ./ledger { Statement, Usage }
-import ./money { Money }
+import ./money { Money, Percent }
 import ./periods { Period }
 
 // All of a month's minutes that are charged at one rate, and the days that they span.
 pub data Overage { rate: Rate, minutes: Size, first: Date, last: Date }
 
-pub type Charge = fee(Period) | overage(Overage) | correction(Difference)
+// `base` is the amount that it's taken from.
+pub data Discount { percent: Percent, base: Money }
+
+pub type Charge = fee(Period) | overage(Overage) | correction(Difference) | discount(Discount)
 
 pub data Line { charge: Charge, amount: Money }
+
+fn Line.is_discount(self) -> Bool { @charge is :discount(_) }
 
 pub type Invoice { pub readonly lines: List<Line>, pub readonly total: Money }
   claim @total.units == @lines.sum(line => line.amount.units)
@@ -61,13 +66,16 @@ spec fn Line.rate(self) -> Rate? {
   if @charge is :overage(overage) { overage.rate } else { none }
 }
 
-// A month's own line is a period's fee, or overage at its rate, to the nearest cent.
+// A month's own line is a period's fee, overage at its rate, or a percentage off, to the nearest
+// cent.
 spec fn Line.is_priced_right(self) -> Bool {
   match @charge {
     :fee(period) => @amount == period.fee
     :overage(overage) =>
       -30 < @amount.units * 60 - overage.minutes * overage.rate.hourly.units <= 30
     :correction(_) => false
+    :discount(discount) =>
+      -5000 <= @amount.units * 10_000 + discount.base.units * discount.percent.units < 5000
   }
 }
 
@@ -123,7 +131,16 @@ pub fn for_month(statement: Statement) -> Invoice {
     lines.push(Line { charge: :overage(overage), amount })
   }
 
-  Invoice { lines, total: money.total(lines.map(line => line.amount)) }
+  base = money.total(lines.map(line => line.amount))
+  off = money.share(base, statement.discount)
+  if off != 0 {
+    lines.push(Line {
+      charge: :discount(Discount { percent: statement.discount, base }),
+      amount: -off,
+    })
+  }
+
+  Invoice { lines, total: base - off }
 }
 
 // For a client whose agreement doesn't cover the month.
@@ -133,19 +150,25 @@ fn correction_line(difference: Difference) -> Line {
   Line { charge: :correction(difference), amount: difference.amount }
 }
 
+// A difference already has its own month's discount, so this month's isn't taken off it.
 pub fn Invoice.with_corrections(self, corrections: [Difference]) -> Invoice {
-  // Its own lines come first, and then one for each difference that isn't 0.00, in order.
+  // Its charges come first, then a line for each difference that isn't 0.00, in order, and then
+  // its discount, unaltered.
   claim if succeeds {
     result.lines
-      == @lines + corrections
-        .filter(each => each.amount != 0)
-        .map(each => Line { charge: :correction(each), amount: each.amount })
+      == @lines.filter(line => line.charge is not :discount(_))
+        + corrections
+          .filter(each => each.amount != 0)
+          .map(each => Line { charge: :correction(each), amount: each.amount })
+        + @lines.filter(line => line.charge is :discount(_))
   }
 
   claim if succeeds {
     result.total.units == @total.units + corrections.sum(each => each.amount.units)
   }
 
-  lines = @lines + corrections.filter(each => each.amount != 0).map(each => correction_line(each))
+  lines = @lines.filter(line => not line.is_discount())
+    + corrections.filter(each => each.amount != 0).map(each => correction_line(each))
+    + @lines.filter(line => line.is_discount())
   Invoice { lines, total: money.total(lines.map(line => line.amount)) }
 }

@@ -56,3 +56,33 @@ test "corrections that don't fit in a total are refused" {
   most = changed_total("2026-10", 0, Money.units(Int.max_value()))
   expect blank().with_corrections([most, changed_total("2026-11", 0, 0.01)]) fails money.TooLarge {}
 }
+
+// A fee of 100.05, and an hour of overage at the same price.
+fn discounted(percent: Percent) -> Invoice {
+  with_discount = Terms { ..terms(100.05, 60, overage: 100.05), discount: percent }
+  agreement = Agreement { ..starting("2027-01-01"), terms: with_discount }
+  for_month(statement(agreement, [work("2027-01-06", 120)], "2027-01"))
+}
+
+test "a discount comes off the fee and the overage together, and is rounded once" {
+  expect amounts(discounted(10)) == [100.05, 100.05, -20.01]
+  expect discounted(10).total == 180.09
+}
+
+test "a discount that comes to 0.00 has no line" {
+  small = Agreement { ..starting("2027-01-01"), terms: Terms { ..terms(49.99, 0), discount: 0.01 } }
+  expect amounts(for_month(statement(small, [], "2027-01"))) == [49.99]
+  expect amounts(discounted(0)) == [100.05, 100.05]
+}
+
+test "an invoice that's all discounted is sent only if it has a correction line" {
+  expect discounted(100).total == 0 and not discounted(100).is_sent()
+  corrected = discounted(100).with_corrections([changed_total("2026-10", 0, 60)])
+  expect corrected.total == 60 and corrected.is_sent()
+}
+
+test "the discount stays at the end, and doesn't come off a correction or a credit" {
+  now: Money = each(1450, 100)
+  corrected = discounted(10).with_corrections([changed_total("2026-10", 1000, now)])
+  expect amounts(corrected) == [100.05, 100.05, now - 1000, -20.01]
+}

@@ -3,6 +3,7 @@ import time { Date, YearMonth }
 import ./agreement { Agreement, Carryover, Rate }
 import ./bank { Bank, Closing, Draw, Lot }
 import ./hours { Minutes }
+import ./money { Percent }
 import ./periods { Period }
 
 // A row of the work log.
@@ -19,6 +20,7 @@ pub data Statement {
   periods: List<Period>,
   work: List<Usage>,
   carryover: Carryover,
+  discount: Percent,
   closing: Closing,
 }
 
@@ -151,6 +153,7 @@ fn settle(
   claim periods.prorates(result.periods, agreement, month)
   claim follows(result, previous)
   claim result.carryover == carryover_of(agreement, month)
+  claim result.discount == agreement.terms_on(month.first_day()).discount
   claim if has_agreed_lifetimes(previous?.lots else [], agreement) {
     has_agreed_lifetimes(result.closing.lots, agreement)
   }
@@ -164,7 +167,8 @@ fn settle(
   var hours = Bank.open(month, previous, included, carryover.months)
   work = use_hours(agreement, edit hours, entries.sorted_by(entry => entry.date))
   closing = hours.close(carryover.limit, agreement.ends_in(month))
-  Statement { month, periods: month_periods, work, carryover, closing }
+  discount = agreement.terms_on(month.first_day()).discount
+  Statement { month, periods: month_periods, work, carryover, discount, closing }
 }
 
 spec fn minutes_left(closing: Closing?) -> Int {
@@ -252,6 +256,10 @@ pub fn statements(agreement: Agreement, log: [Entry], last: YearMonth) -> List<S
   claim every statement in result { keeps_the_limit(statement, agreement) }
   claim every statement in result {
     statement.carryover == carryover_of(agreement, statement.month)
+  }
+
+  claim every statement in result {
+    statement.discount == agreement.terms_on(statement.month.first_day()).discount
   }
 
   claim every i in 0..result.size { follows(result[i], result.get(i - 1)?.closing) }

@@ -5,6 +5,9 @@ pub type Money = Decimal(2)
 // A fee or an hourly rate. The range keeps a month's proration well inside an Int.
 pub type Price = Money where 0 <= it <= 1_000_000_000
 
+// From 0% to 100%, in hundredths of a percent.
+pub type Percent = Decimal(2) where 0 <= it <= 100
+
 // The failure for a total that doesn't fit in a Money.
 pub data TooLarge {}
 
@@ -20,6 +23,8 @@ pub fn read_price(text: Str) -> Price? {
 
 pub fn show(amount: Money) -> Text { amount.text().with_commas() }
 
+pub fn show_percent(percent: Percent) -> Text { "{percent.text().without_trailing_zeros()}%" }
+
 pub fn total(amounts: [Money]) -> Money {
   claim if succeeds { result.units == amounts.sum(amount => amount.units) }
 
@@ -33,4 +38,12 @@ pub fn cost(minutes: Size, rate: Price) -> Money {
   claim if succeeds { -30 < result.units * 60 - minutes * rate.units <= 30 }
 
   Money.units(rate.units.mul_div(minutes, 60, :half_up) else fail TooLarge {})
+}
+
+// Returns a percentage of an amount, to the nearest cent. Half a cent rounds up.
+pub fn share(amount: Money, percent: Percent) -> Money {
+  require amount >= 0
+  claim -5000 < result.units * 10_000 - amount.units * percent.units <= 5000
+
+  amount.mul_div(percent.units, 10_000, :half_up) else panic("a share is no more than the whole")
 }

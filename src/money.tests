@@ -24,3 +24,15 @@ test "an amount that's too large is refused" {
   expect cost(1 << 50, 1_000_000_000) fails TooLarge {}
   expect total([Money.units(Int.max_value()), 0.01]) fails TooLarge {}
 }
+
+test "a share is rounded to the nearest cent, and half a cent goes up" {
+  expect share(600.20, 12.5) == 75.03
+  expect share(49.99, 0.01) == 0
+  expect share(50, 0.01) == 0.01
+  expect share(Money.units(Int.max_value()), 100).units == Int.max_value()
+}
+
+test "a percentage is shown with just the decimals that it needs" {
+  shown = [show_percent(100), show_percent(10), show_percent(12.5), show_percent(0.05)]
+  expect shown == ["100%", "10%", "12.5%", "0.05%"]
+}

@@ -29,6 +29,7 @@ pub fn title(charge: Charge, month: YearMonth) -> Text {
       "{what}, {day_range(overage.first.day, overage.last.day, month)}"
     }
     :correction(difference) => "Correction to {month_name(difference.month)}"
+    :discount(discount) => "Discount, {money.show_percent(discount.percent)}"
   }
 }
 
@@ -38,6 +39,7 @@ pub fn explanation(charge: Charge, month: YearMonth) -> Text {
     :overage(overage) => explain_overage(overage)
     :correction(difference) =>
       "It was billed as {difference.then.describe()}, and is now {difference.now.describe()}."
+    :discount(discount) => "Taken from this month's own charges of {money.show(discount.base)}."
   }
 }
 

@@ -43,6 +43,13 @@ test "explains a correction" {
     == "It was billed as 1,500.00 (6:00 logged, 4:00 carried), and is now 1,950.00 (13:00 logged, 0:00 carried)."
 }
 
+test "explains a discount" {
+  var agreement = starting("2027-01-01")
+  agreement.terms.discount = 12.5
+  expect lines(statement(agreement, [work("2027-01-05", 1260)], "2027-01")).last()
+    == "Discount, 12.5%: Taken from this month's own charges of 3,150.00."
+}
+
 test "says why days have no fee" {
   agreement = Agreement {
     ..starting("2027-01-02"),
