@@ -86,6 +86,7 @@ lines of `key: value`, and a line that starts with # is a comment. Keys in bold 
 | | payment days, payment note | Days until an invoice is due (30 unless you say), and lines to end it with |
 | | fee account, overage account | Account codes for import.csv |
 | | correction account | The code for corrections (the overage account unless you say) |
+| | discount account | The code for discounts (the fee account unless you say) |
 | `[client ID]` | **name**, address | As for the agency |
 | | **start**, end | The first and last days to bill, such as `2026-11-16` |
 | | pause | `2026-12-21 to 2027-01-10`, or `from 2026-12-21`. It may be repeated |
@@ -94,7 +95,8 @@ lines of `key: value`, and a line that starts with # is a comment. Keys in bold 
 | | overage for KIND | Another rate for one kind of work, or `none` to remove it |
 | | carryover months | How many more months unused hours last (0 unless you say) |
 | | carryover limit | The most hours that pass a month's end, or `none`. It needs `carryover months` |
-| `[change ID DATE]` | Any from `fee` down | New values from that date on. The others stay as they were |
+| | discount | From `0%` to `100%`, with at most two decimals, such as `12.5%`. `0%` ends it |
+| `[change ID DATE]` | Any from `fee` down | New values from that date on. The others stay as they were. One that sets `discount` has to be dated the first of a month |
 
 ## The work log
 A UTF-8 CSV file, such as [example/work.csv](example/work.csv), with the columns `date`, `client`

@@ -8,6 +8,7 @@ import ./problems { Problem, a_date, some_hours }
 import ./sections { Section }
 
 const an_amount = "an amount such as 1500 or 1,500.50, up to a billion"
+const a_percentage = "a percentage such as 12.5%, from 0% to 100%, with at most two decimals"
 const a_pause = "\"2027-01-10 to 2027-01-20\", with the earlier date first, or \"from 2027-01-10\""
 const end_of_time = Date { year: 9999, month: 12, day: 31 }
 
@@ -81,6 +82,10 @@ fn read_changes(
   for dated in sections.sorted_by(each => each.date) {
     var section = copy dated.section
     if section.keys().is_empty() { section.report(section.line, "this change is empty") }
+    if section.has("discount") and dated.date.day != 1 {
+      section.report(section.line, "a change of discount has to be dated the first of a month")
+    }
+
     sets_limit_alone = section.has("carryover limit") and not section.has("carryover months")
     terms = amend(terms, edit section)
     if sets_limit_alone and terms.carryover.months == 0 {
@@ -115,6 +120,10 @@ fn amend(take terms: Terms, edit section: Section) -> Terms {
   limit =
     section.optional("carryover limit", "{some_hours}, or none", text => or_none(text, hours.read))
   if limit is some(setting) { terms.carryover.limit = setting.value }
+
+  if section.optional("discount", a_percentage, money.read_percent) is some(percent) {
+    terms.discount = percent
+  }
 
   for key in section.keys() {
     kind = key.strip_prefix("overage for ") else continue

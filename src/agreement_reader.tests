@@ -58,6 +58,21 @@ test "a change can replace or remove a rate and a limit" {
   expect agreement.changes[0].terms.carryover == Carryover { months: 1 }
 }
 
+test "a discount lasts until a change sets another, and 0% ends it" {
+  rest = """
+    discount: 10%
+    [2027-02-16]
+    fee: 4000
+    [2027-03-01]
+    Discount: 12.5%
+    [2027-04-01]
+    discount: 0%
+    """
+  (some(agreement), []) = read_text(rest) else panic("it's valid")
+  expect agreement.terms.discount == 10
+  expect agreement.changes.map(each => each.terms.discount) == [10, 12.5, 0]
+}
+
 table Mistake    | rest: Str                                    | message: Str {
   early_end      | "end: 2026-12-31"                            | "f:1: the agreement ends on 2026-12-31, before it starts"
   early_pause    | "pause: 2026-01-05 to 2026-01-09"            | "f:1: the pause from 2026-01-05 is over before"
@@ -72,6 +87,10 @@ table Mistake    | rest: Str                                    | message: Str {
   changed_end    | "[2027-02-01]\nend: 2027-03-01"              | `f:7: "end" doesn't belong`
   changed_amount | "[2027-02-01]\noverage for design: 1,50"     | "f:7: overage for design should be"
   empty_change   | "[2027-02-01]"                               | "f:6: this change is empty"
+  no_sign        | "discount: 10"                               | "f:6: discount should be a percentage"
+  over_the_whole | "[2027-02-01]\ndiscount: 100.01%"            | "f:7: discount should be a percentage"
+  midmonth       | "[2027-02-16]\ndiscount: 10%"                | "f:6: a change of discount has to be dated the first"
+  midmonth_same  | "[2027-02-02]\ndiscount: 0%"                 | "f:6: a change of discount has to be dated the first"
 }
 
 test "each mistake is reported at its line" {

@@ -36,7 +36,7 @@ fn row(batch: Batch, bill: Bill, line: Line) -> Row {
       :fee(_) => batch.agency.fee_account
       :overage(_) => batch.agency.overage_account
       :correction(_) => batch.agency.correction_account else batch.agency.overage_account
-      :discount(_) => batch.agency.fee_account
+      :discount(_) => batch.agency.discount_account else batch.agency.fee_account
     },
     currency: batch.agency.currency,
   }

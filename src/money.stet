@@ -5,20 +5,32 @@ pub type Money = Decimal(2)
 // A fee or an hourly rate. The range keeps a month's proration well inside an Int.
 pub type Price = Money where 0 <= it <= 1_000_000_000
 
-// From 0% to 100%, in hundredths of a percent.
-pub type Percent = Decimal(2) where 0 <= it <= 100
+pub type Hundredths = Decimal(2)
+
+pub type Percent = Hundredths where 0 <= it <= 100
 
 // The failure for a total that doesn't fit in a Money.
 pub data TooLarge {}
+
+// It has no sign or exponent, and at most two decimals.
+fn is_plain_number(text: Str) -> Bool {
+  text.bytes.all(byte => byte.is_digit() or byte == '.') and (text.cut('.').1 else "").size <= 2
+}
 
 // Reads an amount such as 1500 or 1,500.50. It refuses 1,50 and 1.500, whose writer may use the two
 // marks the other way around.
 pub fn read_price(text: Str) -> Price? {
   digits = text.replace(",", "")
-  if not digits.bytes.all(byte => byte.is_digit() or byte == '.') { return none }
+  if not is_plain_number(digits) { return none }
   if text.has(',') and digits.with_commas() != text { return none }
-  if digits.cut('.').1 is some(cents) and cents.size > 2 { return none }
   Price.of(try Money.read(digits))
+}
+
+// Reads a percentage such as 10% or 12.5%.
+pub fn read_percent(text: Str) -> Percent? {
+  number = try text.strip_suffix("%")
+  if not is_plain_number(number) { return none }
+  Percent.of(try Hundredths.read(number))
 }
 
 pub fn show(amount: Money) -> Text { amount.text().with_commas() }

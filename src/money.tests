@@ -13,6 +13,41 @@ test "refuses a price that could be misread" {
 
 test "a price reads back as it's shown" (price: Price) { expect read_price(show(price)) == price }
 
+test "reads a percentage from 0% to 100%" {
+  expect read_percent("0%") == 0
+  expect read_percent("12.5%") == 12.5
+  expect read_percent("100.00%") == 100
+}
+
+test "refuses any other percentage" {
+  text = each(
+    "",
+    "%",
+    ".%",
+    "10",
+    "10 %",
+    "10%%",
+    "%10",
+    "100.01%",
+    "1.005%",
+    "1.500%",
+    "-5%",
+    "-0%",
+    "+5%",
+    "1e1%",
+    "12,5%",
+    "0,010%",
+    "1.2.3%",
+    "none",
+    "99999999999999999999%",
+  )
+  expect read_percent(text) is none
+}
+
+test "a percentage reads back as it's shown" (percent: Percent) {
+  expect read_percent(show_percent(percent)) == percent
+}
+
 test "a cost is rounded to the nearest cent" {
   expect cost(90, 150) == 225
   expect cost(1, 100) == 1.67

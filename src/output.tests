@@ -396,3 +396,39 @@ test "a record accounts for just the files that were saved with it, whatever the
   record = json.decode<Record>(text_of(saved, "billed.json"))
   expect names_saved_with(record, batch.month) == saved.map(file => file.name)
 }
+
+test "a discounted invoice with a correction, word for word" {
+  body = """
+    Invoice May 2027
+    From Atelier 3 Quai Vert
+    To Le Four 9 Rue Haute Lyon
+    Invoice number 2027-05-bakery Issued 31 May 2027 Due 14 June 2027
+    Charge EUR
+    Retainer, May 2027
+    The monthly fee, which includes 9:00 hours. 1,800.00
+    Correction to April 2027
+    It was billed as 1,050.00 (0:00 logged, 0:00 carried),
+    and is now 1,085.00 (0:00 logged, 0:00 carried). 35.00
+    Discount, 12.5%
+    Taken from this month's own charges of 1,800.00. -225.00
+    Total due EUR 1,610.00
+    About this month
+    You had 9:00 hours available. We logged 0:00, so there are no extra hours to pay for.
+    Your statement of hours lists the work.
+    Pay by transfer.
+    """
+  terms = "{bakery}\ndiscount: 12.50%"
+  batch = bill_bakery(terms, "2027-05", [changed_total("2027-04", 1050, 1085)])
+  page = text_of(files(batch), "2027-05-bakery-invoice.html")
+  check_wording(page, "Invoice: Le Four, May 2027", body)
+}
+
+test "a discount is booked to its own account, or else to the fee account" {
+  (key, account) = each(("", "706"), ("discount account: 708\n", "708"))
+  terms = bakery.replace("[client", "overage account: 707\ncorrection account: 709\n{key}[client")
+  batch = bill_bakery("{terms}\ndiscount: 10%", "2027-04")
+  rows = csv.rows(text_of(files(batch), "import.csv"), ',')
+  expect rows[3..].map(row => row.join("|")) == [
+    "Le Four|2027-04-bakery|2027-04-30|2027-05-14|Discount, 10%. Taken from this month's own charges of 1,240.00.|1|-124.00|{account}|EUR",
+  ]
+}

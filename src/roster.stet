@@ -16,6 +16,7 @@ pub data Agency {
   fee_account: Text = "",
   overage_account: Text = "",
   correction_account: Text? = none,
+  discount_account: Text? = none,
 }
 
 // An id goes into file names and invoice numbers.
@@ -108,6 +109,7 @@ fn read_agency(found: Section?, edit mistakes: List<Problem>) -> Agency? {
   fee_account = section.optional("fee account", some_text, filled)
   overage_account = section.optional("overage account", some_text, filled)
   correction_account = section.optional("correction account", some_text, filled)
+  discount_account = section.optional("discount account", some_text, filled)
   mistakes.append(section.finish())
   Agency {
     party: try party,
@@ -117,6 +119,7 @@ fn read_agency(found: Section?, edit mistakes: List<Problem>) -> Agency? {
     fee_account: fee_account else "",
     overage_account: overage_account else "",
     correction_account,
+    discount_account,
   }
 }
 

@@ -57,7 +57,13 @@ test "the agency has to be there, and a client needs a name" {
 }
 
 test "a mistake in an optional line of the agency's is refused too" {
-  line = each("payment days: soon", "payment day: 14", "fee account:", "correction account:")
+  line = each(
+    "payment days: soon",
+    "payment day: 14",
+    "fee account:",
+    "correction account:",
+    "discount account:",
+  )
   expect mistakes_in("{agency}{line}\n{acme}").size == 1
 }
 
