@@ -45,7 +45,7 @@ pub fn todays(world: World) -> List<Map<Text, Told>> {
   world.model().map(clients => Map.of_pairs(clients.map((id, expected) => {
     figures = expected.figures
     logged = expected.work.sum(done => done.job.minutes)
-    ("{id}", Told { cents: figures.fees + figures.extra, logged, carried: figures.carried })
+    ("{id}", Told { cents: figures.owed(), logged, carried: figures.carried })
   })))
 }
 

@@ -18,6 +18,7 @@ fn figures(batch: Batch, bill: Bill, month: Int) -> Figures {
   Figures {
     fees: posted(batch, bill.client.id, "fee"),
     extra: posted(batch, bill.client.id, "extra"),
+    discount: -posted(batch, bill.client.id, "off"),
     charged: statement.charged(),
     lost: statement.expired() + statement.over_limit(),
     carried: statement.remaining(),
@@ -27,14 +28,19 @@ fn figures(batch: Batch, bill: Bill, month: Int) -> Figures {
   }
 }
 
+// A client who owes nothing isn't in the books.
+fn as_booked(modeled: Figures) -> Figures {
+  if modeled.owed() == 0 { Figures { ..modeled, fees: 0, extra: 0, discount: 0 } } else { modeled }
+}
+
 fn check_against_model(world: World) {
   var billed_minutes = 0
   for month, expected in world.model() {
     batch = bill_world(world, month)
     expect batch.bills.map(bill => "{bill.client.id}") == expected.keys()
-    expected_figures = expected.map((_, each) => each.figures)
+    expected_figures = expected.map((_, each) => as_booked(each.figures))
     expect batch.bills.map(bill => figures(batch, bill, month)) == expected_figures
-    expect batch.total.units == expected_figures.sum(each => each.fees + each.extra)
+    expect batch.total.units == expected_figures.sum(each => each.owed())
     billed_minutes += batch.bills.sum(
       bill => statement_of(bill).covered() + statement_of(bill).charged()
     )
@@ -48,7 +54,7 @@ test "every client's every month agrees with a minute-by-minute model" (drawn: D
   check_against_model(World.drawn(drawn))
 }
 
-type February = owing | left | not_started | paused
+type February = owing | left | not_started | paused | all_discounted
 
 fn February.account(self) -> Account {
   deal = Deal { fee: 10_000, minutes: 30, rate: 6000, design_rate: none, lifetime: 1, limit: none }
@@ -59,6 +65,7 @@ fn February.account(self) -> Account {
     :left => Account { ..owing, end: 61 }
     :not_started => Account { ..owing, start: 91 }
     :paused => Account { ..owing, pauses: [(62, 90)], jobs: [] }
+    :all_discounted => Account { ..owing, discount: 1250, new_discounts: [(2, 10_000), (3, 0)] }
   }
 }
 

@@ -448,7 +448,7 @@ test "every client and month is checked, whatever else is in the folder" with sc
 fn told(world: World, month: Int, id: Str) -> (Int, Int, Int) {
   expected = copy world.model()[month].get(id) else return (0, 0, 0)
   figures = expected.figures
-  (figures.fees + figures.extra, expected.work.sum(done => done.job.minutes), figures.carried)
+  (figures.owed(), expected.work.sum(done => done.job.minutes), figures.carried)
 }
 
 fn bill_from(world: World, arguments: Str) -> CommandResult {
@@ -523,7 +523,7 @@ fn Held.put_in_place(self, month: Str) {
 fn reminders(world: World, held: [Held], current: Int) -> List<Text> {
   var lines = List<Text>(), has_begun = false
   for month, clients in world.model()[..current] {
-    cents = clients.values().sum(expected => expected.figures.fees + expected.figures.extra)
+    cents = clients.values().sum(expected => expected.figures.owed())
     if held[month].is_saved() {
       has_begun = true
     } else if has_begun and cents > 0 {

@@ -10,6 +10,8 @@ pub type DayIndex = Int where 0 <= it < world_days
 type Cents = Int where 0 <= it <= 50_000
 type FewMinutes = Int where 0 <= it <= 90
 type Lifetime = Int where 0 <= it <= 2
+type LaterMonth = Int where 1 <= it <= 3
+type BasisPoints = Int where 0 <= it <= 10_000
 
 pub data Deal {
   fee: Cents,
@@ -30,13 +32,18 @@ pub data Account {
   changes: List<(DayIndex, Deal)>,
   pauses: List<(DayIndex, DayIndex)>,
   jobs: List<Job>,
+  discount: BasisPoints? = none,
+  new_discounts: List<(LaterMonth, BasisPoints)> = [],  // each from its month's first day
 }
+
+fn first_day(month: Int) -> Int { month_lengths[..month].sum() }
 
 // Drops or reorders what the readers would refuse, which their own tests cover.
 fn Account.tidied(self) -> Account {
   start = min(@start, @end else @start)
   end = @end.map(day => max(@start, day))
   changes = Map.of_pairs(@changes.filter(change => change.0 > start))
+  new_discounts = Map.of_pairs(@new_discounts.filter(change => first_day(change.0) > start))
   Account {
     start,
     end,
@@ -44,6 +51,8 @@ fn Account.tidied(self) -> Account {
     changes: changes.map((day, deal) => (day, deal)),
     pauses: @pauses.filter(pause => pause.0 <= pause.1 and start <= pause.1),
     jobs: @jobs.filter(job => start <= job.day <= (end else world_days)),
+    discount: @discount,
+    new_discounts: new_discounts.map((month, points) => (month, points)),
   }
 }
 
@@ -92,17 +101,27 @@ fn Deal.lines(self) -> Text {
     """
 }
 
+fn discount_line(points: Int) -> Text { "discount: {cents_text(points)}%\n" }
+
 fn Account.sections(self, id: Str) -> Text {
   var text = "[client {id}]\nname: Client {id}\nstart: {date_text(@start)}\n{@deal.lines()}"
   if @end is some(end) { text += "end: {date_text(end)}\n" }
   for (first, last) in @pauses { text += "pause: {date_text(first)} to {date_text(last)}\n" }
-  for (day, deal) in @changes { text += "[change {id} {date_text(day)}]\n{deal.lines()}" }
+  if @discount is some(points) { text += discount_line(points) }
+
+  var changes = Map<Int, Text>()
+  for (day, deal) in @changes { changes.get_or_insert(day, "").add(deal.lines()) }
+  for (month, points) in @new_discounts {
+    changes.get_or_insert(first_day(month), "").add(discount_line(points))
+  }
+
+  for day, lines in changes { text += "[change {id} {date_text(day)}]\n{lines}" }
   text
 }
 
 pub fn World.agreements_text(self) -> Text {
   agency = "[agency]\nname: A\ncurrency: USD\nfee account: fee\noverage account: extra\n"
-  agency + @accounts.map((id, account) => account.sections(id)).join("")
+  "{agency}discount account: off\n" + @accounts.map((id, account) => account.sections(id)).join("")
 }
 
 // The clients take turns, so that their rows are mixed.
@@ -129,15 +148,23 @@ pub fn Account.deal_on(self, day: Int) -> Deal {
   @deal
 }
 
+fn Account.discount_in(self, month: Int) -> Int {
+  latest = @new_discounts.filter(change => change.0 <= month).max_by(change => change.0)
+  latest.map(change => change.1) else @discount else 0
+}
+
 // `expiries` adds up the last month of each carried minute, to show which ones were kept.
 pub data Figures {
   fees: Int = 0,
   extra: Int = 0,
+  discount: Int = 0,
   charged: Int = 0,
   lost: Int = 0,
   carried: Int = 0,
   expiries: Int = 0,
 }
+
+pub fn Figures.owed(self) -> Int { @fees + @extra - @discount }
 
 fn nearest(numerator: Int, denominator: Int) -> Int {
   numerator / denominator + if 2 * (numerator % denominator) >= denominator { 1 } else { 0 }
@@ -164,7 +191,7 @@ pub data Expected { figures: Figures, sources: Map<Int, Source>, work: List<Done
 
 // `saved` has each unused minute, oldest first.
 fn Account.model_month(self, month: Int, edit saved: List<Minute>) -> Expected? {
-  first = month_lengths[..month].sum()
+  first = first_day(month)
   length = month_lengths[month]
   if not List.filled_by(length, i => first + i).any(day => @covers(day)) { return none }
   closing_deal = @deal_on(first + length - 1)
@@ -230,9 +257,12 @@ fn Account.model_month(self, month: Int, edit saved: List<Minute>) -> Expected? 
 
   saved = kept
   for minute in saved { sources[minute.earned].remaining += 1 }
+  fees = nearest(fee_days, length)
+  extra = charged.map((rate, minutes) => nearest(rate.1 * minutes, 60)).sum()
   figures = Figures {
-    fees: nearest(fee_days, length),
-    extra: charged.map((rate, minutes) => nearest(rate.1 * minutes, 60)).sum(),
+    fees,
+    extra,
+    discount: nearest((fees + extra) * @discount_in(month), 10_000),
     charged: charged.values().sum(),
     lost: unused - saved.size,
     carried: saved.size,

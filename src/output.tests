@@ -98,7 +98,7 @@ fn work_table(work: [DoneJob]) -> List<Text> {
   rows + ["Total |  | {clocks(work_amounts(work))}"]
 }
 
-fn owed(expected: Expected) -> Int { expected.figures.fees + expected.figures.extra }
+fn owed(expected: Expected) -> Int { expected.figures.owed() }
 
 fn text_of(saved: [File], name: Str) -> Text {
   (saved.first_where(file => file.name == name) else panic("it's missing")).text
@@ -200,6 +200,23 @@ test "they do so when no two columns are alike, and after a client who owes noth
   ]
   busy = Account { start: 0, end: 100, deal, changes: [], pauses: [], jobs }
   check_against_model(World([Account { ..busy, pauses: [(0, 121)], jobs: [] }, busy]))
+}
+
+fn without_discounts(account: Account) -> Account {
+  Account { ..account, discount: none, new_discounts: [] }
+}
+
+test "a discount alters no statement, and nobody else's invoice" (first: Account, other: Account) {
+  plain = without_discounts(other.all_along())
+  discounted = World([first.all_along(), plain])
+  undiscounted = World([without_discounts(first.all_along()), plain])
+  for month in 0..model.month_names.size {
+    pages = [discounted, undiscounted].map(world => {
+      files(bill_world(world, month))[2..].filter(file => not file.name.ends_with("c-invoice.html"))
+    })
+
+    expect pages[0] == pages[1]
+  }
 }
 
 // Nothing here has its default or the example's value.
