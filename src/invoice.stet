@@ -58,6 +58,10 @@ spec fn Line.fee_cents(self) -> Int {
   if @charge is :fee(_) { @amount.units } else { 0 }
 }
 
+spec fn cents_before_discount(lines: [Line]) -> Int {
+  lines.sum(line => if line.charge is :discount(_) { 0 } else { line.amount.units })
+}
+
 spec fn Line.minutes_at(self, rate: Rate) -> Int {
   if @charge is :overage(overage) and overage.rate == rate { overage.minutes } else { 0 }
 }
@@ -107,9 +111,37 @@ pub fn for_month(statement: Statement) -> Invoice {
     }
   }
 
+  // What comes off is the month's percentage of all the other lines, to the nearest cent. Half a
+  // cent goes to the client.
+  claim if succeeds {
+    full = cents_before_discount(result.lines)
+    -5000 < (full - result.total.units) * 10_000 - full * statement.discount.units <= 5000
+  }
+
+  // It's one negative line, at the end, which gives that percentage and that sum.
+  claim if succeeds {
+    every i, line in result.lines {
+      if line.charge is :discount(discount) {
+        i == result.lines.size - 1
+          and line.amount < 0
+          and discount.percent == statement.discount
+          and discount.base.units == cents_before_discount(result.lines)
+      }
+    }
+  }
+
+  // A discount never raises a bill or turns it into a credit, and a client with none has no line.
+  claim if succeeds {
+    0 <= result.total.units <= cents_before_discount(result.lines)
+  }
+
+  claim if succeeds and statement.discount == 0 {
+    every line in result.lines { line.charge is :fee(_) | :overage(_) }
+  }
+
   var lines = List<Line>()
   for period in statement.periods {
-    invariant every line in lines { line.rate() is none }
+    invariant every line in lines { line.charge is :fee(_) }
 
     if period.span.standing is :active(_) {
       lines.push(Line { charge: :fee(period), amount: period.fee })
@@ -123,6 +155,7 @@ pub fn for_month(statement: Statement) -> Invoice {
         == by_rate[..at].sum(done => if done.rate == rate { done.minutes } else { 0 })
     }
 
+    invariant every line in lines { line.charge is :fee(_) | :overage(_) }
     invariant every line in lines {
       every later in at..by_rate.size { line.rate() != by_rate[later].rate }
     }
@@ -132,6 +165,7 @@ pub fn for_month(statement: Statement) -> Invoice {
   }
 
   base = money.total(lines.map(line => line.amount))
+  prove base.units == cents_before_discount(lines)
   off = money.share(base, statement.discount)
   if off != 0 {
     lines.push(Line {
@@ -140,6 +174,7 @@ pub fn for_month(statement: Statement) -> Invoice {
     })
   }
 
+  prove base.units == cents_before_discount(lines)
   Invoice { lines, total: base - off }
 }
 
@@ -167,8 +202,12 @@ pub fn Invoice.with_corrections(self, corrections: [Difference]) -> Invoice {
     result.total.units == @total.units + corrections.sum(each => each.amount.units)
   }
 
-  lines = @lines.filter(line => not line.is_discount())
-    + corrections.filter(each => each.amount != 0).map(each => correction_line(each))
-    + @lines.filter(line => line.is_discount())
+  charges = @lines.filter(line => not line.is_discount())
+  added = corrections.filter(each => each.amount != 0).map(each => correction_line(each))
+  discount = @lines.filter(line => line.is_discount())
+  prove charges.sum(line => line.amount.units) + discount.sum(line => line.amount.units)
+    == @total.units
+  prove added.sum(line => line.amount.units) == corrections.sum(each => each.amount.units)
+  lines = charges + added + discount
   Invoice { lines, total: money.total(lines.map(line => line.amount)) }
 }
