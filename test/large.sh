@@ -43,3 +43,12 @@ test "$(grep -c 'Corrected by 10.00.$' january)" -eq 400
 test "$(ls out/2027-01 | wc -l)" -eq 802
 grep -q '^Total  *405,200.00$' february
 test "$(grep -c 'was billed as' february)" = 0
+
+# From December, every client has 10% off. That's credited for three saved months, which came to
+# 3,236.00, 2,026.00 and 2,026.00, and March's own 2,026.00 is discounted too.
+awk 'BEGIN { for (c = 1; c <= 200; c++) print "[change c" c " 2026-12-01]\ndiscount: 10%" }' \
+  | cat dearer.txt - > discounted.txt
+"$PROGRAM" 2027-03 --agreements discounted.txt --log work.csv --out out --adjust > march
+grep -q '^c200 .* 1,094.60$' march
+grep -q '^Total  *218,920.00$' march
+test "$(grep -c '"Discount, 10%.*,-202.60,' out/2027-03/import.csv)" -eq 200
