@@ -72,8 +72,22 @@ id too, since a new id counts as a client who was left out of every saved month.
 Only earlier months that are saved are corrected. `--replace` discards the corrections that a month
 carried, and works them out afresh if you also give `--adjust`. A month that another has corrected
 can't be billed again. `--adjust` won't run while another month's billed.json can't be read, and a
-saved month can't be replaced while a later month's can't. All three exit with 2, and name that other
-month.
+saved month can't be replaced while a later month's can't. All three exit with 2, and name that
+other month.
+
+## Discounts
+A client's `discount` comes off each month's fees and overage, as one last line of the invoice and a
+row of import.csv. Every amount in the summary is after it. A correction has the discount of the
+month that it corrects, and the invoice that carries it takes no more off.
+
+A `discount` in a `[client]` section applies from their start, so `--adjust` would credit it for
+every saved month. **If you've already given it by hand, start it with a change instead,** dated the
+first month that you haven't billed:
+
+    [change acme 2027-02-01]
+    discount: 10%
+
+Late work in the months before that is then corrected at the full price.
 
 ## The agreements
 [example/agreements.txt](example/agreements.txt) is a whole file. Each section has a heading and
@@ -123,7 +137,11 @@ as far as a bill. They don't say that good input is accepted.
   outside the agreement. The month's fee and hours are each rounded once.
 - **Invoices.** An invoice's fee lines add up to the month's fee. It has each charged minute once,
   on one line for each rate, priced to the nearest cent. After those comes a line for each
-  correction that isn't 0.00. Its lines add up to its total.
+  correction that isn't 0.00, and then any discount. All of its lines add up to its total.
+- **Discounts.** The percentage that applies on a month's first day comes off the sum of its fee and
+  overage lines, to the nearest cent, with half a cent going to the client. It's at most one line,
+  which is negative, and it never turns the month's own charges into a credit. At 0% there's no
+  line, and nothing comes off. The line's words and its account are only tested.
 - **The books.** One row is made for each line of each invoice that isn't 0.00 or has a correction
   line, with its client, number and amount. The rows add up to all of the bills, credits included,
   and each is given to the CSV writer once. That import.csv holds just those rows is only tested.
@@ -131,8 +149,9 @@ as far as a bill. They don't say that good input is accepted.
   brings its own charges and all of its saved corrections to what today's two files say. A month has
   at most one, and an unsaved month has none. Nothing is corrected without `--adjust`, or while
   another month that was found has no readable record. A month that a readable record has corrected
-  is never saved again. That `--adjust` bills just the earlier months' differences, and that the
-  next run reads them back, are only tested, and so are the hours.
+  is never saved again, and no saved month is replaced while a later one that was found has no
+  readable record. That `--adjust` bills just the earlier months' differences, and that the next run
+  reads them back, are only tested, and so are the hours.
 - **Saving.** No month is saved if either input was refused, or until its folder has passed the
   check for files of yours. What's passed on to be saved has a statement for each client whose
   agreement covers the month, and each invoice that goes in the books. The check, which statements
@@ -142,9 +161,10 @@ as far as a bill. They don't say that good input is accepted.
   turning that list into amounts and lines of the summary, are only tested.
 
 ## What's only tested
-- **Whole runs,** for up to four clients, are compared with a minute-by-minute model, from the
-  inputs' text to the figures on the pages, in import.csv and billed.json, and in the summary.
-  So are the lines about unbilled months, with any of the earlier months saved.
+- **Whole runs,** for up to four clients with or without discounts, are compared with a
+  minute-by-minute model, from the inputs' text to the figures on the pages, in import.csv and
+  billed.json, and in the summary. So are the lines about unbilled months, with any of the earlier
+  months saved. A discount has to leave every statement, and other clients' invoices, as they were.
 - **Corrections over many runs** are compared with a model, as months are billed and replaced in any
   order and the files change between them. After each `--adjust`, the import files together have to
   charge each earlier saved month what today's files say. No run may change another month's folder.
@@ -159,7 +179,7 @@ as far as a bill. They don't say that good input is accepted.
 - That a `--replace` which changes a bill says so, even if standard output or any one change to the
   disk fails.
 - A script bills 200 clients from a log of 480,000 rows, which takes about a second, and then
-  corrects two of their months.
+  corrects their months for a new rate and for a backdated discount.
 
 ## What's checked as it runs
 Arithmetic that would overflow, or a value outside its range, stops the run and never gives a wrong
