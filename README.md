@@ -118,47 +118,46 @@ A UTF-8 CSV file, such as [example/work.csv](example/work.csv), with the columns
 rate depends on it. Other columns are ignored. [NOTES.md](NOTES.md) has the finer rules.
 
 ## What's proved
-The proofs start from the agreements and entries as they were read, and hold for any run that gets
-as far as a bill. They don't say that good input is accepted.
+The proofs start from the agreements, the log and the saved months as they were read, and hold for
+any run that gets as far as a bill. They don't say that good input is accepted. They cover the
+figures that are worked out, and not how the pages, import.csv, billed.json or the summary show them.
 
 - **Clients.** Each client whose agreement covers some of the month, or who has a correction, has
-  just one bill, and nobody else has any. It's made from their own agreement, and the entries and
-  corrections under their id, which no other client has.
+  just one bill, and nobody else has any. Its statement comes from their own agreement and the
+  entries under their id, which no other client has. Putting that statement's invoice and their own
+  corrections on the bill is only tested.
 - **Work.** Each entry in a month of its agreement is on that month's statement once, in date order.
   Its covered and charged minutes add up to its length, and it has its day's rate for its kind.
 - **Using hours.** Work uses a month's hours only when all older ones are gone, and is charged only
-  when none are left. It never uses hours that have expired. The months that it's said to draw on
-  are the ones whose hours went down, by those amounts.
+  when none are left. It never uses hours that have expired. When a statement says that work used a
+  month's hours, they went down by just that much.
 - **Carrying hours.** A month has its own hours and just what the month before left. Unused hours
   expire when their terms say, or when the agreement ends. No more than the limit is carried over,
   and only the excess is dropped, oldest first.
-- **Fees.** Each day of a month is in exactly one period, with that day's fee and hours. A period's
-  share of them is less than a cent and a minute from exact, and is nothing if it's paused or
-  outside the agreement. The month's fee and hours are each rounded once.
+- **Fees.** Each day of a month is counted once, under that day's fee and hours. A day that's paused
+  or outside the agreement adds nothing. The month's fee and hours are each rounded once, and the
+  share for each part of a month is less than a cent and a minute from exact.
 - **Invoices.** An invoice's fee lines add up to the month's fee. It has each charged minute once,
   on one line for each rate, priced to the nearest cent. After those comes a line for each
   correction that isn't 0.00, and then any discount. All of its lines add up to its total.
-- **Discounts.** The percentage that applies on a month's first day comes off the sum of its fee and
-  overage lines, to the nearest cent, with half a cent going to the client. It's at most one line,
-  which is negative, and it never turns the month's own charges into a credit. At 0% there's no
-  line, and nothing comes off. The line's words and its account are only tested.
-- **The books.** One row is made for each line of each invoice that isn't 0.00 or has a correction
-  line, with its client, number and amount. The rows add up to all of the bills, credits included,
-  and each is given to the CSV writer once. That import.csv holds just those rows is only tested.
-- **Differences.** Given the saved records, a client's difference for a saved month is just what
-  brings its own charges and all of its saved corrections to what today's two files say. A month has
-  at most one, and an unsaved month has none. Nothing is corrected without `--adjust`, or while
-  another month that was found has no readable record. A month that a readable record has corrected
-  is never saved again, and no saved month is replaced while a later one that was found has no
-  readable record. That `--adjust` bills just the earlier months' differences, and that the next run
-  reads them back, are only tested, and so are the hours.
-- **Saving.** No month is saved if either input was refused, or until its folder has passed the
-  check for files of yours. What's passed on to be saved has a statement for each client whose
-  agreement covers the month, and each invoice that goes in the books. The check, which statements
-  are revised, and what the pages say, are only tested.
-- **Skipped months.** Given the saved months, the list of skipped ones has just those that aren't
-  saved between the earliest and the month being billed, oldest first. Finding the folders, and
-  turning that list into amounts and lines of the summary, are only tested.
+- **Discounts.** The percentage that applies on a month's first day comes off that month's fee and
+  overage, to the nearest cent, with half a cent going to the client. It's at most one line, which
+  is negative, and it's never more than those charges. At 0% there's no line, and nothing comes off.
+- **The books.** An invoice goes in the books unless it comes to 0.00 and has no correction line.
+  Each of its lines makes one row, with its client, invoice number and amount. The rows add up to
+  all of the bills, credits included. A row's account and dates are only tested.
+- **Corrections.** A client's difference for a saved month is what today's two files say, less all
+  that they've been billed for it, earlier corrections included. It's counted once, and a month that
+  isn't saved has none. That `--adjust` bills just the earlier months' differences is only tested,
+  and so are a correction's hours and which statements are revised.
+- **Refusals.** No month is saved if either file was refused, or if another month's billed.json says
+  that it has been corrected. Nothing is corrected without `--adjust`, or while another saved
+  month's billed.json can't be read. No saved month is replaced while a later one's can't be read.
+- **Saving.** The files to be saved include a statement for each client whose agreement covers the
+  month, and each invoice that goes in the books. Writing them, and protecting files of yours from
+  `--replace`, are only tested.
+- **Skipped months.** The months that count as skipped are just the unsaved ones between the
+  earliest saved month and the one being billed, oldest first. Their amounts are only tested.
 
 ## What's only tested
 - **Whole runs,** for up to four clients with or without discounts, are compared with a
@@ -171,6 +170,7 @@ as far as a bill. They don't say that good input is accepted.
 - **Reading the two files:** finding their mistakes, refusing work that's outside its agreement, and
   filing each row under its client. A row that stray quotes have hidden is found by how it looks,
   so one with several mistakes of its own could still be missed.
+- **Finding the saved months,** and reading back what each one billed and corrected.
 - The order of work within a day, the due date, the wording, and the warnings, including the one for
   a month that has changed since it was billed.
 - That a month's folder gets all its files, and is whole or unchanged after a crash, a power cut or
