@@ -81,3 +81,90 @@ In a scratch copy, all 147 claims were still proved with both of these slips in 
 `own_invoice` gave a blank invoice for a month with no work, and `Corrections.of` looked clients up
 by name. The claims of `bill_month` share both helpers with its code. The committed helpers are
 right, and README.md now says that those two steps are only tested.
+
+## 2027-01-07, second review, of commit 2e1e23a
+Three small bugs were found. Only the first changes an amount, by a minute's charge for each row.
+The code hasn't changed since the review above, so its bug and its questions are still open.
+
+### What was tried
+- The pages, in 300 random histories that cross a leap day. Each of 3,691 invoices was worked out
+  again from its own explanations, and compared with import.csv. The tables of 6,260 statements add
+  up, and 1,089 revised ones match the same month billed afresh. Bug 3 was the only mismatch.
+- Earlier builds. In the 150 of those histories with no discount, every file is byte for byte what
+  the build before discounts writes. Folders saved by the build before `--adjust` can be replaced
+  and corrected.
+- Logs with semicolons, tabs, blank columns and descriptions of several lines, and hours as
+  spreadsheets write them. Edits that a user might make to the agreements, and repeated options.
+- `--out` with `..`, links, wildcards and names that aren't UTF-8. A closed standard output.
+- 10,000 clients, 200,000 rows for one client's month, 9,800 changes, 1,000 kinds of work, 30 years
+  of hours that never expire, a 10 MB cell and 480,000 bad rows. No run took more than 4 s.
+
+The pages still haven't been seen in a browser, or printed, since none was available.
+
+Each case below starts from the files in example/.
+
+### Bug 1: long decimal hours can go to the wrong minute
+**Input.** Add `2027-01-29,acme,1.04166666666667,,Call` to the log, and bill `2027-01`. That's how a
+spreadsheet writes 1:02:30 as hours.
+
+**The right answer** is 63 minutes, and 4,886.21 for Acme. NOTES.md says "Decimal hours go to the
+nearest minute", and this is just over 62.5 minutes. The shorter `1.041667` does give 63.
+
+**What it did.** It counts 62 minutes, and bills 4,883.54. Likewise, `0.0416666666666667` gives 2
+minutes in place of 3, and `0.141666666666667` gives 8 in place of 9.
+
+### Bug 2: a short, valid log is refused for lacking columns that it has
+**Input.** Bill `2026-10` with this as the whole log.
+
+    date,client,hours,kind,description
+    2026-10-14,birch,6,,"Drafted the copy;
+    chose the photos;
+    sent the proof;
+    fixed links;
+    done"
+
+**The right answer** is 6:00 logged and 1,200.00 for Birch, as it is with full stops in place of the
+semicolons. NOTES.md says "A cell of the log may have several lines", unless it seems to hide a row,
+and this one has no date, id, hours or comma.
+
+**What it did.** It exits with 1 and bills nothing. It says `the first row needs a column named
+"date"`, and the same of `client`, `hours` and `kind`, so nothing leads the user to the description.
+A pasted list of eight items, each with a tab after its bullet, does the same in a log of up to six
+rows. No log of 17 rows or more was refused this way, so it's a new user who would meet it.
+
+### Bug 3: a statement tells a leaving client that their hours last beyond the agreement
+**Input.** Add `carryover months: 3` to `[client cove]`, whose agreement ends on 2027-01-20. Delete
+the row `2026-12-08,cove,4,,Winter menu`, and bill `2026-12`.
+
+**The right answer** is a statement that gives 20 January as the only deadline. NOTES.md says "All
+hours expire when the agreement ends, with no refund".
+
+**What it did.** The table rightly says to use the 4:00 by 20 January 2027, but the sentence under it
+says "This month's unused hours last for 3 more months". No amount is affected.
+
+### For the owner to decide
+None of these breaks a written rule, but each could hurt someone. Unless it says otherwise, 2026-10
+through 2027-01 have been billed into one folder.
+
+1. **Should a second `--log` be refused?** Only the last is read, and nothing says so. Move the
+   `design` rows to a file of their own, and bill each month with `--log design.csv --log rest.csv`.
+   January comes to 4,839.03 in place of 6,041.11, with nothing to check. A second `--out` also wins
+   without a word.
+2. **Should a change warn when it names a kind that the client has no rate for, and no work of?**
+   Add `[change acme 2027-01-20]` with `overage for desing: 250`. Design stays at 175, and January is
+   4,718.21 in place of 5,061.96, with no warning. `overage for desing: none` is accepted too, though
+   there's no such rate to remove.
+3. **How should a client who comes back be entered?** README.md doesn't say. If Cove's `end` is
+   removed and their `start` moved to 2027-02-01, the run is refused until their two old rows are
+   deleted. `2027-02 --adjust` then refunds all 1,130.00 that they were billed, and gives a credit
+   note for 510.00 in place of an invoice for 620.00. The summary lists both credits.
+4. **Should README.md warn against editing a fee in place,** as it does for a discount? Change
+   Birch's `fee` to 1,500, meaning from February. `2027-02 --adjust` charges 996.78 more for the four
+   saved months. The summary lists each correction.
+5. **Should a run mention corrections that a later month carries?** Add `2026-11-20,acme,7,,Late`,
+   and mistype the year, as `2028-02 --adjust`. That run does list the unbilled months before it. But
+   if its folder is left there, `2027-02 --adjust` has nothing to check, and the 1,118.75 stays on an
+   invoice that's never sent.
+6. **Should a `#` later in a line of the agreements be warned of?** It's part of the value, so
+   `name: Acme Corp # always pays late` becomes the client's name, and `fee account: 4000 # sales`
+   becomes the account in import.csv. An address may need a real `#`.
