@@ -1382,3 +1382,86 @@ test "a correction has its own month's discount, once, and not the later month's
     check_run("2027-01 --adjust", "2,835.17", [])
   })
 }
+
+fn with_example_billed(scene: fn()) {
+  with_example(() => {
+    for month in ["2026-10", "2026-11", "2026-12", "2027-01"] { _ = bill(month) }
+    scene()
+  })
+}
+
+fn renamed(old_ids: Str, new_ids: Str) -> Text {
+  "--adjust would bill {new_ids} for months that were billed to {old_ids}, which the agreements no longer have. Restore the old id, in both files"
+}
+
+test "a renamed client isn't billed again" with scenarios {
+  with_example_billed(() => {
+    write_file("terms", agreements.replace("acme", "acme2"))
+    write_file("work", work.replace("acme", "acme2"))
+    check_refused("2027-02 --adjust", renamed("acme", "acme2"))
+
+    // Having a later month under the new id doesn't help.
+    expect bill("2027-02").exit_code == 0
+    check_refused("2027-03 --adjust", renamed("acme", "acme2"))
+
+    write_file("terms", agreements)
+    write_file("work", work)
+    expect bill("2027-02 --replace --adjust").exit_code == 0
+    expect posted("2027-02", "acme") == ["4000.00 to 4000"]
+  })
+}
+
+fn plain_client(id: Str, fee: Int, hours: Int, overage: Int, start: Str = "2026-10-01") -> Text {
+  "[client {id}]\nname: {id}\nstart: {start}\nfee: {fee}\nhours: {hours}\noverage: {overage}\n"
+}
+
+const october_record = `{"clients":{"acme":{"total":1000.00,"logged":480,"remaining":0},"birch":{"total":620.00,"logged":60,"remaining":0}}}`
+
+test "the refusal names just the ids that came and went, and a later newcomer is welcome"
+    with scenarios {
+  totals = """
+    Client  Logged  Covered  Charged  Carried       USD
+    birch     0:00     0:00     0:00     0:00    740.00
+    cove      2:00     2:00     0:00     0:00    500.00
+    Total                                      1,240.00
+    """
+  (apex, birch) = (plain_client("apex", 1000, 10, 150), plain_client("birch", 620, 4, 120))
+  with_example(() => {
+    write_file("out/2026-10/billed.json", october_record)
+    write_file("terms", northlight + apex + birch)
+    write_file("work", "date,client,hours\n2026-10-05,apex,8\n2026-10-06,birch,1\n")
+    check_refused("2026-11 --adjust", renamed("acme", "apex"))
+
+    write_file("terms", northlight + apex + birch.replace("birch", "beech"))
+    write_file("work", "date,client,hours\n")
+    check_refused("2026-11 --adjust", renamed("acme and birch", "apex and beech"))
+
+    write_file("terms", northlight + birch + plain_client("cove", 500, 5, 100, "2026-11-01"))
+    write_file(
+      "work",
+      "date,client,hours\n2026-10-06,birch,1\n2026-10-21,birch,4\n2026-11-03,cove,2\n",
+    )
+    check_printed("2026-11 --adjust", totals, [
+      "birch's 2026-10 was billed as 620.00 (1:00 logged, 0:00 carried), but is now 740.00 (5:00 logged, 0:00 carried). Corrected by 120.00.",
+    ])
+  })
+}
+
+test "an id is recorded by a correction too, unless the run replaces it" with scenarios {
+  beech = plain_client("beech", 620, 4, 120) + "end: 2026-10-31\n"
+  with_example(() => {
+    write_file("terms", northlight + plain_client("acme", 1000, 10, 150) + beech)
+    write_file("work", "date,client,hours\n2026-10-05,acme,8\n2026-10-06,beech,1\n")
+    write_file(
+      "out/2026-10/billed.json",
+      `{"clients":{"acme":{"total":1000.00,"logged":480,"remaining":0}}}`,
+    )
+    write_file(
+      "out/2026-11/billed.json",
+      `{"clients":{"acme":{"total":1000.00,"logged":0,"remaining":0},"birch":{"total":0.00,"logged":0,"remaining":0,"has_statement":false,"corrections":[{"month":"2026-10","amount":620.00,"logged":60,"remaining":0,"revision":1,"has_statement":true}]}}}`,
+    )
+    check_refused("2026-12 --adjust", renamed("birch", "beech"))
+    expect bill("2026-11 --replace --adjust").exit_code == 0
+    expect posted("2026-11", "beech") == ["620.00 to 4010"]
+  })
+}
