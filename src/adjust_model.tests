@@ -10,21 +10,25 @@ pub type Revision =
   | unchanged
   | late_work(ClientIndex, Job)
   | new_agreement(ClientIndex, Account)
+  | new_id(ClientIndex)
   | last_client_removed
   | all_undone
 
-pub fn Revision.applied(self, accounts: [Account], original: [Account]) -> List<Account> {
-  var revised = copy accounts
-  match self {
-    :unchanged => {}
-    :late_work(at, job) => revised[at % revised.size].jobs.push(job)
-    :new_agreement(at, account) => revised[at % revised.size] = account
-    :last_client_removed => revised.truncate(max(revised.size - 1, 1))
-    :all_undone => return copy original
-  }
+// What the two files hold.
+pub data Inputs { accounts: List<Account>, renames: List<Int> = [] }
 
-  revised
+pub fn Inputs.revise(edit self, revision: Revision, original: [Account]) {
+  match revision {
+    :unchanged => {}
+    :late_work(at, job) => @accounts[at % @accounts.size].jobs.push(job)
+    :new_agreement(at, account) => @accounts[at % @accounts.size] = account
+    :new_id(at) => @renames.push(at % @accounts.size)
+    :last_client_removed => @accounts.truncate(max(@accounts.size - 1, 1))
+    :all_undone => self = Inputs { accounts: original }
+  }
 }
+
+pub fn Inputs.world(self) -> World { World(@accounts).renamed(@renames) }
 
 pub data Told { cents: Int = 0, logged: Int = 0, carried: Int = 0 }
 
@@ -71,6 +75,19 @@ fn billed_as(runs: [Run], id: Str, month: Int) -> Told {
   told
 }
 
+// Whether fixing this month for this id would add it to a month that has lost another.
+fn takes_over(runs: [Run], world: World, id: Str, month: Int) -> Bool {
+  var recorded = List<Text>()
+  for run in runs {
+    if run.month == month { recorded.append(run.own.keys()) }
+    for fix in run.fixes {
+      if run.month == month or fix.month == month { recorded.push(fix.id) }
+    }
+  }
+
+  not recorded.has(id) and recorded.any(other => not world.accounts.has(other))
+}
+
 // `rows` is the first and last cell of each row of the summary. `changed_bills` is in no order.
 pub data Verdict {
   exit_code: Int = 0,
@@ -100,6 +117,7 @@ pub fn Saved.bill(edit self, world: World, month: Int, adjust: Bool) -> Verdict 
       if other == month or not @has(other) or then == now { continue }
       var ending = "Undo that edit, or bill a later month with --adjust."
       if adjust and other < month {
+        if takes_over(others, world, id, other) { return Verdict { exit_code: 2 } }
         run.fixes.push(Fix { id, month: other, cents: now.cents - then.cents, now })
         ending = "Corrected by {amount_text(now.cents - then.cents)}."
         if today[other].has(id) { verdict.pages.add("{id}-revised-{month_names[other]}") }

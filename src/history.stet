@@ -97,6 +97,30 @@ pub fn correctors(records: Records, month: YearMonth) -> List<YearMonth> {
   })
 }
 
+// An id is recorded for a month by the month's own record, or by a saved correction to it.
+spec fn is_recorded(records: Records, id: Str, month: YearMonth) -> Bool {
+  any carrier, saved in records {
+    saved.clients.get(id) is some(client)
+      and (carrier == month or client.corrections.any(each => each.month == month))
+  }
+}
+
+spec fn keeps_its_ids(records: Records, clients: [Client], month: YearMonth) -> Bool {
+  every id: Text {
+    if is_recorded(records, id, month) { clients.any(client => client.id == id) }
+  }
+}
+
+// Once one of a month's ids has gone from the agreements, it's corrected only for those it has.
+pub spec fn bills_no_new_id(records: Records, clients: [Client], corrections: Corrections) -> Bool {
+  opaque
+  every id, own in corrections.by_client {
+    every each in own {
+      is_recorded(records, id, each.month) or keeps_its_ids(records, clients, each.month)
+    }
+  }
+}
+
 fn with_amounts(own: Outcome, corrections: [Correction]) -> Outcome {
   Outcome { ..own, total: money.total([own.total] + corrections.map(each => each.amount)) }
 }

@@ -181,6 +181,13 @@ fn run(options: Options) {
         and every month in months { month == options.month or found.has(month) })
   }
 
+  // A month that was billed under an id that has gone is never billed again under a new one.
+  claim before billing.bill_month(billed_roster, _, _, corrected) {
+    corrected.by_client.is_empty()
+      or (last output.read_records returned found
+        and history.bills_no_new_id(found, billed_roster.clients, corrected))
+  }
+
   claim if succeeds { output.save returned _ }
 
   (agreed, log) = read_inputs(options)

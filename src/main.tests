@@ -4,7 +4,7 @@ import server/scenarios {
   CommandResult, check_all_or_nothing, check_concurrent, read_file, remove_file, run_command,
   write_file,
 }
-import ./adjust_model { MonthIndex, Revision, Saved, Verdict }
+import ./adjust_model { Inputs, MonthIndex, Revision, Saved, Verdict }
 import ./model { Account, Deal, DrawnAccounts, Job, World }
 
 const agreements: Str = embed "../example/agreements.txt"
@@ -1097,13 +1097,13 @@ fn verdict(result: CommandResult, month: Str) -> Verdict {
 
 const month_titles: [Str; 4] = ["December 2027", "January 2028", "February 2028", "March 2028"]
 
-// All that the import files charge a client for one month, in cents.
-fn booked(id: Str, month: Int) -> Int {
+// All that the import files charge some ids for one month, in cents.
+fn booked(month: Int, is_wanted: fn(Str) -> Bool) -> Int {
   var cents = 0
   for carrier, name in model.month_names {
     for row in csv.rows(read_file("out/{name}/import.csv") else continue, ',') {
       corrected = month_titles.find_where(title => row[4].starts_with("Correction to {title}."))
-      if row[1] == "{name}-{id}" and (corrected else carrier) == month {
+      if is_wanted(row[1].trim_prefix("{name}-")) and (corrected else carrier) == month {
         cents += row[6].replace(".", "").to_int() else panic("not an amount")
       }
     }
@@ -1118,10 +1118,10 @@ fn check_turns(original: [Account], turns: [Turn]) {
   with_example(() => {
     // With --out already there, a run that's refused for two reasons gives the model's.
     write_file("out/notes.txt", "")
-    var accounts = copy original, saved = Saved()
+    var inputs = Inputs { accounts: original }, saved = Saved()
     for turn in turns {
-      accounts = turn.revision.applied(accounts, original)
-      (world, name, before) = (World(accounts), model.month_names[turn.month], saved_files())
+      inputs.revise(turn.revision, original)
+      (world, name, before) = (inputs.world(), model.month_names[turn.month], saved_files())
       result = bill_from(world, "{name} --replace{if turn.adjust { " --adjust" } else { "" }}")
       expect verdict(result, name) == saved.bill(world, turn.month, turn.adjust)
 
@@ -1136,7 +1136,14 @@ fn check_turns(original: [Account], turns: [Turn]) {
       if not turn.adjust or result.exit_code == 2 { continue }
       for month, clients in adjust_model.todays(world)[..turn.month] {
         if not saved.has(month) { continue }
-        for id, _ in world.accounts { expect booked(id, month) == (clients.get(id)?.cents else 0) }
+        for id, _ in world.accounts {
+          owed = clients.get(id)?.cents else 0
+          expect booked(month, other => other == id) == owed
+
+          // Nor has a client who owes for the month been charged for it under another id.
+          if owed == 0 { continue }
+          expect booked(month, other => model.first_id(other) == model.first_id(id)) == owed
+        }
       }
     }
   })
@@ -1165,6 +1172,22 @@ test "it does so in every order of four runs that correct the same month" with s
 
   turns.push(Turn { revision: :all_undone, month: each(0, 1, 2, 3), adjust: each(true, false) })
   check_turns([stays, Account { ..stays, end: 30 }], turns)
+}
+
+// The second client may be left out of the first month, so that only a correction records them.
+test "whenever an id changes, no month is billed under both ids" with scenarios {
+  set_time_limit(120s)
+  deal = Deal { fee: 10_000, minutes: 60, rate: 6000, design_rate: none, lifetime: 0, limit: none }
+  stays = Account { start: 0, end: none, deal, changes: [], pauses: [], jobs: [] }
+  check_turns(
+    [stays, Account { ..stays, end: 30 }],
+    [
+      Turn { revision: each(:unchanged, :last_client_removed), month: 0, adjust: false },
+      Turn { revision: :all_undone, month: each(1, 3), adjust: true },
+      Turn { revision: :new_id(each(0, 1)), month: each(0, 1, 2), adjust: each(true, false) },
+      Turn { revision: each(:unchanged, :all_undone), month: 3, adjust: true },
+    ],
+  )
 }
 
 // One client is owed a credit for October. Each file that a run writes makes these tests slower.

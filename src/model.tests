@@ -72,6 +72,19 @@ pub fn World.new(accounts: [Account]) -> World {
   World { accounts: by_id }
 }
 
+// Each time that a client is renamed, their id gains an x.
+pub fn first_id(id: Str) -> Str { id.cut('x').0 }
+
+// `renames` has a client's position once for each time that they've been renamed.
+pub fn World.renamed(self, renames: [Int]) -> World {
+  var by_id = Map<Text, Account>()
+  for at, id in @accounts.keys() {
+    by_id[id + "x".repeat(renames.count(each => each == at))] = @accounts[id]
+  }
+
+  World { accounts: by_id }
+}
+
 pub fn World.drawn(drawn: DrawnAccounts) -> World {
   World(drawn.map(((account, is_long)) => if is_long { account.all_along() } else { account }))
 }
