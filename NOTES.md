@@ -28,6 +28,8 @@
    difference is billed twice or lost, in whatever order months are billed and replaced.
 10. No run changes another month's folder.
 11. A client who has never had a discount is billed exactly as before there were discounts.
+12. When a client's id has gone from the agreements, `--adjust` never bills their months again under
+    a new one.
 
 ## Other rules
 - Months are calendar months, and a part of one is prorated by calendar days.
@@ -108,6 +110,10 @@
 - A saved month can't be replaced, with or without `--adjust`, while a later saved month has no
   readable billed.json. That's reported before anything that's wrong with the month's own folder.
 - `--adjust` is refused if any other saved month, earlier or later, has no readable billed.json.
+- `--adjust` is refused if it would correct a month, even by 0.00, for an id that isn't recorded for
+  it, while one that is has gone from the agreements. An id is recorded for a month if it's in that
+  month's billed.json, even just to carry corrections, or in a saved correction to the month that
+  the run isn't replacing.
 - The import file is a CSV file with commonly used column names and ISO dates, and isn't made for
   any one accounting package.
 - A month that already has a folder is refused without `--replace`. Even with it, a folder that

@@ -66,8 +66,12 @@ Say that the example is billed through January, and Acme's seven hours on 20 Nov
    has left is billed for just their corrections.
 
 **Keep every month's folder.** A correction is recorded only in the folder of the month that billed
-it, so if that folder is deleted or moved away, its corrections are billed again. Keep each client's
-id too, since a new id counts as a client who was left out of every saved month.
+it, so if that folder is deleted or moved away, its corrections are billed again.
+
+**Keep each client's id too,** since a new id counts as a client who was left out of every saved
+month. `--adjust` won't add a client to a month while one of that month's ids has gone from the
+agreements. It exits with 2 and names both, so that you can restore the old one. It doesn't notice
+ids that have been swapped, or reused for another client.
 
 Only earlier months that are saved are corrected. `--replace` discards the corrections that a month
 carried, and works them out afresh if you also give `--adjust`. A month that another has corrected

@@ -10,7 +10,7 @@ import ./history { Record, Records }
 import ./money
 import ./output
 import ./problems { Invalid }
-import ./roster { Roster }
+import ./roster { Client, Roster }
 import ./summary
 import ./unbilled
 import ./warnings
@@ -106,6 +106,18 @@ fn check_replaceable(saved: [YearMonth], current: YearMonth, records: Records) {
       "billed.json can't be read in {listed(unread)}, and may hold corrections. Restore it before you replace {current}"
     )
   }
+}
+
+fn check_not_renamed(records: Records, clients: [Client], corrections: Corrections) {
+  claim succeeds == history.bills_no_new_id(records, clients, corrections)
+
+  renames = history.suspected_renames(records, clients, corrections)
+  if renames.is_empty() { return }
+  old_ids = Set.of(renames.flat_map(each => each.old_ids)).keys().join(" and ")
+  new_ids = Set.of(renames.flat_map(each => each.new_ids)).keys().join(" and ")
+  fail Failure.cannot_start(
+    "--adjust would bill {new_ids} for months that were billed to {old_ids}, which the agreements no longer have. Restore the old id, in both files"
+  )
 }
 
 // Returns the record of the run that's about to be replaced, if there is one.
@@ -212,6 +224,7 @@ fn run(options: Options) {
   if options.adjust {
     check_readable(saved, options.month, records)
     corrections = history.to_correct(changed, options.month)
+    check_not_renamed(records, agreed.clients, corrections)
     batch = billing.bill_month(agreed, log, options.month, corrections)
     refuse_if_empty(batch)
   }
