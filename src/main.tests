@@ -1488,3 +1488,25 @@ test "an id is recorded by a correction too, unless the run replaces it" with sc
     expect posted("2026-11", "beech") == ["620.00 to 4010"]
   })
 }
+
+test "a file or folder that's given twice is refused, in any form" with scenarios {
+  (option, value) = each(("--log", "work"), ("--agreements", "terms"), ("--out", "out"))
+  again = "{option}{each(" ", "=")}{value}{each("", "2")}"
+  arguments = each("{again} 2027-01 {files}", "2027-01 {files} {again}")
+  with_example(() => {
+    write_file("terms2", agreements)
+    write_file("work2", "date,client,hours,kind\n2027-01-07,acme,5,design\n")
+    result = run_command(arguments)
+    expect result.exit_code == 2 and result.stdout == ""
+    expect result.stderr.starts_with("retainer: {option} was given twice")
+    expect read_file("out/2027-01/import.csv") is none
+    expect read_file("out2/2027-01/import.csv") is none
+  })
+}
+
+test "a flag may be given twice, since that drops nothing" with scenarios {
+  flag = each("--replace", "--adjust")
+  with_example(() => {
+    expect bill("2027-01 {flag} {flag}") == CommandResult { stdout: january_summary }
+  })
+}
