@@ -28,6 +28,8 @@ That prints:
 | import.csv | A row for each invoice line, for the books |
 | billed.json | What was billed and corrected, for later runs to check against |
 
+`--agreements`, `--log` and `--out` may each be given only once, or it exits with 2.
+
 Use the same `--out` folder every month, and keep the whole history in the log. If late work or an
 edit changes a month that's in that folder, the summary says so. Correct it on your next invoices
 with `--adjust`, as below. Or bill that month again with `--replace`, which lists the clients whose

@@ -268,7 +268,7 @@ fn report_failed_write(message: Str, to_check: [Text]) -> u8 {
 }
 
 fn main() -> u8 {
-  options = cli.read<Options>("retainer") catch e { return cli.report(e) }
+  options = cli.read<Options>("retainer", reject_repeats: true) catch e { return cli.report(e) }
   run(options) catch e {
     return match e {
       Failure(:mistakes(messages)) => report_mistakes(messages)
