@@ -1510,3 +1510,67 @@ test "a flag may be given twice, since that drops nothing" with scenarios {
     expect bill("2027-01 {flag} {flag}") == CommandResult { stdout: january_summary }
   })
 }
+
+fn row_warnings(result: CommandResult) -> List<Text> {
+  warnings_in(result).filter(line => line.ends_with(" counted.") or line.ends_with(" charged."))
+}
+
+test "--adjust warns of a row that was pasted again into a billed month" with scenarios {
+  with_example_billed(() => {
+    write_file("work", "{work}{work.lines()[13]}\n")
+    result = bill("2027-02 --adjust")
+    expect result.stdout.contains("Corrected by 1,308.75.")
+    expect row_warnings(result) == ["Line 18 of the log is the same as line 14. Both were counted."]
+  })
+}
+
+test "it warns of the rows of each month that it corrects, even by 0.00, and no other earlier ones"
+    with scenarios {
+  clients = [
+    plain_client("acme", 1000, 10, 150) + "overage for design: 175\n",
+    plain_client("birch", 620, 4, 120) + "pause: 2026-10-17 to 2026-10-31\n",
+    plain_client("cove", 500, 5, 100),
+  ]
+  log = """
+    date,client,hours,kind,description
+    2026-10-05,acme,8,,Site audit
+    2026-10-06,birch,1,,Newsletter
+    2026-10-07,cove,1,,Call
+    2026-10-07,cove,1,,Call
+    2026-11-10,acme,10,,Pages
+    2026-12-02,cove,2,,Menu
+    2026-10-05,acme,8,,Site audit
+    2026-12-02,cove,2,,Menu
+    2026-10-29,acme,1,desing,Logo
+    2026-11-24,acme,3,desing,Artwork
+    2026-10-20,birch,0:30,,Urgent fix
+    """
+  totals = """
+    Client  Logged  Covered  Charged  Carried       USD
+    acme      0:00     0:00     0:00     0:00  2,500.00
+    birch     0:00     0:00     0:00     0:00    620.00
+    cove      4:00     4:00     0:00     0:00    500.00
+    Total                                      3,620.00
+    """
+  with_example(() => {
+    write_file("terms", northlight + clients.join(""))
+    write_file("work", log)
+    write_file(
+      "out/2026-10/billed.json",
+      `{"clients":{"acme":{"total":1000.00,"logged":480,"remaining":0},"birch":{"total":320.00,"logged":60,"remaining":0},"cove":{"total":500.00,"logged":120,"remaining":0}}}`,
+    )
+    write_file(
+      "out/2026-11/billed.json",
+      `{"clients":{"acme":{"total":1000.00,"logged":600,"remaining":0},"birch":{"total":620.00,"logged":0,"remaining":0},"cove":{"total":500.00,"logged":0,"remaining":0}}}`,
+    )
+    check_printed("2026-12 --adjust", totals, [
+      "acme's 2026-10 was billed as 1,000.00 (8:00 logged, 0:00 carried), but is now 2,050.00 (17:00 logged, 0:00 carried). Corrected by 1,050.00.",
+      "acme's 2026-11 was billed as 1,000.00 (10:00 logged, 0:00 carried), but is now 1,450.00 (13:00 logged, 0:00 carried). Corrected by 450.00.",
+      "birch's 2026-10 was billed as 320.00 (1:00 logged, 0:00 carried), but is now 320.00 (1:30 logged, 0:00 carried). Corrected by 0.00.",
+      "Line 8 of the log is the same as line 2. Both were counted.",
+      "Line 9 of the log is the same as line 7. Both were counted.",
+      `acme has no rate for "desing", so the standard one was charged.`,
+      "birch was paused on 2026-10-20, but 0:30 was logged and counted.",
+    ])
+  })
+}
