@@ -1574,3 +1574,78 @@ test "it warns of the rows of each month that it corrects, even by 0.00, and no 
     ])
   })
 }
+
+// Any of these may be repeated. Acme's hours are used up in each month where it has a kind.
+table Doubtful    | row: Str {
+  acme_november   | "2026-11-20,acme,20,desing,"
+  acme_december   | "2026-12-20,acme,40,copy,"
+  acme_january    | "2027-01-29,acme,1,desing,"
+  acme_february   | "2027-02-03,acme,40,copy,"
+  birch_october   | "2026-10-15,birch,0:10,,"
+  birch_christmas | "2026-12-25,birch,0:10,,"
+  birch_december  | "2026-12-22,birch,0:10,,"
+  birch_january   | "2027-01-04,birch,0:10,,"
+  cove_december   | "2026-12-09,cove,1,,"
+  cove_january    | "2027-01-09,cove,0,,"
+}
+
+type DoubtfulRows = List<Doubtful> where it.size <= 8
+
+// What billing just this month, in another folder, would say of one client's rows.
+fn warned_alone(id: Str, month: Str, log: Str) -> List<Text> {
+  result = run_command("{month} --agreements terms --log work --out {id}-{month}")
+  row_warnings(result).filter(line => {
+    if repeated_line(line) is some(number) {
+      log.lines()[number - 1].contains(",{id},")
+    } else {
+      line.starts_with("{id} ")
+    }
+  })
+}
+
+fn repeated_line(warning: Str) -> Int? { (try warning.strip_prefix("Line ")).cut(' ').0.to_int() }
+
+test "a run warns of each month that it bills or corrects as billing that month would" (
+  early: DoubtfulRows,
+  late: DoubtfulRows,
+) with scenarios {
+  set_time_limit(120s)
+  earlier_months = ["2026-10", "2026-11", "2026-12", "2027-01"]
+  billed_log = work + early.map(each => "{each.row}\n").join("")
+  log = billed_log + late.map(each => "{each.row}\n").join("")
+  with_example(() => {
+    write_file("work", billed_log)
+    for month in earlier_months { _ = bill(month) }
+    write_file("work", log)
+    result = bill("2027-02 --adjust")
+
+    var expected = List<Text>()
+    for id in ["acme", "birch", "cove"] {
+      corrected = earlier_months.filter(month => subjects(result).has("{id}'s {month}"))
+      for line in (corrected + ["2027-02"]).flat_map(month => warned_alone(id, month, log)) {
+        if not (line.contains("no rate") and expected.has(line)) { expected.push(line) }
+      }
+    }
+
+    expect result.exit_code == 0
+    expect row_warnings(result)
+      == expected.sorted_by(line => repeated_line(line) else Int.max_value())
+  })
+}
+
+test "a client's paused work comes by date, and before their kinds, across the months"
+    with scenarios {
+  with_example(() => {
+    extras = "overage for design: 175\npause: from 2026-10-20\n"
+    write_file("terms", northlight + plain_client("acme", 1000, 0, 150) + extras)
+    write_file("work", "date,client,hours,kind\n")
+    _ = bill("2026-10")
+    write_file("work", "date,client,hours,kind\n2026-11-02,acme,2,art\n2026-10-21,acme,1,copy\n")
+    expect row_warnings(bill("2026-11 --adjust")) == [
+      "acme was paused on 2026-10-21, but 1:00 was logged and counted.",
+      "acme was paused on 2026-11-02, but 2:00 was logged and counted.",
+      `acme has no rate for "copy", so the standard one was charged.`,
+      `acme has no rate for "art", so the standard one was charged.`,
+    ]
+  })
+}
