@@ -30,6 +30,7 @@
 11. A client who has never had a discount is billed exactly as before there were discounts.
 12. When a client's id has gone from the agreements, `--adjust` never bills their months again under
     a new one.
+13. A run that bills or corrects a client's month gives every warning about that client's rows in it.
 
 ## Other rules
 - Months are calendar months, and a part of one is prorated by calendar days.
@@ -76,6 +77,9 @@
 - A mistake anywhere in either file stops all billing, even if it's in another month's rows.
 - The summary warns of identical rows, work on a paused day, charged work of a kind that's missing
   from a client's rates, and entries after the month. None of them stops the billing.
+- The first three are for the billed month, and for each client's months that the run corrects, even
+  by 0.00, and for no other rows. Identical rows come first, in the log's order. Then, client by
+  client, come paused work by date, and each kind once for each way that it's written.
 - The lines about unbilled months come first in the summary's list, and stop nothing. A run that's
   refused has no summary, and so none of them.
 - A skipped month's amount is the Total that billing it without `--adjust` would print, from today's

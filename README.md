@@ -62,7 +62,8 @@ Say that the example is billed through January, and Acme's seven hours on 20 Nov
        - acme's 2026-12 was billed as 3,000.00 (17:00 logged, 7:00 carried), but is now 3,000.00 (17:00 logged, 3:00 carried). Corrected by 0.00.
        - acme's 2027-01 was billed as 4,718.21 (39:15 logged, 0:00 carried), but is now 5,386.96 (39:15 logged, 0:00 carried). Corrected by 668.75.
 
-   If one comes from a mistake, mend the files and run the month again with `--replace --adjust`.
+   After those come the corrected months' identical rows, paused work and kinds without a rate. If a
+   correction comes from a mistake, mend the files and run the month again with `--replace --adjust`.
 4. Send the invoices with the revised statements, and import import.csv as usual. Acme's invoice has
    a line for November and one for January. An invoice below zero is a credit note, and a client who
    has left is billed for just their corrections.

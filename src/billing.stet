@@ -27,6 +27,11 @@ pub data Bill {
 // It depends only on the month and the client, so billing a month again gives the same numbers.
 pub fn Bill.number(self) -> Text { "{@month}-{@client.id}" }
 
+// The months whose work this bill charges for or corrects, oldest first.
+pub fn Bill.statements(self) -> List<Statement> {
+  if @statement is some(own) { @revised + [own] } else { @revised }
+}
+
 // `bills` has each client whose agreement covers some of the month, or who has a correction.
 pub data Batch { agency: Agency, month: YearMonth, due: Date, bills: List<Bill>, total: Money }
 

@@ -213,7 +213,7 @@ fn run(options: Options) {
   io.make_folders(out)
   _lock = io.lock("{out}/")
 
-  var to_check = warnings.about(batch, log)
+  var to_check = List<Text>()
   records = output.read_records(out, options.month, edit to_check)
   saved = output.saved_months(out)
   if options.replace { check_replaceable(saved, options.month, records) }
@@ -229,7 +229,7 @@ fn run(options: Options) {
     refuse_if_empty(batch)
   }
 
-  to_check = history.warnings(changed, corrections) + to_check
+  to_check = history.warnings(changed, corrections) + warnings.about(batch, log) + to_check
   if replaced is some(record) { to_check = history.changed_bills(record, batch) + to_check }
   to_check = unbilled.warnings(saved, options.month, agreed.clients, log) + to_check
 

@@ -9,8 +9,8 @@ import ./ledger { Entry }
 import ./problems { Problem, a_date, some_hours }
 import ./roster { Client }
 
-// A row whose every cell is the same as an earlier row's.
-pub data Repeat { date: Date, line: Size, first_line: Size }
+// A row whose every cell is the same as an earlier row's. `id` is its client's.
+pub data Repeat { id: Text, date: Date, line: Size, first_line: Size }
 
 // Each client's entries, in the log's order. Every client has a list, even if it's empty.
 pub type WorkLog { by_client: Map<Text, List<Entry>>, pub readonly repeats: List<Repeat> = [] }
@@ -83,7 +83,7 @@ fn WorkLog.add_rows(edit self, text: Str, clients: [Client], edit mistakes: List
 
     first_line = first_lines.get_or_insert(rows.row, rows.line)
     if first_line != rows.line {
-      @repeats.push(Repeat { date: valid.date, line: rows.line, first_line })
+      @repeats.push(Repeat { id, date: valid.date, line: rows.line, first_line })
     }
 
     @by_client.get_or_insert(id, []).push(valid)
