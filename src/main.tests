@@ -1649,3 +1649,44 @@ test "a client's paused work comes by date, and before their kinds, across the m
     ]
   })
 }
+
+const until_cove_leaves =
+  "This month's unused hours last until the agreement ends, on 20 January 2027.</p>"
+
+test "a leaving client's hours last until they leave, on a revised statement too" with scenarios {
+  with_example(() => {
+    write_file("terms", "{agreements}carryover months: 3\n")
+    write_file("work", work.replace("2026-12-08,cove,4,,Winter menu\n", ""))
+    _ = bill("2026-12")
+    expect read_file("out/2026-12/2026-12-cove-statement.html") is some(page)
+      and page.contains(until_cove_leaves)
+
+    write_file("work", work.replace("12-08,cove,4", "12-08,cove,1"))
+    _ = bill("2027-01 --adjust")
+    expect page_of("cove-revised-2026-12").contains(until_cove_leaves)
+  })
+}
+
+test "hours that expire on the agreement's last day keep their usual sentence" with scenarios {
+  clients = [
+    plain_client("cove", 620, 4, 165, "2026-12-01") + "end: 2027-01-20\ncarryover months: 3\n",
+    plain_client("dune", 500, 2, 100, "2026-12-01") + "end: 2027-01-31\ncarryover months: 1\n",
+  ]
+  stdout = """
+    Client  Logged  Covered  Charged  Carried       USD
+    cove      0:00     0:00     0:00     4:00    620.00
+    dune      0:30     0:30     0:00     1:30    500.00
+    Total                                      1,120.00
+
+    Saved in out/2026-12
+
+    """
+  (id, sentence) = each(("cove", until_cove_leaves), ("dune", "last for 1 more month.</p>"))
+  with_example(() => {
+    write_file("terms", northlight + clients.join(""))
+    write_file("work", "date,client,hours\n2026-12-08,dune,0:30\n")
+    expect bill("2026-12") == CommandResult { stdout }
+    expect read_file("out/2026-12/2026-12-{id}-statement.html") is some(page)
+      and page.contains(sentence)
+  })
+}
