@@ -44,8 +44,10 @@ fn table_rows(page: Str) -> List<Text> {
 fn clocks(amounts: [Int]) -> Text { amounts.map(minutes => clock_text(minutes)).join(" | ") }
 fn money_text(cents: Int) -> Text { cents_text(cents).with_commas() }
 
+fn last_day(month: Int) -> Int { calendar[..month + 1].sum(each => each.1) - 1 }
+
 fn use_by(account: Account, last_month: Int) -> Text {
-  expiry = calendar[..last_month + 1].sum(month => month.1) - 1
+  expiry = last_day(last_month)
   var day: Int = min(expiry, account.end else expiry), month = 0
   while day >= calendar[month].1 {
     day -= calendar[month].1
@@ -66,6 +68,23 @@ fn hours_table(account: Account, expected: Expected) -> List<Text> {
   }
 
   rows + ["Total | {clocks(totals)} | "]
+}
+
+// What a statement should say of how long its month's hours last.
+fn promise(account: Account, month: Int) -> Text {
+  end = account.end else Int.max_value()
+  if end <= last_day(month) { return "Unused hours expired with the agreement." }
+
+  deal = account.deal_on(last_day(month))
+  fate: Text = if end < last_day(month + deal.lifetime) {
+    "last until the agreement ends, on {use_by(account, month + deal.lifetime)}"
+  } else {
+    ["don't carry over", "last for 1 more month", "last for 2 more months"][deal.lifetime]
+  }
+
+  sentence = "This month's unused hours {fate}."
+  limit = deal.limit else return sentence
+  "{sentence} At most {clock_text(limit)} hours carry over in all, and the oldest are dropped first."
 }
 
 fn description(done: DoneJob) -> Text {
@@ -112,6 +131,7 @@ fn check_statement(page: Str, id: Str, account: Account, month: Int, expected: E
     "Statement of hours {name} From A To Client {id} Hours remaining {remaining} after {length} {name} You had {available} hours available"
   )
   expect table_rows(page) == hours_table(account, expected) + work_table(expected.work)
+  expect visible(page).contains("The oldest hours are used first. {promise(account, month)} Work")
 }
 
 // `posted` is the invoice's rows of the import file.
@@ -200,6 +220,13 @@ test "they do so when no two columns are alike, and after a client who owes noth
   ]
   busy = Account { start: 0, end: 100, deal, changes: [], pauses: [], jobs }
   check_against_model(World([Account { ..busy, pauses: [(0, 121)], jobs: [] }, busy]))
+}
+
+test "they do so for an agreement that ends on or beside a month's last day" {
+  (lifetime, limit) = (each(0, 1, 2), each(none, some(50)))
+  deal = Deal { fee: 45_000, minutes: 80, rate: 9000, design_rate: none, lifetime, limit }
+  end = last_day(each(0, 1, 2)) + each(-1, 0, 1)
+  check_against_model(World([Account { start: 0, end, deal, changes: [], pauses: [], jobs: [] }]))
 }
 
 fn without_discounts(account: Account) -> Account {
