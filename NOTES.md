@@ -59,6 +59,8 @@
   later change doesn't alter when they expire.
 - At a month's end, hours expire first, and then the oldest are dropped down to the limit. All hours
   expire when the agreement ends, with no refund.
+- If the agreement ends in a later month, but before the usual last day of a month's hours, that
+  month's statement says that they last until it ends, and gives the date.
 - A change has to come after the start, and a client may have only one on a date. Pauses may
   overlap, but one that's over before the start is refused.
 - A kind of work with no rate of its own is charged at the standard rate. Kinds, ids, keys and

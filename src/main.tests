@@ -1651,7 +1651,7 @@ test "a client's paused work comes by date, and before their kinds, across the m
 }
 
 const until_cove_leaves =
-  "This month's unused hours last until the agreement ends, on 20 January 2027.</p>"
+  "This month&#39;s unused hours last until the agreement ends, on 20 January 2027.</p>"
 
 test "a leaving client's hours last until they leave, on a revised statement too" with scenarios {
   with_example(() => {

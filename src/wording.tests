@@ -82,3 +82,9 @@ test "says what happens to unused hours" {
   expect january_rule(Agreement { ..starting("2027-01-01"), end: date("2027-01-31") })
     == "Unused hours expired with the agreement."
 }
+
+test "hours that would outlast the calendar end with the agreement too" {
+  agreement = starting("2027-01-01", Carryover { months: 1 << 56 })
+  expect january_rule(Agreement { ..agreement, end: date("9999-12-31") })
+    == "This month's unused hours last until the agreement ends, on 31 December 9999."
+}
