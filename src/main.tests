@@ -1690,3 +1690,28 @@ test "hours that expire on the agreement's last day keep their usual sentence" w
       and page.contains(sentence)
   })
 }
+
+test "a short log may have a description whose lines end in semicolons" with scenarios {
+  log = """
+    date,client,hours,kind,description
+    2026-10-14,birch,6,,"Drafted the copy;
+    chose the photos;
+    sent the proof;
+    fixed links;
+    done"
+
+    """
+  stdout = """
+    Client  Logged  Covered  Charged  Carried       USD
+    birch     6:00     6:00     0:00     0:00  1,200.00
+    Total                                      1,200.00
+
+    Saved in out/2026-10
+
+    """
+  with_example(() => {
+    write_file("terms", northlight + plain_client("birch", 1200, 8, 140))
+    write_file("work", log)
+    expect bill("2026-10") == CommandResult { stdout }
+  })
+}
