@@ -176,3 +176,38 @@ test "a damaged log is refused, or keeps all its rows" (position: u16, new_byte:
 
   expect found.size == 2
 }
+
+const marks: [Str; 4] = [",", ";", "\t", "|"]
+
+type MarkCount = Int where 0 <= it <= 3
+type MarkCounts = List<MarkCount> where it.size <= 25
+
+// Lines of prose, each with that many of the mark.
+fn prose(counts: MarkCounts, mark: Str) -> Text {
+  "Notes" + counts.map(count => "\nthis" + "{mark} that".repeat(count)).join("")
+}
+
+test "whatever a description holds, the first row is read as it is alone" (counts: MarkCounts) {
+  (separator, description) = (each(marks), prose(counts, each(marks)))
+  (third, quote) = (each("hours", "time"), each("", "\""))
+  names = ["date", "client", third, "description"].map(name => "{quote}{name}{quote}")
+  row: List<Text> = ["2027-01-06", "acme", "1", "\"{description}\""]
+  text = "{names.join(separator)}\n{row.join(separator)}\n"
+  if third == "hours" {
+    expect entries(text) == [Entry { ..work("2027-01-06", 60), description }]
+  } else {
+    expect mistakes_in(text) == [`f: the first row needs a column named "hours"`]
+  }
+}
+
+test "a column's name may hold any number of another separator" {
+  (separator, other, start) = (each(marks), each(marks), each("", "\u{feff}", "\r\n\n"))
+  if other == separator { return }
+  text = "{start}date/client/hours/notes{other.repeat(9)}\n2027-01-06/acme/1/\n"
+  expect entries(text.replace("/", separator)) == [work("2027-01-06", 60)]
+}
+
+test "a first row that has the columns under two separators is read as its rows are" {
+  row = each("2027-01-06,acme,1,x", "x;2027-01-06;acme;1")
+  expect entries("date,client,hours,x;date;client;hours\n{row}\n") == [work("2027-01-06", 60)]
+}
