@@ -1,6 +1,10 @@
 # Notes
 
 ## Open questions
+- How should a log be read whose first row has all the needed columns under two separators, as
+  `date,client,hours,x;date;client;hours` does? Later rows mustn't change how it's read, but logs
+  with it are accepted either way, and have to read as before. For now, the later rows decide, for
+  such a first row alone.
 - Should a discount also come off an invoice's correction lines? The ticket takes it off the
   invoice's total, but a correction already has the discount of the month that it corrects, and
   taking another off would break rule 9. So it comes off the month's own charges alone.
@@ -69,6 +73,8 @@
 - Decimal hours go to the nearest minute, so 0.33 is 20 minutes. Negative hours are refused.
 - A fee or a rate is at most a billion, and a length of time at most a million hours.
   An agreement's age has no limit.
+- The log's separator is a comma, a semicolon, a tab or a bar: whichever gives its first row the most
+  of the columns that it needs.
 - A cell of the log may have several lines, unless it looks as if two stray quotes hid a row in it.
   Split at its line breaks and separators, it may not hold both a date and a client's id. If it's
   in the header, or has enough separators to end one row and begin another, it may hold no date,

@@ -47,7 +47,7 @@ pub fn read(text: Str, clients: [Client]) -> WorkLog {
 const hidden_row = "a cell seems to hold another row. Is there a stray quote?"
 
 fn WorkLog.add_rows(edit self, text: Str, clients: [Client], edit mistakes: List<Problem>) {
-  separator = csv.guess_separator(text)
+  separator = find_separator(text, clients)
   var rows = csv.named_reader(text, separator)
   agreements = Map.of(clients, client => ("{client.id}", client.agreement))
   layout = Layout { separator, ids: Set.of(agreements.keys()) }
@@ -55,7 +55,7 @@ fn WorkLog.add_rows(edit self, text: Str, clients: [Client], edit mistakes: List
     mistakes.push(Problem { line: rows.line, message: hidden_row })
   }
 
-  rows.rename_columns(name => unicode.lower(unicode.trim(name)))
+  rows.rename_columns(column_name)
   problems.refuse_if_any(missing_columns(rows.names, clients))
 
   var unknown = Set<Text>(), first_lines = Map<List<Text>, Size>()
@@ -89,6 +89,26 @@ fn WorkLog.add_rows(edit self, text: Str, clients: [Client], edit mistakes: List
     @by_client.get_or_insert(id, []).push(valid)
   }
 }
+
+const separators: [csv.Separator; 4] = [',', ';', '\t', '|']
+
+// The one that gives the first row the most of the columns that it needs.
+fn find_separator(text: Str, clients: [Client]) -> csv.Separator {
+  missing = separators.map(separator => count_missing(text, separator, clients))
+
+  // Only if two of them give it every column does it take the later rows to tell.
+  if missing.count(count => count == 0) > 1 { return csv.guess_separator(text) }
+  separators[missing.find_min_by(count => count) else panic("there are four")]
+}
+
+// A first row that can't be read is worse than any that can.
+fn count_missing(text: Str, separator: csv.Separator, clients: [Client]) -> Size {
+  var rows = csv.reader(text, separator)
+  _ = rows.next() catch csv.ParseError(_) { return Size.largest() }
+  missing_columns(rows.row.map(name => column_name(name)), clients).size
+}
+
+fn column_name(heading: Str) -> Text { unicode.lower(unicode.trim(heading)) }
 
 fn missing_columns(names: [Text], clients: [Client]) -> List<Problem> {
   var needed: List<Text> = ["date", "client", "hours"]
