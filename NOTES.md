@@ -5,12 +5,6 @@
   `date,client,hours,x;date;client;hours` does? Later rows mustn't change how it's read, but logs
   with it are accepted either way, and have to read as before. For now, the later rows decide, for
   such a first row alone.
-- Should a discount also come off an invoice's correction lines? The ticket takes it off the
-  invoice's total, but a correction already has the discount of the month that it corrects, and
-  taking another off would break rule 9. So it comes off the month's own charges alone.
-- Should a month that has no folder be refused too, while a later month's record can't be read? It
-  may have been corrected there, and then moved away. Only replacing a saved month is refused for
-  now. Once the record can be read again, `--adjust` credits what was charged twice.
 
 ## Rules that must always hold
 1. Every logged minute is either covered or charged, exactly once.
@@ -35,6 +29,7 @@
 12. When a client's id has gone from the agreements, `--adjust` never bills their months again under
     a new one.
 13. A run that bills or corrects a client's month gives every warning about that client's rows in it.
+14. A discount never comes off correction lines.
 
 ## Other rules
 - Months are calendar months, and a part of one is prorated by calendar days.
@@ -119,8 +114,9 @@
   total, corrections included, or whose hours for that month have changed.
 - A month that another saved month has corrected can't be billed again, even if its own folder has
   been moved away.
-- A saved month can't be replaced, with or without `--adjust`, while a later saved month has no
-  readable billed.json. That's reported before anything that's wrong with the month's own folder.
+- No month can be billed or replaced, with or without `--adjust`, while a later saved month has no
+  readable billed.json. That's reported before anything that's wrong with the month's own folder,
+  except that it needs `--replace`.
 - `--adjust` is refused if any other saved month, earlier or later, has no readable billed.json.
 - `--adjust` is refused if it would correct a month, even by 0.00, for an id that isn't recorded for
   it, while one that is has gone from the agreements. An id is recorded for a month if it's in that

@@ -78,8 +78,8 @@ ids that have been swapped, or reused for another client.
 
 Only earlier months that are saved are corrected. `--replace` discards the corrections that a month
 carried, and works them out afresh if you also give `--adjust`. A month that another has corrected
-can't be billed again. `--adjust` won't run while another month's billed.json can't be read, and a
-saved month can't be replaced while a later month's can't. All three exit with 2, and name that
+can't be billed again. `--adjust` won't run while another month's billed.json can't be read, and no
+month can be billed or replaced while a later month's can't. All three exit with 2, and name that
 other month.
 
 ## Discounts
@@ -159,7 +159,7 @@ figures that are worked out, and not how the pages, import.csv, billed.json or t
   and so are a correction's hours and which statements are revised.
 - **Refusals.** No month is saved if either file was refused, or if another month's billed.json says
   that it has been corrected. Nothing is corrected without `--adjust`, or while another saved
-  month's billed.json can't be read. No saved month is replaced while a later one's can't be read.
+  month's billed.json can't be read. No month is saved while a later one's can't be read.
 - **Saving.** The files to be saved include a statement for each client whose agreement covers the
   month, and each invoice that goes in the books. Writing them, and protecting files of yours from
   `--replace`, are only tested.

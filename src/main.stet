@@ -99,11 +99,12 @@ fn check_readable(saved: [YearMonth], current: YearMonth, records: Records) {
 }
 
 // Only a later month can hold a correction to this one.
-fn check_replaceable(saved: [YearMonth], current: YearMonth, records: Records) {
+fn check_later_readable(saved: [YearMonth], current: YearMonth, records: Records) {
   unread = saved.filter(month => month > current and not records.has(month))
-  if saved.has(current) and not unread.is_empty() {
+  if not unread.is_empty() {
+    action = if saved.has(current) { "replace" } else { "bill" }
     fail Failure.cannot_start(
-      "billed.json can't be read in {listed(unread)}, and may hold corrections. Restore it before you replace {current}"
+      "billed.json can't be read in {listed(unread)}, and may hold corrections. Restore it before you {action} {current}"
     )
   }
 }
@@ -121,17 +122,25 @@ fn check_not_renamed(records: Records, clients: [Client], corrections: Correctio
 }
 
 // Returns the record of the run that's about to be replaced, if there is one.
-fn check_destination(options: Options, folder: Path, records: Records) -> Record? {
+fn check_destination(
+  options: Options,
+  folder: Path,
+  saved: [YearMonth],
+  records: Records,
+) -> Record? {
   claim if succeeds { history.is_uncorrected(records, options.month) }
+  claim if succeeds {
+    every month in saved { month <= options.month or records.has(month) }
+  }
 
-  exists = io.exists(folder)
-  if exists and not options.replace {
+  if not options.replace and io.exists(folder) {
     fail Failure.cannot_start("{folder} already exists. To bill that month again, add --replace")
   }
 
   // A correction stands even if the corrected month's folder has been moved away.
+  check_later_readable(saved, options.month, records)
   check_uncorrected(options.month, records)
-  if not exists { return none }
+  if not io.exists(folder) { return none }
 
   // Without a record, all of the folder's files count as the user's.
   record = readable_record(folder)
@@ -157,7 +166,7 @@ fn run(options: Options) {
   claim before output.save(_, _, replace) { read_inputs returned _ and replace == options.replace }
 
   // Nor is anything saved until the month's folder has been checked for files of the user's.
-  claim before output.save(target, _, _) { check_destination(_, target, _) returned _ }
+  claim before output.save(target, _, _) { check_destination(_, target, _, _) returned _ }
 
   // What's saved is the files for the month that was asked for, billed from those inputs.
   claim before billing.bill_month(billed_roster, billed_log, month, _) {
@@ -175,12 +184,12 @@ fn run(options: Options) {
     last output.read_records returned found and history.is_uncorrected(found, options.month)
   }
 
-  // A saved month is never replaced while a later one's record can't be read.
-  claim before output.save(_, _, replace) {
+  // No month is saved while a later one's record can't be read.
+  claim before output.save(_, _, _) {
     last output.read_records returned found
       and last output.saved_months returned months
       and every month in months {
-        if replace and months.has(options.month) and month > options.month { found.has(month) }
+        if month > options.month { found.has(month) }
       }
   }
 
@@ -216,8 +225,7 @@ fn run(options: Options) {
   var to_check = List<Text>()
   records = output.read_records(out, options.month, edit to_check)
   saved = output.saved_months(out)
-  if options.replace { check_replaceable(saved, options.month, records) }
-  replaced = check_destination(options, folder, records)
+  replaced = check_destination(options, folder, saved, records)
 
   changed = history.differences(records, agreed.clients, log)
   var corrections = Corrections {}

@@ -559,9 +559,11 @@ test "whatever is saved, a run begins by naming just the months that may be unbi
     // The latest goes first, so that no run saves a month that the next one looks at.
     for at, month in reverse months {
       if not is_covered[at] or there[at] is :damaged_record | :plain_file { continue }
-      if there[at].is_saved() and there[at + 1..].any(each => each.is_unreadable()) {
+      for later in at + 1..months.size {
+        if not there[later].is_unreadable() { continue }
         expect bill("{month} --replace").exit_code == 2
-        move_away(month)
+        move_away(months[later])
+        there[later] = :nothing
       }
 
       result = bill("{month} --replace")
@@ -997,7 +999,9 @@ test "--adjust needs the record of every other saved month, earlier or later" wi
     (each("2026-09", "2027-01"), each(Held.damaged_record, :empty_folder, :plain_file))
   with_changed_months(() => {
     held.put_in_place(month)
-    if held.is_saved() {
+    if held.is_saved() and month == "2027-01" {
+      check_refused("2026-12 --adjust", unreadable_after("2026-12", month, "bill"))
+    } else if held.is_saved() {
       check_refused("2026-12 --adjust", unreadable(month))
       expect bill("2026-12").exit_code == 0
     } else {
@@ -1015,8 +1019,8 @@ test "--adjust names each month whose record can't be read" with scenarios {
   })
 }
 
-fn unreadable_after(month: Str, later: Str) -> Text {
-  "billed.json can't be read in {later}, and may hold corrections. Restore it before you replace {month}"
+fn unreadable_after(month: Str, later: Str, action: Str = "replace") -> Text {
+  "billed.json can't be read in {later}, and may hold corrections. Restore it before you {action} {month}"
 }
 
 test "late work isn't charged twice while the record of its correction can't be read"
@@ -1050,13 +1054,28 @@ test "each of those is named, before any advice to move the month's folder away"
   })
 }
 
-test "a plain --replace needs no earlier record, nor any for a month that isn't saved"
-    with scenarios {
+test "a plain --replace needs no earlier record" with scenarios {
   with_changed_months(() => {
     write_file("out/2026-10/billed.json", "oops\n")
     expect bill("2026-11 --replace").exit_code == 0
-    write_file("out/2027-01/billed.json", "oops\n")
     expect bill("2026-12 --replace").exit_code == 0
+  })
+}
+
+test "a month that has no folder needs the record of every later one too" with scenarios {
+  (flags, held) = (each("", " --replace", " --adjust"), each(Held.all))
+  with_example(() => {
+    write_file("terms", northlight + plain_client("acme", 1000, 10, 150))
+    write_file("work", "date,client,hours\n2026-10-05,acme,13\n")
+    held.put_in_place("2026-11")
+    result = bill("2026-10{flags}")
+    if held.is_unreadable() {
+      message = unreadable_after("2026-10", "2026-11", "bill")
+      expect result == CommandResult { exit_code: 2, stderr: "retainer: {message}\n" }
+      expect not scenarios.main_host().edit_disk(disk => disk.is_folder("out/2026-10"))
+    } else {
+      expect result.exit_code == 0
+    }
   })
 }
 
