@@ -52,3 +52,18 @@ awk 'BEGIN { for (c = 1; c <= 200; c++) print "[change c" c " 2026-12-01]\ndisco
 grep -q '^c200 .* 1,094.60$' march
 grep -q '^Total  *218,920.00$' march
 test "$(grep -c '"Discount, 10%.*,-202.60,' out/2027-03/import.csv)" -eq 200
+
+# With every id changed, nobody is billed again.
+sed -E 's/^\[(client|change) c/[\1 d/' discounted.txt > renamed.txt
+sed -E 's/,c([0-9])/,d\1/' work.csv > renamed.csv
+code=0
+"$PROGRAM" 2027-04 --agreements renamed.txt --log renamed.csv --out out --adjust 2> errors \
+  || code=$?
+test "$code" -eq 2
+grep -q ' d200 for months that were billed to c1 and .* c200, ' errors
+test ! -e out/2027-04
+
+# The 4,000 rows of December 2026 are pasted again, and each is warned of.
+grep '^2026-12' work.csv | cat work.csv - > pasted.csv
+"$PROGRAM" 2027-04 --agreements discounted.txt --log pasted.csv --out out --adjust > april
+test "$(grep -c 'Both were counted.$' april)" -eq 4000
