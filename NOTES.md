@@ -5,6 +5,8 @@
   `date,client,hours,x;date;client;hours` does? Later rows mustn't change how it's read, but logs
   with it are accepted either way, and have to read as before. For now, the later rows decide, for
   such a first row alone.
+- Should decimal hours be read past nine places? `1.04166666666667` is just over 62.5 minutes, but
+  counts as 62. Mending that would change the amounts of runs that succeed today, so it's left.
 
 ## Rules that must always hold
 1. Every logged minute is either covered or charged, exactly once.

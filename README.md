@@ -37,7 +37,7 @@ bills have changed, and send them the new invoices.
 
 A month counts as saved if `--out` holds a folder named for it. If you skip a month that comes to
 more than 0.00, the summary of each later month names it, with its amount, until it's saved. If you
-billed it by hand, quiet that line by running the month and sending nothing.
+billed it by hand, quiet that line by running the month without `--adjust`, and sending nothing.
 
 Months before the earliest saved one are taken as billed some other way. A run that finds no earlier
 month saved asks you to check them, but later runs don't mention them, even if a row is misdated
@@ -52,7 +52,7 @@ that's killed, or loses power, between saving and printing can't list the bills 
 Say that the example is billed through January, and Acme's seven hours on 20 November turn up.
 
 1. Add the work to the log, under the day that it was done.
-2. Bill the next month with `--adjust`. It's safe to give that every month.
+2. Bill the next month with `--adjust`.
 
        out/retainer 2027-02 --agreements example/agreements.txt --log example/work.csv --out /tmp/invoices --adjust
 
@@ -67,6 +67,16 @@ Say that the example is billed through January, and Acme's seven hours on 20 Nov
 4. Send the invoices with the revised statements, and import import.csv as usual. Acme's invoice has
    a line for November and one for January. An invoice below zero is a credit note, and a client who
    has left is billed for just their corrections.
+
+`--adjust` charges or credits every difference in the earlier saved months, whether or not you meant
+it. So:
+
+- **Leave it out when you run a month only to quiet its line.** The corrections would be recorded on
+  invoices that you never send.
+- **Change a fee by a dated change,** such as `[change birch 2027-02-01]`. A `fee` that's edited in
+  the `[client]` section applies from their start.
+- **Give a returning client a new id, beside their old one.** Keep the old section, with its `end`,
+  and its rows in the log. Moving its `start` would refund their old months.
 
 **Keep every month's folder.** A correction is recorded only in the folder of the month that billed
 it, so if that folder is deleted or moved away, its corrections are billed again.
@@ -160,7 +170,10 @@ figures that are worked out, and not how the pages, import.csv, billed.json or t
 - **Refusals.** No month is saved if either file was refused, or if another month's billed.json says
   that it has been corrected. Nothing is corrected without `--adjust`, or while another saved
   month's billed.json can't be read. No month is saved while a later one's can't be read.
-- **Saving.** The files to be saved include a statement for each client whose agreement covers the
+- **Changed ids.** While an id that's recorded for a month is missing from the agreements, that month
+  is corrected only for ids that are recorded for it. That such a run is refused, with those ids,
+  and that other runs aren't, is only tested.
+ The files to be saved include a statement for each client whose agreement covers the
   month, and each invoice that goes in the books. Writing them, and protecting files of yours from
   `--replace`, are only tested.
 - **Skipped months.** The months that count as skipped are just the unsaved ones between the
@@ -174,12 +187,15 @@ figures that are worked out, and not how the pages, import.csv, billed.json or t
 - **Corrections over many runs** are compared with a model, as months are billed and replaced in any
   order and the files change between them. After each `--adjust`, the import files together have to
   charge each earlier saved month what today's files say. No run may change another month's folder.
-- **Reading the two files:** finding their mistakes, refusing work that's outside its agreement, and
-  filing each row under its client. A row that stray quotes have hidden is found by how it looks,
-  so one with several mistakes of its own could still be missed.
+  Clients are renamed too, and no month may be charged under two of their ids.
+- **Reading the two files:** finding their mistakes and the log's separator, refusing work that's
+  outside its agreement, and filing each row under its client. A row that stray quotes have hidden
+  is found by how it looks, so one with several mistakes of its own could still be missed.
 - **Finding the saved months,** and reading back what each one billed and corrected.
 - The order of work within a day, the due date, the wording, and the warnings, including the one for
-  a month that has changed since it was billed.
+  a month that has changed since it was billed. A corrected month's warnings about rows are compared
+  with those of billing it by itself, and how long a statement says its hours last with the model.
+- That an option which names a file or folder is refused if it's given twice.
 - That a month's folder gets all its files, and is whole or unchanged after a crash, a power cut or
   two runs at once. That `--replace` refuses a folder that holds a file of yours. It doesn't notice
   edits to a file that a run wrote, and replaces that too.
