@@ -171,9 +171,9 @@ figures that are worked out, and not how the pages, import.csv, billed.json or t
   that it has been corrected. Nothing is corrected without `--adjust`, or while another saved
   month's billed.json can't be read. No month is saved while a later one's can't be read.
 - **Changed ids.** While an id that's recorded for a month is missing from the agreements, that month
-  is corrected only for ids that are recorded for it. That such a run is refused, with those ids,
-  and that other runs aren't, is only tested.
- The files to be saved include a statement for each client whose agreement covers the
+  is corrected only for ids that are recorded for it. The refusal's exit code and the ids that it
+  names are only tested, and so is accepting other runs that add or remove clients.
+- **Saving.** The files to be saved include a statement for each client whose agreement covers the
   month, and each invoice that goes in the books. Writing them, and protecting files of yours from
   `--replace`, are only tested.
 - **Skipped months.** The months that count as skipped are just the unsaved ones between the
