@@ -1117,9 +1117,10 @@ fn verdict(result: CommandResult, month: Str) -> Verdict {
 const month_titles: [Str; 4] = ["December 2027", "January 2028", "February 2028", "March 2028"]
 
 // All that the import files charge some ids for one month, in cents.
-fn booked(month: Int, is_wanted: fn(Str) -> Bool) -> Int {
+fn booked(month: Int, except_in: Int?, is_wanted: fn(Str) -> Bool) -> Int {
   var cents = 0
   for carrier, name in model.month_names {
+    if except_in == carrier { continue }
     for row in csv.rows(read_file("out/{name}/import.csv") else continue, ',') {
       corrected = month_titles.find_where(title => row[4].starts_with("Correction to {title}."))
       if is_wanted(row[1].trim_prefix("{name}-")) and (corrected else carrier) == month {
@@ -1153,15 +1154,19 @@ fn check_turns(original: [Account], turns: [Turn]) {
 
       // Nothing has been billed twice or lost, going by the books alone.
       if not turn.adjust or result.exit_code == 2 { continue }
+
+      // A month that no agreement covers keeps its corrections, if it would only withdraw them.
+      refused: Int? = if result.exit_code == 1 { turn.month } else { none }
       for month, clients in adjust_model.todays(world)[..turn.month] {
         if not saved.has(month) { continue }
         for id, _ in world.accounts {
           owed = clients.get(id)?.cents else 0
-          expect booked(month, other => other == id) == owed
+          expect booked(month, refused, other => other == id) == owed
 
           // Nor has a client who owes for the month been charged for it under another id.
           if owed == 0 { continue }
-          expect booked(month, other => model.first_id(other) == model.first_id(id)) == owed
+          expect booked(month, refused, other => model.first_id(other) == model.first_id(id))
+            == owed
         }
       }
     }
