@@ -5,14 +5,29 @@ import server/scenarios {
   write_file,
 }
 import ./adjust_model { Inputs, MonthIndex, Revision, Saved, Verdict }
+import ./money { Money }
 import ./model { Account, Deal, DrawnAccounts, Job, World }
 
 const agreements: Str = embed "../example/agreements.txt"
 const work: Str = embed "../example/work.csv"
 
-fn with_example(scene: fn()) {
-  scenarios.run(main, autostart: false, files: [("terms", agreements), ("work", work)], scene)
+// Starts a machine whose agreements are in `terms`, and whose log is in `work`.
+fn with_files(terms: Str, log: Str, scene: fn()) {
+  scenarios.run(main, autostart: false, files: [("terms", terms), ("work", log)], scene)
 }
+
+fn with_example(scene: fn()) { with_files(agreements, work, scene) }
+
+const northlight = "[agency]\nname: Northlight Studio\ncurrency: USD\noverage account: 4010\n"
+
+// A client's section of the agreements. More lines can be added to its end.
+fn client(id: Str, fee: Money, hours: F64, overage: Money, start: Str = "2026-10-01") -> Text {
+  "[client {id}]\nname: Client {id}\nstart: {start}\nfee: {fee}\nhours: {hours}\noverage: {overage}\n"
+}
+
+const acme = client("acme", 1000, 10, 150)
+const leaving_birch = client("birch", 600, 4, 120) + "end: 2026-11-30\n"
+const no_work = "date,client,hours\n"
 
 const files = "--agreements terms --log work --out out"
 
@@ -130,8 +145,7 @@ test "the import file has each invoice's lines" with scenarios {
 
 test "a month that has been billed is replaced only on request, and then wholly" with scenarios {
   with_example(() => {
-    gone = "[client gone]\nname: Gone\nstart: 2027-01-01\nfee: 1\nhours: 1\noverage: 1\n"
-    write_file("terms", "{agreements}{gone}")
+    write_file("terms", agreements + client("gone", 1, 1, 1, "2027-01-01"))
     _ = bill("2027-01")
     write_file("terms", agreements)
     expect bill("2027-01") == CommandResult {
@@ -616,42 +630,19 @@ test "a month that can't be looked up counts as saved, with a warning" with scen
 }
 
 // The first to start isn't the first in the file, and January comes to nothing.
-const two_clients = """
-  [agency]
-  name: Northlight Studio
-  currency: USD
-
-  [client birch]
-  name: Birch & Daughters
-  start: 2026-11-16
-  end: 2026-12-31
-  fee: 600
-  hours: 4
-  overage: 120
-
-  [client acme]
-  name: Acme Corp
-  start: 2026-10-01
-  fee: 1,000
-  hours: 10
-  overage: 150
-  pause: 2027-01-01 to 2027-01-31
-  """
-
-const their_work = """
-  date,client,hours
-  2026-10-05,acme,4
-  2026-11-10,acme,12
-  2026-11-20,birch,2:30
-  2026-12-08,acme,10
-  """
-
 fn with_two_clients(scene: fn()) {
-  with_example(() => {
-    write_file("terms", two_clients)
-    write_file("work", their_work)
-    scene()
-  })
+  clients = [
+    client("birch", 600, 4, 120, "2026-11-16") + "end: 2026-12-31\n",
+    acme + "pause: 2027-01-01 to 2027-01-31\n",
+  ]
+  log = """
+    date,client,hours
+    2026-10-05,acme,4
+    2026-11-10,acme,12
+    2026-11-20,birch,2:30
+    2026-12-08,acme,10
+    """
+  with_files(northlight + clients.join(""), log, scene)
 }
 
 fn check_run(arguments: Str, total: Str, to_check: [Text]) {
@@ -773,29 +764,7 @@ fn posted(month: Str, id: Str) -> List<Text> {
     .map(row => "{row[6]} to {row[7]}")
 }
 
-const northlight = "[agency]\nname: Northlight Studio\ncurrency: USD\noverage account: 4010\n"
-
-const acme_terms = """
-  [client acme]
-  name: Acme Corp
-  start: 2026-10-01
-  fee: 1,000
-  hours: 10
-  overage: 150
-  carryover months: 1
-
-  """
-
-const birch_terms = """
-  [client birch]
-  name: Birch & Daughters
-  start: 2026-10-01
-  end: 2026-11-30
-  fee: 600
-  hours: 4
-  overage: 120
-
-  """
+const changed_terms = northlight + acme + "carryover months: 1\n" + leaving_birch
 
 const late_log = """
   date,client,hours
@@ -810,9 +779,7 @@ const late_log = """
 
 // October and November were saved before there were corrections, and both have changed since.
 fn with_changed_months(scene: fn()) {
-  with_example(() => {
-    write_file("terms", northlight + acme_terms + birch_terms)
-    write_file("work", late_log)
+  with_files(changed_terms, late_log, () => {
     write_file(
       "out/2026-10/billed.json",
       `{"clients":{"acme":{"total":1000.00,"logged":360,"remaining":240},"birch":{"total":600.00,"logged":120,"remaining":0}}}`,
@@ -894,12 +861,9 @@ test "a skipped month isn't corrected, and an invoice for 0.00 is still booked" 
     acme      9:00     9:00     0:00     1:00  0.00
     Total                                      0.00
     """
-  with_example(() => {
-    write_file(
-      "terms",
-      "{northlight}correction account: 4090\n{acme_terms}pause: 2026-10-01 to 2026-10-31\n",
-    )
-    write_file("work", "date,client,hours\n2026-11-10,acme,12:00\n2026-12-08,acme,9:00\n")
+  paused = acme + "carryover months: 1\npause: 2026-10-01 to 2026-10-31\n"
+  terms = "{northlight}correction account: 4090\n{paused}"
+  with_files(terms, "date,client,hours\n2026-11-10,acme,12:00\n2026-12-08,acme,9:00\n", () => {
     write_file(
       "out/2026-10/billed.json",
       `{"clients":{"acme":{"total":1000.00,"logged":0,"remaining":600}}}`,
@@ -918,12 +882,8 @@ test "a month that no agreement covers is refused only if it corrects nothing" w
     birch     0:00     0:00     0:00     0:00  240.00
     Total                                      240.00
     """
-  with_example(() => {
-    write_file("terms", northlight + birch_terms)
-    write_file(
-      "work",
-      "date,client,hours\n2026-11-12,birch,5:00\n2026-11-27,birch,2:00\n2026-10-27,birch,9:00\n",
-    )
+  log = "date,client,hours\n2026-11-12,birch,5:00\n2026-11-27,birch,2:00\n2026-10-27,birch,9:00\n"
+  with_files(northlight + leaving_birch, log, () => {
     expect bill("2026-12 --adjust") == refusal(["no agreement covers 2026-12"])
     expect not scenarios.main_host().edit_disk(disk => disk.is_folder("out"))
 
@@ -975,8 +935,8 @@ test "nor can one whose correction was 0.00, or was for a client who's been remo
     _ = bill("2026-11")
     write_file("work", "{work}2026-11-20,acme,1,,\n")
     _ = bill("2026-12 --adjust")
-    write_file("terms", northlight + birch_terms)
-    write_file("work", "date,client,hours\n")
+    write_file("terms", northlight + leaving_birch)
+    write_file("work", no_work)
     check_refused("2026-11 --replace", corrected_in("2026-11", "2026-12"))
   })
 }
@@ -1064,9 +1024,7 @@ test "a plain --replace needs no earlier record" with scenarios {
 
 test "a month that has no folder needs the record of every later one too" with scenarios {
   (flags, held) = (each("", " --replace", " --adjust"), each(Held.all))
-  with_example(() => {
-    write_file("terms", northlight + plain_client("acme", 1000, 10, 150))
-    write_file("work", "date,client,hours\n2026-10-05,acme,13\n")
+  with_files(northlight + acme, "date,client,hours\n2026-10-05,acme,13\n", () => {
     held.put_in_place("2026-11")
     result = bill("2026-10{flags}")
     if held.is_unreadable() {
@@ -1082,14 +1040,12 @@ test "a month that has no folder needs the record of every later one too" with s
 test "a month that no agreement covers can't be replaced just to withdraw what it billed"
     with scenarios {
   flags = each("--replace", "--replace --adjust")
-  with_example(() => {
-    write_file("terms", northlight + birch_terms)
-    write_file("work", "date,client,hours\n")
+  with_files(northlight + leaving_birch, no_work, () => {
     _ = bill("2026-11")
     write_file("work", "date,client,hours\n2026-11-12,birch,5:00\n")
     expect bill("2026-12 --adjust").stdout.contains("Corrected by 120.00.")
 
-    write_file("work", "date,client,hours\n")
+    write_file("work", no_work)
     before = saved_files()
     expect bill("2026-12 {flags}") == refusal(["no agreement covers 2026-12"])
     expect saved_files() == before
@@ -1218,8 +1174,8 @@ test "whenever an id changes, no month is billed under both ids" with scenarios 
 fn with_credit_owed(scene: fn()) {
   with_example(() => {
     _ = bill("2026-10")
-    write_file("terms", northlight + birch_terms)
-    write_file("work", "date,client,hours\n")
+    write_file("terms", northlight + leaving_birch)
+    write_file("work", no_work)
     scene()
   })
 }
@@ -1249,7 +1205,7 @@ test "a --replace that only discards corrections says so, even if the summary is
 
 test "a difference that's too large to add up is refused" with scenarios {
   with_changed_months(() => {
-    write_file("terms", northlight + acme_terms + birch_terms.replace("120", "1,000,000,000"))
+    write_file("terms", changed_terms.replace("120", "1,000,000,000"))
     rows = "\n2026-10-13,birch,1000000\n2026-11-13,birch,1000000".repeat(50)
     write_file("work", "{late_log}{rows}")
     expect bill("2026-12 --adjust") == refusal(["the charges are too large to add up"])
@@ -1257,44 +1213,15 @@ test "a difference that's too large to add up is refused" with scenarios {
   })
 }
 
-const discounts = """
-  [agency]
-  name: Northlight Studio
-  currency: USD
-  fee account: 4000
-  overage account: 4010
-  discount account: 4900
-
-  [client acme]
-  name: Acme Corp
-  start: 2026-10-01
-  fee: 1,000
-  hours: 10
-  overage: 150
-  discount: 10%
-
-  [change acme 2026-11-16]
-  fee: 2,000
-
-  [change acme 2026-12-01]
-  discount: 0%
-
-  [client birch]
-  name: Birch & Daughters
-  start: 2026-10-01
-  fee: 600.20
-  hours: 4
-  overage: 120
-  discount: 12.5%
-
-  [client cove]
-  name: Cove Cafe
-  start: 2026-10-01
-  fee: 620
-  hours: 4
-  overage: 165
-
-  """
+// Cove comes last, so that a test can give it a discount by adding a line.
+const discounts = [
+  northlight + "fee account: 4000\ndiscount account: 4900\n",
+  acme + "discount: 10%\n",
+  "[change acme 2026-11-16]\nfee: 2,000\n",
+  "[change acme 2026-12-01]\ndiscount: 0%\n",
+  client("birch", 600.20, 4, 120) + "discount: 12.5%\n",
+  client("cove", 620, 4, 165),
+].join("")
 
 const discounted_work = """
   date,client,hours
@@ -1304,13 +1231,7 @@ const discounted_work = """
 
   """
 
-fn with_discounts(scene: fn()) {
-  with_example(() => {
-    write_file("terms", discounts)
-    write_file("work", discounted_work)
-    scene()
-  })
-}
+fn with_discounts(scene: fn()) { with_files(discounts, discounted_work, scene) }
 
 test "the summary's amounts are after the discount, for skipped and changed months too"
     with scenarios {
@@ -1349,31 +1270,11 @@ test "the summary's amounts are after the discount, for skipped and changed mont
 }
 
 test "a whole discount leaves no invoice, and one of 0.00 leaves no line" with scenarios {
-  clients = """
-    [client dune]
-    name: Dune Trust
-    start: 2026-10-01
-    fee: 500
-    hours: 2
-    overage: 100
-    discount: 100%
-
-    [client elm]
-    name: Elm Books
-    start: 2026-10-01
-    fee: 100.05
-    hours: 1
-    overage: 100.05
-    discount: 10%
-
-    [client fir]
-    name: Fir Supply
-    start: 2026-10-17
-    fee: 62
-    hours: 0
-    overage: 90
-    discount: 0.01%
-    """
+  clients = [
+    client("dune", 500, 2, 100) + "discount: 100%\n",
+    client("elm", 100.05, 1, 100.05) + "discount: 10%\n",
+    client("fir", 62, 0, 90, "2026-10-17") + "discount: 0.01%\n",
+  ]
   stdout = """
     Client  Logged  Covered  Charged  Carried         USD
     dune      3:00     2:00     1:00     0:00  no invoice
@@ -1384,9 +1285,8 @@ test "a whole discount leaves no invoice, and one of 0.00 leaves no line" with s
     Saved in out/2026-10
 
     """
-  with_example(() => {
-    write_file("terms", "{northlight}fee account: 4000\n{clients}")
-    write_file("work", "date,client,hours\n2026-10-05,dune,3:00\n2026-10-06,elm,2:00\n")
+  terms = northlight + "fee account: 4000\n" + clients.join("")
+  with_files(terms, "date,client,hours\n2026-10-05,dune,3:00\n2026-10-06,elm,2:00\n", () => {
     expect bill("2026-10") == CommandResult { stdout }
     expect read_file("out/2026-10/2026-10-dune-invoice.html") is none
     expect posted("2026-10", "dune").is_empty()
@@ -1407,9 +1307,8 @@ test "a discount that's malformed, or that changes midmonth, is a mistake" with 
       "a change of discount has to be dated the first of a month",
     ),
   )
-  with_example(() => {
-    write_file("terms", northlight + acme_terms + lines)
-    write_file("work", "date,client,hours\n2026-10-05,acme,12:00\n")
+  terms = northlight + acme + "carryover months: 1\n" + lines
+  with_files(terms, "date,client,hours\n2026-10-05,acme,12:00\n", () => {
     expect bill("2026-10") == refusal(["terms:12: {message}"])
   })
 }
@@ -1458,10 +1357,6 @@ test "a renamed client isn't billed again" with scenarios {
   })
 }
 
-fn plain_client(id: Str, fee: Int, hours: Int, overage: Int, start: Str = "2026-10-01") -> Text {
-  "[client {id}]\nname: {id}\nstart: {start}\nfee: {fee}\nhours: {hours}\noverage: {overage}\n"
-}
-
 const october_record = `{"clients":{"acme":{"total":1000.00,"logged":480,"remaining":0},"birch":{"total":620.00,"logged":60,"remaining":0}}}`
 
 test "the refusal names just the ids that came and went, and a later newcomer is welcome"
@@ -1472,18 +1367,17 @@ test "the refusal names just the ids that came and went, and a later newcomer is
     cove      2:00     2:00     0:00     0:00    500.00
     Total                                      1,240.00
     """
-  (apex, birch) = (plain_client("apex", 1000, 10, 150), plain_client("birch", 620, 4, 120))
-  with_example(() => {
+  (apex, birch) = (client("apex", 1000, 10, 150), client("birch", 620, 4, 120))
+  log = "date,client,hours\n2026-10-05,apex,8\n2026-10-06,birch,1\n"
+  with_files(northlight + apex + birch, log, () => {
     write_file("out/2026-10/billed.json", october_record)
-    write_file("terms", northlight + apex + birch)
-    write_file("work", "date,client,hours\n2026-10-05,apex,8\n2026-10-06,birch,1\n")
     check_refused("2026-11 --adjust", renamed("acme", "apex"))
 
     write_file("terms", northlight + apex + birch.replace("birch", "beech"))
-    write_file("work", "date,client,hours\n")
+    write_file("work", no_work)
     check_refused("2026-11 --adjust", renamed("acme and birch", "apex and beech"))
 
-    write_file("terms", northlight + birch + plain_client("cove", 500, 5, 100, "2026-11-01"))
+    write_file("terms", northlight + birch + client("cove", 500, 5, 100, "2026-11-01"))
     write_file(
       "work",
       "date,client,hours\n2026-10-06,birch,1\n2026-10-21,birch,4\n2026-11-03,cove,2\n",
@@ -1495,10 +1389,9 @@ test "the refusal names just the ids that came and went, and a later newcomer is
 }
 
 test "an id is recorded by a correction too, unless the run replaces it" with scenarios {
-  beech = plain_client("beech", 620, 4, 120) + "end: 2026-10-31\n"
-  with_example(() => {
-    write_file("terms", northlight + plain_client("acme", 1000, 10, 150) + beech)
-    write_file("work", "date,client,hours\n2026-10-05,acme,8\n2026-10-06,beech,1\n")
+  beech = client("beech", 620, 4, 120) + "end: 2026-10-31\n"
+  log = "date,client,hours\n2026-10-05,acme,8\n2026-10-06,beech,1\n"
+  with_files(northlight + acme + beech, log, () => {
     write_file(
       "out/2026-10/billed.json",
       `{"clients":{"acme":{"total":1000.00,"logged":480,"remaining":0}}}`,
@@ -1551,9 +1444,9 @@ test "--adjust warns of a row that was pasted again into a billed month" with sc
 test "it warns of the rows of each month that it corrects, even by 0.00, and no other earlier ones"
     with scenarios {
   clients = [
-    plain_client("acme", 1000, 10, 150) + "overage for design: 175\n",
-    plain_client("birch", 620, 4, 120) + "pause: 2026-10-17 to 2026-10-31\n",
-    plain_client("cove", 500, 5, 100),
+    acme + "overage for design: 175\n",
+    client("birch", 620, 4, 120) + "pause: 2026-10-17 to 2026-10-31\n",
+    client("cove", 500, 5, 100),
   ]
   log = """
     date,client,hours,kind,description
@@ -1576,9 +1469,7 @@ test "it warns of the rows of each month that it corrects, even by 0.00, and no 
     cove      4:00     4:00     0:00     0:00    500.00
     Total                                      3,620.00
     """
-  with_example(() => {
-    write_file("terms", northlight + clients.join(""))
-    write_file("work", log)
+  with_files(northlight + clients.join(""), log, () => {
     write_file(
       "out/2026-10/billed.json",
       `{"clients":{"acme":{"total":1000.00,"logged":480,"remaining":0},"birch":{"total":320.00,"logged":60,"remaining":0},"cove":{"total":500.00,"logged":120,"remaining":0}}}`,
@@ -1659,10 +1550,8 @@ test "a run warns of each month that it bills or corrects as billing that month 
 
 test "a client's paused work comes by date, and before their kinds, across the months"
     with scenarios {
-  with_example(() => {
-    extras = "overage for design: 175\npause: from 2026-10-20\n"
-    write_file("terms", northlight + plain_client("acme", 1000, 0, 150) + extras)
-    write_file("work", "date,client,hours,kind\n")
+  paused = client("acme", 1000, 0, 150) + "overage for design: 175\npause: from 2026-10-20\n"
+  with_files(northlight + paused, "date,client,hours,kind\n", () => {
     _ = bill("2026-10")
     write_file("work", "date,client,hours,kind\n2026-11-02,acme,2,art\n2026-10-21,acme,1,copy\n")
     expect row_warnings(bill("2026-11 --adjust")) == [
@@ -1693,8 +1582,8 @@ test "a leaving client's hours last until they leave, on a revised statement too
 
 test "hours that expire on the agreement's last day keep their usual sentence" with scenarios {
   clients = [
-    plain_client("cove", 620, 4, 165, "2026-12-01") + "end: 2027-01-20\ncarryover months: 3\n",
-    plain_client("dune", 500, 2, 100, "2026-12-01") + "end: 2027-01-31\ncarryover months: 1\n",
+    client("cove", 620, 4, 165, "2026-12-01") + "end: 2027-01-20\ncarryover months: 3\n",
+    client("dune", 500, 2, 100, "2026-12-01") + "end: 2027-01-31\ncarryover months: 1\n",
   ]
   stdout = """
     Client  Logged  Covered  Charged  Carried       USD
@@ -1706,9 +1595,7 @@ test "hours that expire on the agreement's last day keep their usual sentence" w
 
     """
   (id, sentence) = each(("cove", until_cove_leaves), ("dune", "last for 1 more month.</p>"))
-  with_example(() => {
-    write_file("terms", northlight + clients.join(""))
-    write_file("work", "date,client,hours\n2026-12-08,dune,0:30\n")
+  with_files(northlight + clients.join(""), "date,client,hours\n2026-12-08,dune,0:30\n", () => {
     expect bill("2026-12") == CommandResult { stdout }
     expect read_file("out/2026-12/2026-12-{id}-statement.html") is some(page)
       and page.contains(sentence)
@@ -1733,9 +1620,7 @@ test "a short log may have a description whose lines end in semicolons" with sce
     Saved in out/2026-10
 
     """
-  with_example(() => {
-    write_file("terms", northlight + plain_client("birch", 1200, 8, 140))
-    write_file("work", log)
+  with_files(northlight + client("birch", 1200, 8, 140), log, () => {
     expect bill("2026-10") == CommandResult { stdout }
   })
 }
