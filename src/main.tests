@@ -33,6 +33,34 @@ const files = "--agreements terms --log work --out out"
 
 fn bill(month: Str) -> CommandResult { run_command("{month} {files}") }
 
+// These write billed.json without the program's code, so they also show that old records still
+// open.
+fn save_record(month: Str, clients: [Text]) {
+  write_file("out/{month}/billed.json", `{"clients":{` + clients.join(",") + `}}`)
+}
+
+// A client's part of a record. The times are in minutes.
+fn billed(
+  id: Str,
+  total: Money,
+  logged: Int,
+  remaining: Int = 0,
+  has_statement: Bool = true,
+  corrections: List<Text> = [],
+) -> Text {
+  var fields = "\"total\":{total},\"logged\":{logged},\"remaining\":{remaining}"
+  if not has_statement { fields += `,"has_statement":false` }
+  if not corrections.is_empty() { fields += `,"corrections":[` + corrections.join(",") + "]" }
+  "\"{id}\":\{{fields}}"
+}
+
+// It leaves the corrected month with no hours remaining.
+fn correction(month: Str, amount: Money, logged: Int, revision: Int) -> Text {
+  "\{\"month\":\"{month}\",\"amount\":{amount},\"logged\":{logged},\"remaining\":0,\"revision\":{revision},\"has_statement\":true}"
+}
+
+fn damage_record(month: Str, text: Str = "oops\n") { write_file("out/{month}/billed.json", text) }
+
 fn refusal(messages: [Str]) -> CommandResult {
   lines = messages.map(message => "retainer: {message}\n").join("")
   CommandResult { exit_code: 1, stderr: "{lines}retainer: nothing was billed\n" }
@@ -233,7 +261,7 @@ test "whatever it's called, what no run wrote outlives a --replace" with scenari
 test "a month whose record is damaged has to be moved away" with scenarios {
   with_example(() => {
     _ = bill("2027-01")
-    write_file("out/2027-01/billed.json", "[")
+    damage_record("2027-01", "[")
     expect bill("2027-01 --replace") == CommandResult {
       exit_code: 2,
       stderr: "retainer: replacing out/2027-01 would delete 2027-01-acme-invoice.html. The folder has no readable record of a run, so move all of it away first\n",
@@ -405,7 +433,7 @@ test "warns of a client who was left out of a month, and of a damaged record" wi
     lines = warnings_in(bill("2027-01"))
     expect lines[0] == no_december and lines[1].starts_with("cove's 2026-11 was billed as 0.00")
 
-    write_file("out/2026-11/billed.json", "[")
+    damage_record("2026-11", "[")
     expect warnings_in(bill("2027-02"))
       == [no_december, "2026-11 couldn't be checked for late changes: its billed.json is damaged"]
   })
@@ -524,7 +552,7 @@ fn Held.put_in_place(self, month: Str) {
   match self {
     :nothing => {}
     :billed => expect bill(month).exit_code == 0
-    :damaged_record => write_file("out/{month}/billed.json", "[")
+    :damaged_record => damage_record(month, "[")
     :empty_folder => {
       write_file("out/{month}/billed.json", "")
       remove_file("out/{month}/billed.json")
@@ -675,7 +703,7 @@ test "months before the earliest saved one are mentioned only by a run with none
 
 test "a month whose record is damaged counts as saved" with scenarios {
   with_two_clients(() => {
-    write_file("out/2026-11/billed.json", "oops\n")
+    damage_record("2026-11")
     damaged = "2026-11 couldn't be checked for late changes: its billed.json is damaged"
     check_run("2027-02", "1,000.00", [december_owed, damaged])
   })
@@ -780,14 +808,8 @@ const late_log = """
 // October and November were saved before there were corrections, and both have changed since.
 fn with_changed_months(scene: fn()) {
   with_files(changed_terms, late_log, () => {
-    write_file(
-      "out/2026-10/billed.json",
-      `{"clients":{"acme":{"total":1000.00,"logged":360,"remaining":240},"birch":{"total":600.00,"logged":120,"remaining":0}}}`,
-    )
-    write_file(
-      "out/2026-11/billed.json",
-      `{"clients":{"acme":{"total":1000.00,"logged":720,"remaining":120},"birch":{"total":720.00,"logged":300,"remaining":0}}}`,
-    )
+    save_record("2026-10", [billed("acme", 1000, 360, 240), billed("birch", 600, 120)])
+    save_record("2026-11", [billed("acme", 1000, 720, 120), billed("birch", 720, 300)])
     scene()
   })
 }
@@ -864,10 +886,7 @@ test "a skipped month isn't corrected, and an invoice for 0.00 is still booked" 
   paused = acme + "carryover months: 1\npause: 2026-10-01 to 2026-10-31\n"
   terms = "{northlight}correction account: 4090\n{paused}"
   with_files(terms, "date,client,hours\n2026-11-10,acme,12:00\n2026-12-08,acme,9:00\n", () => {
-    write_file(
-      "out/2026-10/billed.json",
-      `{"clients":{"acme":{"total":1000.00,"logged":0,"remaining":600}}}`,
-    )
+    save_record("2026-10", [billed("acme", 1000, 0, 600)])
     check_printed("2026-12 --adjust", totals, [
       "2026-11 hasn't been billed. It comes to 1,300.00.",
       "acme's 2026-10 was billed as 1,000.00 (0:00 logged, 10:00 carried), but is now 0.00 (0:00 logged, 0:00 carried). Corrected by -1,000.00.",
@@ -887,10 +906,7 @@ test "a month that no agreement covers is refused only if it corrects nothing" w
     expect bill("2026-12 --adjust") == refusal(["no agreement covers 2026-12"])
     expect not scenarios.main_host().edit_disk(disk => disk.is_folder("out"))
 
-    write_file(
-      "out/2026-11/billed.json",
-      `{"clients":{"birch":{"total":720.00,"logged":300,"remaining":0}}}`,
-    )
+    save_record("2026-11", [billed("birch", 720, 300)])
     expect bill("2026-12") == refusal(["no agreement covers 2026-12"])
     check_printed("2026-12 --adjust", totals, [
       "birch's 2026-11 was billed as 720.00 (5:00 logged, 0:00 carried), but is now 960.00 (7:00 logged, 0:00 carried). Corrected by 240.00.",
@@ -972,7 +988,7 @@ test "--adjust needs the record of every other saved month, earlier or later" wi
 
 test "--adjust names each month whose record can't be read" with scenarios {
   with_changed_months(() => {
-    write_file("out/2026-11/billed.json", "oops\n")
+    damage_record("2026-11")
     check_refused("2026-12 --adjust", unreadable("2026-11"))
     scenarios.main_host().edit_disk(disk => { disk.denied = ["out/2026-10"] })
     check_refused("2026-12 --adjust", unreadable("2026-10 and 2026-11"))
@@ -989,7 +1005,7 @@ test "late work isn't charged twice while the record of its correction can't be 
     _ = bill("2026-11")
     write_file("work", "{work}{late_work}")
     expect bill("2026-12 --adjust").stdout.contains("Corrected by 450.00.")
-    write_file("out/2026-12/billed.json", "oops\n")
+    damage_record("2026-12")
     check_refused("2026-11 --replace", unreadable_after("2026-11", "2026-12"))
   })
 }
@@ -1008,7 +1024,7 @@ test "replacing a saved month needs the record of every later one" with scenario
 
 test "each of those is named, before any advice to move the month's folder away" with scenarios {
   with_changed_months(() => {
-    for month in ["2026-10", "2026-12"] { write_file("out/{month}/billed.json", "oops\n") }
+    for month in ["2026-10", "2026-12"] { damage_record(month) }
     scenarios.main_host().edit_disk(disk => { disk.denied = ["out/2026-11"] })
     check_refused("2026-10 --replace", unreadable_after("2026-10", "2026-11 and 2026-12"))
   })
@@ -1016,7 +1032,7 @@ test "each of those is named, before any advice to move the month's folder away"
 
 test "a plain --replace needs no earlier record" with scenarios {
   with_changed_months(() => {
-    write_file("out/2026-10/billed.json", "oops\n")
+    damage_record("2026-10")
     expect bill("2026-11 --replace").exit_code == 0
     expect bill("2026-12 --replace").exit_code == 0
   })
@@ -1357,8 +1373,6 @@ test "a renamed client isn't billed again" with scenarios {
   })
 }
 
-const october_record = `{"clients":{"acme":{"total":1000.00,"logged":480,"remaining":0},"birch":{"total":620.00,"logged":60,"remaining":0}}}`
-
 test "the refusal names just the ids that came and went, and a later newcomer is welcome"
     with scenarios {
   totals = """
@@ -1370,7 +1384,7 @@ test "the refusal names just the ids that came and went, and a later newcomer is
   (apex, birch) = (client("apex", 1000, 10, 150), client("birch", 620, 4, 120))
   log = "date,client,hours\n2026-10-05,apex,8\n2026-10-06,birch,1\n"
   with_files(northlight + apex + birch, log, () => {
-    write_file("out/2026-10/billed.json", october_record)
+    save_record("2026-10", [billed("acme", 1000, 480), billed("birch", 620, 60)])
     check_refused("2026-11 --adjust", renamed("acme", "apex"))
 
     write_file("terms", northlight + apex + birch.replace("birch", "beech"))
@@ -1390,16 +1404,12 @@ test "the refusal names just the ids that came and went, and a later newcomer is
 
 test "an id is recorded by a correction too, unless the run replaces it" with scenarios {
   beech = client("beech", 620, 4, 120) + "end: 2026-10-31\n"
+  birch_corrected =
+    billed("birch", 0, 0, has_statement: false, corrections: [correction("2026-10", 620, 60, 1)])
   log = "date,client,hours\n2026-10-05,acme,8\n2026-10-06,beech,1\n"
   with_files(northlight + acme + beech, log, () => {
-    write_file(
-      "out/2026-10/billed.json",
-      `{"clients":{"acme":{"total":1000.00,"logged":480,"remaining":0}}}`,
-    )
-    write_file(
-      "out/2026-11/billed.json",
-      `{"clients":{"acme":{"total":1000.00,"logged":0,"remaining":0},"birch":{"total":0.00,"logged":0,"remaining":0,"has_statement":false,"corrections":[{"month":"2026-10","amount":620.00,"logged":60,"remaining":0,"revision":1,"has_statement":true}]}}}`,
-    )
+    save_record("2026-10", [billed("acme", 1000, 480)])
+    save_record("2026-11", [billed("acme", 1000, 0), birch_corrected])
     check_refused("2026-12 --adjust", renamed("birch", "beech"))
     expect bill("2026-11 --replace --adjust").exit_code == 0
     expect posted("2026-11", "beech") == ["620.00 to 4010"]
@@ -1470,14 +1480,16 @@ test "it warns of the rows of each month that it corrects, even by 0.00, and no 
     Total                                      3,620.00
     """
   with_files(northlight + clients.join(""), log, () => {
-    write_file(
-      "out/2026-10/billed.json",
-      `{"clients":{"acme":{"total":1000.00,"logged":480,"remaining":0},"birch":{"total":320.00,"logged":60,"remaining":0},"cove":{"total":500.00,"logged":120,"remaining":0}}}`,
-    )
-    write_file(
-      "out/2026-11/billed.json",
-      `{"clients":{"acme":{"total":1000.00,"logged":600,"remaining":0},"birch":{"total":620.00,"logged":0,"remaining":0},"cove":{"total":500.00,"logged":0,"remaining":0}}}`,
-    )
+    save_record("2026-10", [
+      billed("acme", 1000, 480),
+      billed("birch", 320, 60),
+      billed("cove", 500, 120),
+    ])
+    save_record("2026-11", [
+      billed("acme", 1000, 600),
+      billed("birch", 620, 0),
+      billed("cove", 500, 0),
+    ])
     check_printed("2026-12 --adjust", totals, [
       "acme's 2026-10 was billed as 1,000.00 (8:00 logged, 0:00 carried), but is now 2,050.00 (17:00 logged, 0:00 carried). Corrected by 1,050.00.",
       "acme's 2026-11 was billed as 1,000.00 (10:00 logged, 0:00 carried), but is now 1,450.00 (13:00 logged, 0:00 carried). Corrected by 450.00.",
