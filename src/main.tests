@@ -76,24 +76,16 @@ const no_earlier = first_run("2026-10")
 const no_december = "2026-12 hasn't been billed. It comes to 4,394.19."
 
 // Acme pays 1,451.61 and 2,064.52 in fees, 4:35 of design at 175, and 2:30 at 160.
-const january_summary = """
+const january_totals = """
   Client  Logged  Covered  Charged  Carried       USD
   acme     39:15    32:10     7:05     0:00  4,718.21
   birch     1:30     1:30     0:00     9:00    812.90
   cove      3:15     2:35     0:40     0:00    510.00
   Total                                      6,041.11
-
-  Check before you send:
-  - {no_earlier}
-
-  Saved in out/2027-01
-
   """
 
 test "bills the example's January" with scenarios {
-  with_example(() => {
-    expect bill("2027-01") == CommandResult { stdout: january_summary }
-  })
+  with_example(() => { check_summary("2027-01", january_totals, [no_earlier]) })
 }
 
 test "leaves out clients who haven't started or have left" with scenarios {
@@ -182,11 +174,10 @@ test "a month that has been billed is replaced only on request, and then wholly"
     }
 
     expect read_file("out/2027-01/2027-01-gone-invoice.html") is not none
-    notice = """
-      - gone's 2027-01 was billed as 1.00 (0:00 logged, 0:00 carried), but is now 0.00 (0:00 logged, 0:00 carried). Send them the correction, and update the books.
-      """
-    expect bill("2027-01 --replace")
-      == CommandResult { stdout: january_summary.replace("\nSaved in", "{notice}\n\nSaved in") }
+    check_summary("2027-01 --replace", january_totals, [
+      no_earlier,
+      "gone's 2027-01 was billed as 1.00 (0:00 logged, 0:00 carried), but is now 0.00 (0:00 logged, 0:00 carried). {resend}",
+    ])
     expect read_file("out/2027-01/2027-01-gone-invoice.html") is none
   })
 }
@@ -273,7 +264,7 @@ test "what a file browser leaves behind doesn't stop a month from being replaced
   with_example(() => {
     _ = bill("2027-01")
     for name in [".DS_Store", "Thumbs.db"] { write_file("out/2027-01/{name}", "") }
-    expect bill("2027-01 --replace") == CommandResult { stdout: january_summary }
+    check_summary("2027-01 --replace", january_totals, [no_earlier])
   })
 }
 
@@ -375,7 +366,7 @@ test "a kind with an accent gets its own rate" with scenarios {
   with_example(() => {
     write_file("terms", agreements.replace("design", agreed))
     write_file("work", work.replace("design", logged))
-    expect bill("2027-01") == CommandResult { stdout: january_summary }
+    check_summary("2027-01", january_totals, [no_earlier])
   })
 }
 
@@ -673,31 +664,51 @@ fn with_two_clients(scene: fn()) {
   with_files(northlight + clients.join(""), log, scene)
 }
 
-fn check_run(arguments: Str, total: Str, to_check: [Text]) {
-  result = bill(arguments)
-  expect result.exit_code == 0 and result.stdout.contains(" {total}\n\n")
-  expect warnings_in(result) == to_check
-}
+const november_totals = """
+  Client  Logged  Covered  Charged  Carried       USD
+  birch     2:30     2:00     0:30     0:00    360.00
+  acme     12:00    10:00     2:00     0:00  1,300.00
+  Total                                      1,660.00
+  """
+
+const february_totals = """
+  Client  Logged  Covered  Charged  Carried       USD
+  acme      0:00     0:00     0:00     0:00  1,000.00
+  Total                                      1,000.00
+  """
 
 const november_owed = "2026-11 hasn't been billed. It comes to 1,660.00."
 const december_owed = "2026-12 hasn't been billed. It comes to 1,600.00."
 const left_for_december = "Left for later months: 1 entry, up to 2026-12-08."
 
 test "skipped months come oldest first, without one that comes to nothing" with scenarios {
+  october_totals = """
+    Client  Logged  Covered  Charged  Carried       USD
+    acme      4:00     4:00     0:00     0:00  1,000.00
+    Total                                      1,000.00
+    """
   with_two_clients(() => {
-    check_run("2026-10", "1,000.00", ["Left for later months: 3 entries, up to 2026-12-08."])
-    check_run("2027-02", "1,000.00", [november_owed, december_owed])
-    check_run("2026-11", "1,660.00", [left_for_december])
-    check_run("2027-02 --replace", "1,000.00", [december_owed])
+    check_summary("2026-10", october_totals, [
+      "Left for later months: 3 entries, up to 2026-12-08.",
+    ])
+    check_summary("2027-02", february_totals, [november_owed, december_owed])
+    check_summary("2026-11", november_totals, [left_for_december])
+    check_summary("2027-02 --replace", february_totals, [december_owed])
   })
 }
 
 test "months before the earliest saved one are mentioned only by a run with none before it"
     with scenarios {
+  december_totals = """
+    Client  Logged  Covered  Charged  Carried       USD
+    birch     0:00     0:00     0:00     0:00    600.00
+    acme     10:00    10:00     0:00     0:00  1,000.00
+    Total                                      1,600.00
+    """
   with_two_clients(() => {
-    check_run("2026-12", "1,600.00", [no_earlier])
-    check_run("2027-02", "1,000.00", [])
-    check_run("2026-11", "1,660.00", [no_earlier, left_for_december])
+    check_summary("2026-12", december_totals, [no_earlier])
+    check_summary("2027-02", february_totals, [])
+    check_summary("2026-11", november_totals, [no_earlier, left_for_december])
   })
 }
 
@@ -705,7 +716,7 @@ test "a month whose record is damaged counts as saved" with scenarios {
   with_two_clients(() => {
     damage_record("2026-11")
     damaged = "2026-11 couldn't be checked for late changes: its billed.json is damaged"
-    check_run("2027-02", "1,000.00", [december_owed, damaged])
+    check_summary("2027-02", february_totals, [december_owed, damaged])
   })
 }
 
@@ -772,6 +783,12 @@ test "a lost summary's lines arrive as they'd be printed, whatever they hold" wi
 }
 
 test "late work is corrected on the next invoice, and only once" with scenarios {
+  fees_alone = """
+    Client  Logged  Covered  Charged  Carried       USD
+    acme      0:00     0:00     0:00    10:00  4,000.00
+    birch     0:00     0:00     0:00     9:00  1,200.00
+    Total                                      5,200.00
+    """
   with_example(() => {
     for month in ["2026-10", "2026-11", "2026-12", "2027-01"] { _ = bill(month) }
     write_file("work", "{work}{late_work}")
@@ -780,8 +797,8 @@ test "late work is corrected on the next invoice, and only once" with scenarios 
     expect posted("2027-02", "acme") == ["4000.00 to 4000", "450.00 to 4010", "668.75 to 4010"]
     expect read_file("out/2027-02/2027-02-acme-revised-2026-11.html") is some(page)
       and page.contains("Late")
-    check_run("2027-03", "5,200.00", [])
-    check_run("2027-04 --adjust", "5,200.00", [])
+    check_summary("2027-03", fees_alone, [])
+    check_summary("2027-04 --adjust", fees_alone, [])
   })
 }
 
@@ -814,9 +831,12 @@ fn with_changed_months(scene: fn()) {
   })
 }
 
-fn check_printed(arguments: Str, totals: Str, to_check: [Text]) {
-  lines = to_check.map(line => "- {line}\n").join("")
-  stdout = "{totals}\n\nCheck before you send:\n{lines}\nSaved in out/{arguments.cut(' ').0}\n"
+// Bills a month, and expects just this summary: a table of totals, and then any lines to check.
+fn check_summary(arguments: Str, totals: Str, to_check: [Text]) {
+  var stdout = "{totals}\n"
+  if not to_check.is_empty() { stdout += "\nCheck before you send:\n" }
+  for line in to_check { stdout += "- {line}\n" }
+  stdout += "\nSaved in out/{arguments.cut(' ').0}\n"
   expect bill(arguments) == CommandResult { stdout }
 }
 
@@ -842,8 +862,8 @@ test "changed months are only warned of, until a run has --adjust" with scenario
     """
   with_changed_months(() => {
     changed = [acme_october, acme_november, birch_october, birch_november]
-    check_printed("2026-12", plain, changed.map(line => "{line} {undo}"))
-    check_printed("2026-12 --replace --adjust", adjusted, [
+    check_summary("2026-12", plain, changed.map(line => "{line} {undo}"))
+    check_summary("2026-12 --replace --adjust", adjusted, [
       "acme's 2026-12 was billed as 1,000.00 (9:00 logged, 1:00 carried), but is now 1,750.00 (9:00 logged, 1:00 carried). {resend}",
       "birch's 2026-12 was billed as 0.00 (0:00 logged, 0:00 carried), but is now -60.00 (0:00 logged, 0:00 carried). {resend}",
       "{acme_october} Corrected by 450.00.",
@@ -869,8 +889,8 @@ test "a month that changes again is corrected again, and --replace discards that
   with_changed_months(() => {
     _ = bill("2026-12 --adjust")
     write_file("work", late_log.replace("acme,7:00", "acme,5:00"))
-    check_printed("2027-01 --adjust", adjusted, ["{again} Corrected by -300.00."])
-    check_printed("2027-01 --replace", plain, [
+    check_summary("2027-01 --adjust", adjusted, ["{again} Corrected by -300.00."])
+    check_summary("2027-01 --replace", plain, [
       "acme's 2027-01 was billed as 700.00 (0:00 logged, 10:00 carried), but is now 1,000.00 (0:00 logged, 10:00 carried). {resend}",
       "{again} {undo}",
     ])
@@ -887,7 +907,7 @@ test "a skipped month isn't corrected, and an invoice for 0.00 is still booked" 
   terms = "{northlight}correction account: 4090\n{paused}"
   with_files(terms, "date,client,hours\n2026-11-10,acme,12:00\n2026-12-08,acme,9:00\n", () => {
     save_record("2026-10", [billed("acme", 1000, 0, 600)])
-    check_printed("2026-12 --adjust", totals, [
+    check_summary("2026-12 --adjust", totals, [
       "2026-11 hasn't been billed. It comes to 1,300.00.",
       "acme's 2026-10 was billed as 1,000.00 (0:00 logged, 10:00 carried), but is now 0.00 (0:00 logged, 0:00 carried). Corrected by -1,000.00.",
     ])
@@ -908,7 +928,7 @@ test "a month that no agreement covers is refused only if it corrects nothing" w
 
     save_record("2026-11", [billed("birch", 720, 300)])
     expect bill("2026-12") == refusal(["no agreement covers 2026-12"])
-    check_printed("2026-12 --adjust", totals, [
+    check_summary("2026-12 --adjust", totals, [
       "birch's 2026-11 was billed as 720.00 (5:00 logged, 0:00 carried), but is now 960.00 (7:00 logged, 0:00 carried). Corrected by 240.00.",
     ])
     expect bill("2027-01 --adjust") == refusal(["no agreement covers 2027-01"])
@@ -1273,12 +1293,12 @@ test "the summary's amounts are after the discount, for skipped and changed mont
     Total                                      2,464.17
     """
   with_discounts(() => {
-    expect bill("2026-10") == CommandResult { stdout: "{october}\n\nSaved in out/2026-10\n" }
+    check_summary("2026-10", october, [])
     expect posted("2026-10", "acme") == ["1000.00 to 4000", "300.00 to 4010", "-130.00 to 4900"]
-    check_printed("2026-12", december, ["2026-11 hasn't been billed. It comes to 2,495.17."])
+    check_summary("2026-12", december, ["2026-11 hasn't been billed. It comes to 2,495.17."])
 
     write_file("terms", "{discounts}discount: 5%\n")
-    check_printed("2026-11", november, [
+    check_summary("2026-11", november, [
       "cove's 2026-10 was billed as 785.00 (5:00 logged, 0:00 carried), but is now 745.75 (5:00 logged, 0:00 carried). {undo}",
       "cove's 2026-12 was billed as 620.00 (0:00 logged, 0:00 carried), but is now 589.00 (0:00 logged, 0:00 carried). {undo}",
     ])
@@ -1291,24 +1311,21 @@ test "a whole discount leaves no invoice, and one of 0.00 leaves no line" with s
     client("elm", 100.05, 1, 100.05) + "discount: 10%\n",
     client("fir", 62, 0, 90, "2026-10-17") + "discount: 0.01%\n",
   ]
-  stdout = """
+  totals = """
     Client  Logged  Covered  Charged  Carried         USD
     dune      3:00     2:00     1:00     0:00  no invoice
     elm       2:00     1:00     1:00     0:00      180.09
     fir       0:00     0:00     0:00     0:00       30.00
     Total                                          210.09
-
-    Saved in out/2026-10
-
     """
   terms = northlight + "fee account: 4000\n" + clients.join("")
   with_files(terms, "date,client,hours\n2026-10-05,dune,3:00\n2026-10-06,elm,2:00\n", () => {
-    expect bill("2026-10") == CommandResult { stdout }
+    check_summary("2026-10", totals, [])
     expect read_file("out/2026-10/2026-10-dune-invoice.html") is none
     expect posted("2026-10", "dune").is_empty()
     expect posted("2026-10", "elm") == ["100.05 to 4000", "100.05 to 4010", "-20.01 to 4000"]
     expect posted("2026-10", "fir") == ["30.00 to 4000"]
-    expect bill("2026-10 --replace") == CommandResult { stdout }
+    check_summary("2026-10 --replace", totals, [])
   })
 }
 
@@ -1330,6 +1347,13 @@ test "a discount that's malformed, or that changes midmonth, is a mistake" with 
 }
 
 test "a correction has its own month's discount, once, and not the later month's" with scenarios {
+  january = """
+    Client  Logged  Covered  Charged  Carried       USD
+    acme      0:00     0:00     0:00     0:00  2,000.00
+    birch     0:00     0:00     0:00     0:00    525.17
+    cove      0:00     0:00     0:00     0:00    310.00
+    Total                                      2,835.17
+    """
   with_discounts(() => {
     for month in ["2026-10", "2026-11"] { _ = bill(month) }
 
@@ -1341,7 +1365,7 @@ test "a correction has its own month's discount, once, and not the later month's
     expect posted("2026-12", "acme") == ["2000.00 to 4000", "135.00 to 4010"]
     expect posted("2026-12", "birch") == ["600.20 to 4000", "105.00 to 4010", "-75.03 to 4900"]
     expect posted("2026-12", "cove") == ["620.00 to 4000", "165.00 to 4010", "-310.00 to 4900"]
-    check_run("2027-01 --adjust", "2,835.17", [])
+    check_summary("2027-01 --adjust", january, [])
   })
 }
 
@@ -1396,7 +1420,7 @@ test "the refusal names just the ids that came and went, and a later newcomer is
       "work",
       "date,client,hours\n2026-10-06,birch,1\n2026-10-21,birch,4\n2026-11-03,cove,2\n",
     )
-    check_printed("2026-11 --adjust", totals, [
+    check_summary("2026-11 --adjust", totals, [
       "birch's 2026-10 was billed as 620.00 (1:00 logged, 0:00 carried), but is now 740.00 (5:00 logged, 0:00 carried). Corrected by 120.00.",
     ])
   })
@@ -1434,7 +1458,7 @@ test "a file or folder that's given twice is refused, in any form" with scenario
 test "a flag may be given twice, since that drops nothing" with scenarios {
   flag = each("--replace", "--adjust")
   with_example(() => {
-    expect bill("2027-01 {flag} {flag}") == CommandResult { stdout: january_summary }
+    check_summary("2027-01 {flag} {flag}", january_totals, [no_earlier])
   })
 }
 
@@ -1490,7 +1514,7 @@ test "it warns of the rows of each month that it corrects, even by 0.00, and no 
       billed("birch", 620, 0),
       billed("cove", 500, 0),
     ])
-    check_printed("2026-12 --adjust", totals, [
+    check_summary("2026-12 --adjust", totals, [
       "acme's 2026-10 was billed as 1,000.00 (8:00 logged, 0:00 carried), but is now 2,050.00 (17:00 logged, 0:00 carried). Corrected by 1,050.00.",
       "acme's 2026-11 was billed as 1,000.00 (10:00 logged, 0:00 carried), but is now 1,450.00 (13:00 logged, 0:00 carried). Corrected by 450.00.",
       "birch's 2026-10 was billed as 320.00 (1:00 logged, 0:00 carried), but is now 320.00 (1:30 logged, 0:00 carried). Corrected by 0.00.",
@@ -1597,18 +1621,15 @@ test "hours that expire on the agreement's last day keep their usual sentence" w
     client("cove", 620, 4, 165, "2026-12-01") + "end: 2027-01-20\ncarryover months: 3\n",
     client("dune", 500, 2, 100, "2026-12-01") + "end: 2027-01-31\ncarryover months: 1\n",
   ]
-  stdout = """
+  totals = """
     Client  Logged  Covered  Charged  Carried       USD
     cove      0:00     0:00     0:00     4:00    620.00
     dune      0:30     0:30     0:00     1:30    500.00
     Total                                      1,120.00
-
-    Saved in out/2026-12
-
     """
   (id, sentence) = each(("cove", until_cove_leaves), ("dune", "last for 1 more month.</p>"))
   with_files(northlight + clients.join(""), "date,client,hours\n2026-12-08,dune,0:30\n", () => {
-    expect bill("2026-12") == CommandResult { stdout }
+    check_summary("2026-12", totals, [])
     expect read_file("out/2026-12/2026-12-{id}-statement.html") is some(page)
       and page.contains(sentence)
   })
@@ -1624,15 +1645,12 @@ test "a short log may have a description whose lines end in semicolons" with sce
     done"
 
     """
-  stdout = """
+  totals = """
     Client  Logged  Covered  Charged  Carried       USD
     birch     6:00     6:00     0:00     0:00  1,200.00
     Total                                      1,200.00
-
-    Saved in out/2026-10
-
     """
   with_files(northlight + client("birch", 1200, 8, 140), log, () => {
-    expect bill("2026-10") == CommandResult { stdout }
+    check_summary("2026-10", totals, [])
   })
 }
