@@ -1,6 +1,6 @@
 // A model of what's saved as months are billed, corrected and replaced. It keeps the runs in the
 // order that they were made, and calls none of the program's code.
-import ./model { Account, Job, World, cents_text, clock_text, month_names }
+import ./model { Account, Job, World, amount_text, clock_text, month_names }
 
 pub type MonthIndex = Int where 0 <= it < 4
 type ClientIndex = Int where 0 <= it < 3
@@ -31,10 +31,6 @@ pub fn Inputs.revise(edit self, revision: Revision, original: [Account]) {
 pub fn Inputs.world(self) -> World { World(@accounts).renamed(@renames) }
 
 pub data Told { cents: Int = 0, logged: Int = 0, carried: Int = 0 }
-
-fn amount_text(cents: Int) -> Text {
-  "{if cents < 0 { "-" } else { "" }}{cents_text(cents.abs()).with_commas()}"
-}
 
 fn Told.shown(self) -> Text {
   "{amount_text(@cents)} ({clock_text(@logged)} logged, {clock_text(@carried)} carried)"

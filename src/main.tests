@@ -4,7 +4,7 @@ import server/scenarios {
   CommandResult, check_all_or_nothing, check_concurrent, read_file, remove_file, run_command,
   write_file,
 }
-import ./adjust_model { Inputs, MonthIndex, Revision, Saved, Verdict }
+import ./adjust_model { Inputs, MonthIndex, Revision, Saved, Told, Verdict }
 import ./money { Money }
 import ./model { Account, Deal, DrawnAccounts, Job, World }
 
@@ -477,13 +477,6 @@ test "every client and month is checked, whatever else is in the folder" with sc
   })
 }
 
-// What the model says that a client is told: the total, and the minutes logged and carried.
-fn told(world: World, month: Int, id: Str) -> (Int, Int, Int) {
-  expected = copy world.model()[month].get(id) else return (0, 0, 0)
-  figures = expected.figures
-  (figures.owed(), expected.work.sum(done => done.job.minutes), figures.carried)
-}
-
 fn bill_from(world: World, arguments: Str) -> CommandResult {
   write_file("terms", world.agreements_text())
   write_file("work", world.log_text())
@@ -503,7 +496,8 @@ test "the next run names just the clients whose bill has changed, whichever mont
 
   // A client who has left the agreements matters only once their pages are about to be deleted.
   if is_same_month { ids.extend(before.accounts.keys()) }
-  changed = ids.filter(id => told(before, 1, id) != told(after, 1, id))
+  (then, now) = (adjust_model.todays(before)[1], adjust_model.todays(after)[1])
+  changed = ids.filter(id => (then.get(id) else Told {}) != (now.get(id) else Told {}))
   with_example(() => {
     expect bill_from(before, "2028-01").exit_code == 0
     result = bill_from(after, if is_same_month { "2028-01 --replace" } else { "2028-02" })
@@ -560,7 +554,7 @@ fn reminders(world: World, held: [Held], current: Int) -> List<Text> {
     if held[month].is_saved() {
       has_begun = true
     } else if has_begun and cents > 0 {
-      amount = model.cents_text(cents).with_commas()
+      amount = model.amount_text(cents)
       lines.push("{model.month_names[month]} hasn't been billed. It comes to {amount}.")
     }
   }
@@ -1106,15 +1100,14 @@ fn verdict(result: CommandResult, month: Str) -> Verdict {
   }
 }
 
-const month_titles: [Str; 4] = ["December 2027", "January 2028", "February 2028", "March 2028"]
-
 // All that the import files charge some ids for one month, in cents.
 fn booked(month: Int, except_in: Int?, is_wanted: fn(Str) -> Bool) -> Int {
   var cents = 0
   for carrier, name in model.month_names {
     if except_in == carrier { continue }
     for row in csv.rows(read_file("out/{name}/import.csv") else continue, ',') {
-      corrected = month_titles.find_where(title => row[4].starts_with("Correction to {title}."))
+      corrected =
+        model.calendar.find_where(((title, _)) => row[4].starts_with("Correction to {title}."))
       if is_wanted(row[1].trim_prefix("{name}-")) and (corrected else carrier) == month {
         cents += row[6].replace(".", "").to_int() else panic("not an amount")
       }
@@ -1174,12 +1167,17 @@ test "in whatever order months are billed and replaced, --adjust settles each ea
   check_turns(World.drawn([(first, true)] + others.first_items(2)).accounts.values(), turns)
 }
 
-// Drawn turns seldom correct one month twice. Here the first month gets late work before each run,
-// which changes only its hours the first time. The second client leaves at its end.
-test "it does so in every order of four runs that correct the same month" with scenarios {
-  set_time_limit(120s)
+// The second leaves at the end of the first month.
+fn one_stays_and_one_leaves() -> List<Account> {
   deal = Deal { fee: 10_000, minutes: 60, rate: 6000, design_rate: none, lifetime: 0, limit: none }
   stays = Account { start: 0, end: none, deal, changes: [], pauses: [], jobs: [] }
+  [stays, Account { ..stays, end: 30 }]
+}
+
+// Drawn turns seldom correct one month twice. Here the first month gets late work before each run,
+// which changes only its hours the first time.
+test "it does so in every order of four runs that correct the same month" with scenarios {
+  set_time_limit(120s)
   late = Revision.late_work(each(0, 1), Job { day: 5, minutes: 40, is_design: false })
   var turns: List<Turn> = [Turn { revision: :unchanged, month: 0, adjust: false }]
   for _ in 0..3 {
@@ -1187,23 +1185,18 @@ test "it does so in every order of four runs that correct the same month" with s
   }
 
   turns.push(Turn { revision: :all_undone, month: each(0, 1, 2, 3), adjust: each(true, false) })
-  check_turns([stays, Account { ..stays, end: 30 }], turns)
+  check_turns(one_stays_and_one_leaves(), turns)
 }
 
 // The second client may be left out of the first month, so that only a correction records them.
 test "whenever an id changes, no month is billed under both ids" with scenarios {
   set_time_limit(120s)
-  deal = Deal { fee: 10_000, minutes: 60, rate: 6000, design_rate: none, lifetime: 0, limit: none }
-  stays = Account { start: 0, end: none, deal, changes: [], pauses: [], jobs: [] }
-  check_turns(
-    [stays, Account { ..stays, end: 30 }],
-    [
-      Turn { revision: each(:unchanged, :last_client_removed), month: 0, adjust: false },
-      Turn { revision: :all_undone, month: each(1, 3), adjust: true },
-      Turn { revision: :new_id(each(0, 1)), month: each(0, 1, 2), adjust: each(true, false) },
-      Turn { revision: each(:unchanged, :all_undone), month: 3, adjust: true },
-    ],
-  )
+  check_turns(one_stays_and_one_leaves(), [
+    Turn { revision: each(:unchanged, :last_client_removed), month: 0, adjust: false },
+    Turn { revision: :all_undone, month: each(1, 3), adjust: true },
+    Turn { revision: :new_id(each(0, 1)), month: each(0, 1, 2), adjust: each(true, false) },
+    Turn { revision: each(:unchanged, :all_undone), month: 3, adjust: true },
+  ])
 }
 
 // One client is owed a credit for October. Each file that a run writes makes these tests slower.

@@ -2,9 +2,21 @@
 // day and every minute. The model calls none of the program's code.
 
 // The world is the days from 2027-12-01 through 2028-03-31, which include a leap day.
-const month_lengths = [31, 31, 29, 31]
 pub const month_names: [Str; 4] = ["2027-12", "2028-01", "2028-02", "2028-03"]
 const world_days = 122
+
+// The title and length of each of the world's months, and of the two in which its hours may expire
+// after it.
+pub const calendar: [(Str, Int); 6] = [
+  ("December 2027", 31),
+  ("January 2028", 31),
+  ("February 2028", 29),
+  ("March 2028", 31),
+  ("April 2028", 30),
+  ("May 2028", 31),
+]
+
+const month_lengths = calendar[..month_names.size].map(month => month.1)
 
 pub type DayIndex = Int where 0 <= it < world_days
 type Cents = Int where 0 <= it <= 50_000
@@ -100,6 +112,12 @@ pub fn date_text(day: DayIndex) -> Text {
 }
 
 pub fn cents_text(cents: Int) -> Text { "{cents / 100}.{(cents % 100).zero_pad(2)}" }
+
+// As the pages and the summary show an amount.
+pub fn amount_text(cents: Int) -> Text {
+  "{if cents < 0 { "-" } else { "" }}{cents_text(cents.abs()).with_commas()}"
+}
+
 pub fn clock_text(minutes: Int) -> Text { "{minutes / 60}:{(minutes % 60).zero_pad(2)}" }
 
 fn Deal.lines(self) -> Text {

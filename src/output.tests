@@ -5,22 +5,13 @@ import ./billing { Corrections }
 import ./difference { Difference }
 import ./money { Money }
 import ./model {
-  Account, Deal, DoneJob, DrawnAccounts, Expected, Job, World, cents_text, clock_text, date_text,
+  Account, Deal, DoneJob, DrawnAccounts, Expected, Job, World, amount_text, calendar, clock_text,
+  date_text,
 }
 import ./samples { bill_world, changed_total }
 import ./roster
 import ./summary
 import ./work_log
-
-// The world's months, and the two after them in which its hours may expire.
-const calendar: [(Str, Int); 6] = [
-  ("December 2027", 31),
-  ("January 2028", 31),
-  ("February 2028", 29),
-  ("March 2028", 31),
-  ("April 2028", 30),
-  ("May 2028", 31),
-]
 
 fn single_spaced(text: Str) -> Text { text.words().list().join(" ") }
 
@@ -42,8 +33,6 @@ fn table_rows(page: Str) -> List<Text> {
 }
 
 fn clocks(amounts: [Int]) -> Text { amounts.map(minutes => clock_text(minutes)).join(" | ") }
-fn money_text(cents: Int) -> Text { cents_text(cents).with_commas() }
-
 fn last_day(month: Int) -> Int { calendar[..month + 1].sum(each => each.1) - 1 }
 
 fn use_by(account: Account, last_month: Int) -> Text {
@@ -91,7 +80,7 @@ fn description(done: DoneJob) -> Text {
   var parts =
     done.covered.map((earned, minutes) => "{clock_text(minutes)} from {calendar[earned].0}")
   if done.charged > 0 {
-    parts.push("{clock_text(done.charged)} charged at {money_text(done.rate)} an hour")
+    parts.push("{clock_text(done.charged)} charged at {amount_text(done.rate)} an hour")
   }
 
   kind = if done.job.is_design { "(Design)" } else { "" }
@@ -148,7 +137,7 @@ fn check_invoice(page: Str, id: Str, month: Int, expected: Expected, posted: [Li
     rows.push("{title} {reason else ""} | {row[6].with_commas()}")
   }
 
-  expect table_rows(page) == rows + ["Total due | USD {money_text(owed(expected))}"]
+  expect table_rows(page) == rows + ["Total due | USD {amount_text(owed(expected))}"]
 }
 
 fn check_files(world: World, batch: Batch, month: Int, clients: Map<Text, Expected>) {
@@ -190,11 +179,11 @@ fn check_summary(batch: Batch, clients: Map<Text, Expected>) {
   var lines: List<Text> = ["Client Logged Covered Charged Carried USD"]
   for id, expected in clients {
     times = clocks(work_amounts(expected.work)).replace(" | ", " ")
-    amount = if owed(expected) == 0 { "no invoice" } else { money_text(owed(expected)) }
+    amount = if owed(expected) == 0 { "no invoice" } else { amount_text(owed(expected)) }
     lines.push("{id} {times} {clock_text(expected.figures.carried)} {amount}")
   }
 
-  lines.push("Total {money_text(clients.values().sum(expected => owed(expected)))}")
+  lines.push("Total {amount_text(clients.values().sum(expected => owed(expected)))}")
   expect summary.of(batch, []).lines().map(line => single_spaced(line)) == lines
 }
 
