@@ -227,7 +227,7 @@ test "a log named import.csv, in a folder that the user made, isn't overwritten"
 // Whose page a file may look like, if birch is paused and owes nothing, and cove hasn't started.
 const lookalikes: [Str; 5] = ["acme", "birch", "cove", "acme-signed", ""]
 
-test "whatever it's called, what no run wrote outlives a --replace" with scenarios {
+test "a file that no run wrote outlives a --replace, whatever it's called" with scenarios {
   pages =
     lookalikes.flat_map(id => ["invoice", "statement"].map(page => "2026-11-{id}-{page}.html"))
   name = each(pages + ["import.csv", "billed.json"])
@@ -959,7 +959,7 @@ test "a corrected month can't be replaced, until its corrections are discarded" 
   })
 }
 
-test "nor can one whose correction was 0.00, or was for a client who's been removed"
+test "a month can't be replaced after a correction of 0.00, even for a client who's been removed"
     with scenarios {
   with_example(() => {
     _ = bill("2026-11")
@@ -1036,7 +1036,8 @@ test "replacing a saved month needs the record of every later one" with scenario
   })
 }
 
-test "each of those is named, before any advice to move the month's folder away" with scenarios {
+test "each later unreadable record is named, before any advice to move the month's folder away"
+    with scenarios {
   with_changed_months(() => {
     for month in ["2026-10", "2026-12"] { damage_record(month) }
     scenarios.main_host().edit_disk(disk => { disk.denied = ["out/2026-11"] })
@@ -1052,7 +1053,7 @@ test "a plain --replace needs no earlier record" with scenarios {
   })
 }
 
-test "a month that has no folder needs the record of every later one too" with scenarios {
+test "billing a month that has no folder needs the record of every later one" with scenarios {
   (flags, held) = (each("", " --replace", " --adjust"), each(Held.all))
   with_files(northlight + acme, "date,client,hours\n2026-10-05,acme,13\n", () => {
     held.put_in_place("2026-11")
@@ -1176,7 +1177,7 @@ fn one_stays_and_one_leaves() -> List<Account> {
 
 // Drawn turns seldom correct one month twice. Here the first month gets late work before each run,
 // which changes only its hours the first time.
-test "it does so in every order of four runs that correct the same month" with scenarios {
+test "--adjust settles a month in every order of four runs that correct it" with scenarios {
   set_time_limit(120s)
   late = Revision.late_work(each(0, 1), Job { day: 5, minutes: 40, is_design: false })
   var turns: List<Turn> = [Turn { revision: :unchanged, month: 0, adjust: false }]
@@ -1390,7 +1391,7 @@ test "a renamed client isn't billed again" with scenarios {
   })
 }
 
-test "the refusal names just the ids that came and went, and a later newcomer is welcome"
+test "a refused rename names just the ids that came and went, and a later newcomer is welcome"
     with scenarios {
   totals = """
     Client  Logged  Covered  Charged  Carried       USD
@@ -1419,7 +1420,8 @@ test "the refusal names just the ids that came and went, and a later newcomer is
   })
 }
 
-test "an id is recorded by a correction too, unless the run replaces it" with scenarios {
+test "a saved correction records an id for its month, unless the run replaces that correction"
+    with scenarios {
   beech = client("beech", 620, 4, 120) + "end: 2026-10-31\n"
   birch_corrected =
     billed("birch", 0, 0, has_statement: false, corrections: [correction("2026-10", 620, 60, 1)])
@@ -1468,7 +1470,7 @@ test "--adjust warns of a row that was pasted again into a billed month" with sc
   })
 }
 
-test "it warns of the rows of each month that it corrects, even by 0.00, and no other earlier ones"
+test "--adjust warns of the rows of each month that it corrects, even by 0.00, and no other earlier ones"
     with scenarios {
   clients = [
     acme + "overage for design: 175\n",

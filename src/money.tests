@@ -19,7 +19,7 @@ test "reads a percentage from 0% to 100%" {
   expect read_percent("100.00%") == 100
 }
 
-test "refuses any other percentage" {
+test "refuses a percentage that's malformed or above 100%" {
   text = each(
     "",
     "%",

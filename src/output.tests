@@ -200,7 +200,7 @@ test "the pages, the record and the summary show what the model does" (drawn: Dr
 }
 
 // In January, hours are used, expire, go over the limit and remain. In February, some are charged.
-test "they do so when no two columns are alike, and after a client who owes nothing" {
+test "the files match the model when no two columns are alike, and after a client who owes nothing" {
   deal = Deal { fee: 45_000, minutes: 80, rate: 9000, design_rate: 12_000, lifetime: 1, limit: 50 }
   jobs: List<Job> = [
     Job { day: 35, minutes: 7, is_design: false },
@@ -211,7 +211,7 @@ test "they do so when no two columns are alike, and after a client who owes noth
   check_against_model(World([Account { ..busy, pauses: [(0, 121)], jobs: [] }, busy]))
 }
 
-test "they do so for an agreement that ends on or beside a month's last day" {
+test "the files match the model for an agreement that ends on or beside a month's last day" {
   (lifetime, limit) = (each(0, 1, 2), each(none, some(50)))
   deal = Deal { fee: 45_000, minutes: 80, rate: 9000, design_rate: none, lifetime, limit }
   end = last_day(each(0, 1, 2)) + each(-1, 0, 1)

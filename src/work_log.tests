@@ -38,7 +38,7 @@ test "needs a kind column once a rate depends on it" {
     == [`f: the first row needs a column named "kind"`]
 }
 
-test "needs it even if just one client gets such a rate, and only in a change" {
+test "needs a kind column even if just one client has a rate by kind, and only in a change" {
   var changed = Client { ..client(), id: "birch" }, with_rate = terms(3000, 1200)
   with_rate.rates_by_kind.push(Rate { kind: "design", hourly: 175 })
   changed.agreement.changes = [change("2027-02-01", with_rate)]
@@ -88,7 +88,7 @@ test "a stray quote in the header can't hide the rows below it" {
   expect mistakes_in(text) == ["f:1: a cell seems to hold another row. Is there a stray quote?"]
 }
 
-test "nor can a line break that makes them part of the header" {
+test "an unusual line break can't hide rows by making them part of the header" {
   text = each(
     "date,Logo,client,hours\u{2028},\",,0.5\u{2028}6 Jan,Banner 12\",acme,2",
     "Logo,date,client,hours\u{2028},6 Jan,Acme Corp,all day",
