@@ -5,84 +5,16 @@ import server/scenarios {
   write_file,
 }
 import ./adjust_model { Inputs, MonthIndex, Revision, Saved, Told, Verdict }
-import ./money { Money }
 import ./model { Account, Deal, DrawnAccounts, Job, World }
-
-const agreements: Str = embed "../example/agreements.txt"
-const work: Str = embed "../example/work.csv"
-
-// Starts a machine whose agreements are in `terms`, and whose log is in `work`.
-fn with_files(terms: Str, log: Str, scene: fn()) {
-  scenarios.run(main, autostart: false, files: [("terms", terms), ("work", log)], scene)
+import ./runs/fixtures {
+  acme, agreements, changed_terms, client, first_run, january_totals, late_log, late_work,
+  leaving_birch, no_december, no_earlier, no_work, northlight, resend, undo, with_changed_months,
+  with_example, with_example_billed, work,
 }
-
-fn with_example(scene: fn()) { with_files(agreements, work, scene) }
-
-const northlight = "[agency]\nname: Northlight Studio\ncurrency: USD\noverage account: 4010\n"
-
-// A client's section of the agreements. More lines can be added to its end.
-fn client(id: Str, fee: Money, hours: F64, overage: Money, start: Str = "2026-10-01") -> Text {
-  "[client {id}]\nname: Client {id}\nstart: {start}\nfee: {fee}\nhours: {hours}\noverage: {overage}\n"
+import ./runs/harness {
+  Held, bill, bill_from, billed, check_refused, check_summary, correction, damage_record, files,
+  move_away, posted, refusal, save_record, saved_files, subjects, warnings_in, with_files,
 }
-
-const acme = client("acme", 1000, 10, 150)
-const leaving_birch = client("birch", 600, 4, 120) + "end: 2026-11-30\n"
-const no_work = "date,client,hours\n"
-
-const files = "--agreements terms --log work --out out"
-
-fn bill(month: Str) -> CommandResult { run_command("{month} {files}") }
-
-// These write billed.json without the program's code, so they also show that old records still
-// open.
-fn save_record(month: Str, clients: [Text]) {
-  write_file("out/{month}/billed.json", `{"clients":{` + clients.join(",") + `}}`)
-}
-
-// A client's part of a record. The times are in minutes.
-fn billed(
-  id: Str,
-  total: Money,
-  logged: Int,
-  remaining: Int = 0,
-  has_statement: Bool = true,
-  corrections: List<Text> = [],
-) -> Text {
-  var fields = "\"total\":{total},\"logged\":{logged},\"remaining\":{remaining}"
-  if not has_statement { fields += `,"has_statement":false` }
-  if not corrections.is_empty() { fields += `,"corrections":[` + corrections.join(",") + "]" }
-  "\"{id}\":\{{fields}}"
-}
-
-// It leaves the corrected month with no hours remaining.
-fn correction(month: Str, amount: Money, logged: Int, revision: Int) -> Text {
-  "\{\"month\":\"{month}\",\"amount\":{amount},\"logged\":{logged},\"remaining\":0,\"revision\":{revision},\"has_statement\":true}"
-}
-
-fn damage_record(month: Str, text: Str = "oops\n") { write_file("out/{month}/billed.json", text) }
-
-fn refusal(messages: [Str]) -> CommandResult {
-  lines = messages.map(message => "retainer: {message}\n").join("")
-  CommandResult { exit_code: 1, stderr: "{lines}retainer: nothing was billed\n" }
-}
-
-fn first_run(start: Str) -> Text {
-  "No earlier month is saved here, though the agreements begin in {start}. Check that those months were billed, and that the log has their work."
-}
-
-// What the example's later months begin with, in a folder that has no earlier one.
-const no_earlier = first_run("2026-10")
-
-const no_december = "2026-12 hasn't been billed. It comes to 4,394.19."
-
-// Acme pays 1,451.61 and 2,064.52 in fees, 4:35 of design at 175, and 2:30 at 160.
-const january_totals = """
-  Client  Logged  Covered  Charged  Carried       USD
-  acme     39:15    32:10     7:05     0:00  4,718.21
-  birch     1:30     1:30     0:00     9:00    812.90
-  cove      3:15     2:35     0:40     0:00    510.00
-  Total                                      6,041.11
-  """
 
 test "bills the example's January" with scenarios {
   with_example(() => { check_summary("2027-01", january_totals, [no_earlier]) })
@@ -326,10 +258,6 @@ test "a client who owes nothing gets no invoice, and isn't in the books" with sc
   })
 }
 
-fn warnings_in(result: CommandResult) -> List<Text> {
-  result.stdout.lines().filter_map(line => line.strip_prefix("- ").map(text => "{text}"))
-}
-
 test "warns of repeated rows, paused work, unknown kinds and work that's left" with scenarios {
   with_example(() => {
     rows = """
@@ -430,10 +358,6 @@ test "warns of a client who was left out of a month, and of a damaged record" wi
   })
 }
 
-fn subjects(result: CommandResult) -> List<Text> {
-  warnings_in(result).map(warning => "{warning.cut_text(" was billed").0}")
-}
-
 table Edit     | before: Str      | after: Str          | client: Str {
   only_total   | "fee: 620"       | "fee: 630"          | "cove"
   only_carried | "limit: 9"       | "limit: 8"          | "birch"
@@ -477,12 +401,6 @@ test "every client and month is checked, whatever else is in the folder" with sc
   })
 }
 
-fn bill_from(world: World, arguments: Str) -> CommandResult {
-  write_file("terms", world.agreements_text())
-  write_file("work", world.log_text())
-  bill(arguments)
-}
-
 // One client stays as they are. The others are added, removed, or changed in any way.
 test "the next run names just the clients whose bill has changed, whichever month it's for" (
   kept: Account,
@@ -518,32 +436,6 @@ test "a skipped month is named by every later run, until it's saved" with scenar
     expect bill("2026-12").stdout.contains(" 4,394.19\n")
     expect warnings_in(bill("2027-03")).is_empty()
   })
-}
-
-// What --out holds under a month's name.
-type Held = nothing | billed | damaged_record | empty_folder | plain_file
-
-fn Held.is_saved(self) -> Bool { self is :billed | :damaged_record | :empty_folder }
-fn Held.is_unreadable(self) -> Bool { self is :damaged_record | :empty_folder }
-
-fn move_away(month: Str) {
-  scenarios.main_host().edit_disk(disk => {
-    disk.files.retain((path, _) => not path.starts_with("out/{month}/"))
-    _ = disk.folders.swap_remove("out/{month}")
-  })
-}
-
-fn Held.put_in_place(self, month: Str) {
-  match self {
-    :nothing => {}
-    :billed => expect bill(month).exit_code == 0
-    :damaged_record => damage_record(month, "[")
-    :empty_folder => {
-      write_file("out/{month}/billed.json", "")
-      remove_file("out/{month}/billed.json")
-    }
-    :plain_file => write_file("out/{month}", "")
-  }
 }
 
 // What the model says of the months before `current`. `held` has an item for each of its months.
@@ -722,7 +614,6 @@ fn bill_unheard(arguments: Str) -> CommandResult {
   CommandResult { exit_code, stdout: process.stdout(), stderr: process.stderr() }
 }
 
-const late_work = "2026-11-20,acme,7,,Late\n"
 const acme_corrected = "- acme's 2026-11 was billed as 1,500.00 (6:00 logged, 4:00 carried), but is now 1,950.00 (13:00 logged, 0:00 carried). Send them the correction, and update the books.\n"
 
 test "if the summary is lost, its lines to check go to standard error" with scenarios {
@@ -795,47 +686,6 @@ test "late work is corrected on the next invoice, and only once" with scenarios 
     check_summary("2027-04 --adjust", fees_alone, [])
   })
 }
-
-// The amount and the account of each of an invoice's rows in the import file.
-fn posted(month: Str, id: Str) -> List<Text> {
-  csv.rows(read_file("out/{month}/import.csv") else panic("it's missing"), ',')
-    .filter(row => row[1] == "{month}-{id}")
-    .map(row => "{row[6]} to {row[7]}")
-}
-
-const changed_terms = northlight + acme + "carryover months: 1\n" + leaving_birch
-
-const late_log = """
-  date,client,hours
-  2026-10-05,acme,6:00
-  2026-10-06,birch,2:00
-  2026-11-10,acme,12:00
-  2026-11-12,birch,4:30
-  2026-12-08,acme,9:00
-  2026-10-21,birch,1:00
-  2026-10-20,acme,7:00
-  """
-
-// October and November were saved before there were corrections, and both have changed since.
-fn with_changed_months(scene: fn()) {
-  with_files(changed_terms, late_log, () => {
-    save_record("2026-10", [billed("acme", 1000, 360, 240), billed("birch", 600, 120)])
-    save_record("2026-11", [billed("acme", 1000, 720, 120), billed("birch", 720, 300)])
-    scene()
-  })
-}
-
-// Bills a month, and expects just this summary: a table of totals, and then any lines to check.
-fn check_summary(arguments: Str, totals: Str, to_check: [Text]) {
-  var stdout = "{totals}\n"
-  if not to_check.is_empty() { stdout += "\nCheck before you send:\n" }
-  for line in to_check { stdout += "- {line}\n" }
-  stdout += "\nSaved in out/{arguments.cut(' ').0}\n"
-  expect bill(arguments) == CommandResult { stdout }
-}
-
-const undo = "Undo that edit, or bill a later month with --adjust."
-const resend = "Send them the correction, and update the books."
 
 const acme_october = "acme's 2026-10 was billed as 1,000.00 (6:00 logged, 4:00 carried), but is now 1,450.00 (13:00 logged, 0:00 carried)."
 const acme_november = "acme's 2026-11 was billed as 1,000.00 (12:00 logged, 2:00 carried), but is now 1,300.00 (12:00 logged, 0:00 carried)."
@@ -927,19 +777,6 @@ test "a month that no agreement covers is refused only if it corrects nothing" w
     ])
     expect bill("2027-01 --adjust") == refusal(["no agreement covers 2027-01"])
   })
-}
-
-// Each file that's saved, by its path.
-fn saved_files() -> Map<Text, List<u8>> {
-  var all = scenarios.main_host().edit_disk(disk => copy disk.files)
-  all.retain((path, _) => path.starts_with("out/"))
-  all
-}
-
-fn check_refused(arguments: Str, message: Str) {
-  before = saved_files()
-  expect bill(arguments) == CommandResult { exit_code: 2, stderr: "retainer: {message}\n" }
-  expect not before.is_empty() and saved_files() == before
 }
 
 fn corrected_in(month: Str, correctors: Str) -> Text {
@@ -1360,13 +1197,6 @@ test "a correction has its own month's discount, once, and not the later month's
     expect posted("2026-12", "birch") == ["600.20 to 4000", "105.00 to 4010", "-75.03 to 4900"]
     expect posted("2026-12", "cove") == ["620.00 to 4000", "165.00 to 4010", "-310.00 to 4900"]
     check_summary("2027-01 --adjust", january, [])
-  })
-}
-
-fn with_example_billed(scene: fn()) {
-  with_example(() => {
-    for month in ["2026-10", "2026-11", "2026-12", "2027-01"] { _ = bill(month) }
-    scene()
   })
 }
 
