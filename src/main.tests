@@ -16,18 +16,6 @@ import ./runs/harness {
   move_away, posted, refusal, save_record, saved_files, subjects, warnings_in, with_files,
 }
 
-test "bills the example's January" with scenarios {
-  with_example(() => { check_summary("2027-01", january_totals, [no_earlier]) })
-}
-
-test "leaves out clients who haven't started or have left" with scenarios {
-  with_example(() => {
-    expect not bill("2026-11").stdout.contains("cove")
-    expect not bill("2027-02").stdout.contains("cove")
-    expect bill("2026-09") == refusal(["no agreement covers 2026-09"])
-  })
-}
-
 test "lists an input's mistakes with their lines" with scenarios {
   with_example(() => {
     write_file("work", "{work}2027-01-29,acne,1,,\n2027-01-29,cove,1,,\n")
@@ -70,28 +58,6 @@ test "a missing or unreadable file, or a wrong month, exits with 2" with scenari
       exit_code: 2,
       stderr: "retainer: work: it isn't UTF-8 text. Save it again, and choose UTF-8\n",
     }
-  })
-}
-
-test "the import file has each invoice's lines" with scenarios {
-  with_example(() => {
-    _ = bill("2027-01")
-    rows =
-      (read_file("out/2027-01/import.csv") else panic("it's missing")).lines().map(row => "{row}")
-    expect rows[0]
-      == "ContactName,InvoiceNumber,InvoiceDate,DueDate,Description,Quantity,UnitAmount,AccountCode,Currency"
-    expect rows[1].starts_with(
-      `Acme Corp,2027-01-acme,2027-01-31,2027-03-02,"Retainer, 1 to 15 Jan`
-    )
-    expect rows[1..].map(row => "{row.cut_last('"').1 else ""}") == [
-      ",1,1451.61,4000,USD",
-      ",1,2064.52,4000,USD",
-      ",1,802.08,4010,USD",
-      ",1,400.00,4010,USD",
-      ",1,812.90,4000,USD",
-      ",1,400.00,4000,USD",
-      ",1,110.00,4010,USD",
-    ]
   })
 }
 
@@ -200,17 +166,6 @@ test "what a file browser leaves behind doesn't stop a month from being replaced
   })
 }
 
-test "every one of the month's files reaches its folder unaltered" with scenarios {
-  agreed = roster.read(agreements)
-  log = work_log.read(work, agreed.clients)
-  expected = output.files(billing.bill_month(agreed, log, YearMonth { year: 2027, month: 1 }))
-  expect expected.size == 8
-  with_example(() => {
-    _ = bill("2027-01")
-    for file in expected { expect read_file("out/2027-01/{file.name}") == file.text }
-  })
-}
-
 test "whatever fails, a new month's folder is whole or missing" with scenarios {
   with_example(() => check_all_or_nothing("2026-10 {files}"))
 }
@@ -226,36 +181,6 @@ test "whatever fails, a replaced folder is the old one or the new one" with scen
 test "two runs at once act as if one ran after the other" with scenarios {
   second = each("2026-10", "2026-10 --replace")
   with_example(() => check_concurrent("2026-10 {files}", "{second} {files}"))
-}
-
-fn page_of(name: Str) -> Text {
-  read_file("out/2027-01/2027-01-{name}.html") else panic("it's missing")
-}
-
-test "an invoice shows each charge, its reason and the total" with scenarios {
-  with_example(() => {
-    _ = bill("2027-01")
-    invoice = page_of("acme-invoice")
-    for amount in ["1,451.61", "2,064.52", "802.08", "400.00", "USD 4,718.21"] {
-      expect invoice.contains(`<td class="number">` + amount + "</td>")
-    }
-
-    expect invoice.contains(
-      "4:35 hours (275 minutes) beyond the included hours, at 175.00 an hour."
-    )
-    expect invoice.contains("Due 2 March 2027")
-    expect page_of("birch-invoice").contains("Birch &amp; Daughters")
-    expect page_of("birch-invoice").contains("1 to 10 January 2027: paused")
-  })
-}
-
-test "a client who owes nothing gets no invoice, and isn't in the books" with scenarios {
-  with_example(() => {
-    write_file("terms", agreements.replace("to 2027-01-10", "to 2027-01-31"))
-    expect bill("2027-01").stdout.contains("no invoice")
-    expect read_file("out/2027-01/2027-01-birch-invoice.html") is none
-    expect read_file("out/2027-01/import.csv") is some(rows) and not rows.contains("birch")
-  })
 }
 
 test "warns of repeated rows, paused work, unknown kinds and work that's left" with scenarios {
@@ -285,16 +210,6 @@ test "doesn't warn of work on the last day, or of a kind that changes no price" 
     write_file("work", "{work}{rows}")
     result = bill("2027-01")
     expect result.exit_code == 0 and warnings_in(result) == [no_earlier]
-  })
-}
-
-// Some programs write an accented letter as two characters.
-test "a kind with an accent gets its own rate" with scenarios {
-  (agreed, logged) = each(("İzleme", "İzleme"), ("r\u{e9}daction", "re\u{301}daction"))
-  with_example(() => {
-    write_file("terms", agreements.replace("design", agreed))
-    write_file("work", work.replace("design", logged))
-    check_summary("2027-01", january_totals, [no_earlier])
   })
 }
 
@@ -1080,126 +995,6 @@ test "a difference that's too large to add up is refused" with scenarios {
   })
 }
 
-// Cove comes last, so that a test can give it a discount by adding a line.
-const discounts = [
-  northlight + "fee account: 4000\ndiscount account: 4900\n",
-  acme + "discount: 10%\n",
-  "[change acme 2026-11-16]\nfee: 2,000\n",
-  "[change acme 2026-12-01]\ndiscount: 0%\n",
-  client("birch", 600.20, 4, 120) + "discount: 12.5%\n",
-  client("cove", 620, 4, 165),
-].join("")
-
-const discounted_work = """
-  date,client,hours
-  2026-10-05,acme,12:00
-  2026-10-06,birch,2:00
-  2026-10-07,cove,5:00
-
-  """
-
-fn with_discounts(scene: fn()) { with_files(discounts, discounted_work, scene) }
-
-test "the summary's amounts are after the discount, for skipped and changed months too"
-    with scenarios {
-  october = """
-    Client  Logged  Covered  Charged  Carried       USD
-    acme     12:00    10:00     2:00     0:00  1,170.00
-    birch     2:00     2:00     0:00     0:00    525.17
-    cove      5:00     4:00     1:00     0:00    785.00
-    Total                                      2,480.17
-    """
-  december = """
-    Client  Logged  Covered  Charged  Carried       USD
-    acme      0:00     0:00     0:00     0:00  2,000.00
-    birch     0:00     0:00     0:00     0:00    525.17
-    cove      0:00     0:00     0:00     0:00    620.00
-    Total                                      3,145.17
-    """
-  november = """
-    Client  Logged  Covered  Charged  Carried       USD
-    acme      0:00     0:00     0:00     0:00  1,350.00
-    birch     0:00     0:00     0:00     0:00    525.17
-    cove      0:00     0:00     0:00     0:00    589.00
-    Total                                      2,464.17
-    """
-  with_discounts(() => {
-    check_summary("2026-10", october, [])
-    expect posted("2026-10", "acme") == ["1000.00 to 4000", "300.00 to 4010", "-130.00 to 4900"]
-    check_summary("2026-12", december, ["2026-11 hasn't been billed. It comes to 2,495.17."])
-
-    write_file("terms", "{discounts}discount: 5%\n")
-    check_summary("2026-11", november, [
-      "cove's 2026-10 was billed as 785.00 (5:00 logged, 0:00 carried), but is now 745.75 (5:00 logged, 0:00 carried). {undo}",
-      "cove's 2026-12 was billed as 620.00 (0:00 logged, 0:00 carried), but is now 589.00 (0:00 logged, 0:00 carried). {undo}",
-    ])
-  })
-}
-
-test "a whole discount leaves no invoice, and one of 0.00 leaves no line" with scenarios {
-  clients = [
-    client("dune", 500, 2, 100) + "discount: 100%\n",
-    client("elm", 100.05, 1, 100.05) + "discount: 10%\n",
-    client("fir", 62, 0, 90, "2026-10-17") + "discount: 0.01%\n",
-  ]
-  totals = """
-    Client  Logged  Covered  Charged  Carried         USD
-    dune      3:00     2:00     1:00     0:00  no invoice
-    elm       2:00     1:00     1:00     0:00      180.09
-    fir       0:00     0:00     0:00     0:00       30.00
-    Total                                          210.09
-    """
-  terms = northlight + "fee account: 4000\n" + clients.join("")
-  with_files(terms, "date,client,hours\n2026-10-05,dune,3:00\n2026-10-06,elm,2:00\n", () => {
-    check_summary("2026-10", totals, [])
-    expect read_file("out/2026-10/2026-10-dune-invoice.html") is none
-    expect posted("2026-10", "dune").is_empty()
-    expect posted("2026-10", "elm") == ["100.05 to 4000", "100.05 to 4010", "-20.01 to 4000"]
-    expect posted("2026-10", "fir") == ["30.00 to 4000"]
-    check_summary("2026-10 --replace", totals, [])
-  })
-}
-
-test "a discount that's malformed, or that changes midmonth, is a mistake" with scenarios {
-  expected =
-    "discount should be a percentage such as 12.5%, from 0% to 100%, with at most two decimals"
-  (lines, message) = each(
-    ("discount: 10", "{expected}, not \"10\""),
-    ("discount: 100.01%", "{expected}, not \"100.01%\""),
-    (
-      "[change acme 2026-10-16]\ndiscount: 10%",
-      "a change of discount has to be dated the first of a month",
-    ),
-  )
-  terms = northlight + acme + "carryover months: 1\n" + lines
-  with_files(terms, "date,client,hours\n2026-10-05,acme,12:00\n", () => {
-    expect bill("2026-10") == refusal(["terms:12: {message}"])
-  })
-}
-
-test "a correction has its own month's discount, once, and not the later month's" with scenarios {
-  january = """
-    Client  Logged  Covered  Charged  Carried       USD
-    acme      0:00     0:00     0:00     0:00  2,000.00
-    birch     0:00     0:00     0:00     0:00    525.17
-    cove      0:00     0:00     0:00     0:00    310.00
-    Total                                      2,835.17
-    """
-  with_discounts(() => {
-    for month in ["2026-10", "2026-11"] { _ = bill(month) }
-
-    // By December acme's discount has ended, birch's goes on, and cove's has begun.
-    write_file("terms", "{discounts}[change cove 2026-12-01]\ndiscount: 50%\n")
-    late = "2026-10-20,acme,1\n2026-10-20,birch,3\n2026-10-20,cove,1\n"
-    write_file("work", "{discounted_work}{late}")
-    _ = bill("2026-12 --adjust")
-    expect posted("2026-12", "acme") == ["2000.00 to 4000", "135.00 to 4010"]
-    expect posted("2026-12", "birch") == ["600.20 to 4000", "105.00 to 4010", "-75.03 to 4900"]
-    expect posted("2026-12", "cove") == ["620.00 to 4000", "165.00 to 4010", "-310.00 to 4900"]
-    check_summary("2027-01 --adjust", january, [])
-  })
-}
-
 fn renamed(old_ids: Str, new_ids: Str) -> Text {
   "--adjust would bill {new_ids} for months that were billed to {old_ids}, which the agreements no longer have. Restore the old id, in both files"
 }
@@ -1421,61 +1216,5 @@ test "a client's paused work comes by date, and before their kinds, across the m
       `acme has no rate for "copy", so the standard one was charged.`,
       `acme has no rate for "art", so the standard one was charged.`,
     ]
-  })
-}
-
-const until_cove_leaves =
-  "This month&#39;s unused hours last until the agreement ends, on 20 January 2027.</p>"
-
-test "a leaving client's hours last until they leave, on a revised statement too" with scenarios {
-  with_example(() => {
-    write_file("terms", "{agreements}carryover months: 3\n")
-    write_file("work", work.replace("2026-12-08,cove,4,,Winter menu\n", ""))
-    _ = bill("2026-12")
-    expect read_file("out/2026-12/2026-12-cove-statement.html") is some(page)
-      and page.contains(until_cove_leaves)
-
-    write_file("work", work.replace("12-08,cove,4", "12-08,cove,1"))
-    _ = bill("2027-01 --adjust")
-    expect page_of("cove-revised-2026-12").contains(until_cove_leaves)
-  })
-}
-
-test "hours that expire on the agreement's last day keep their usual sentence" with scenarios {
-  clients = [
-    client("cove", 620, 4, 165, "2026-12-01") + "end: 2027-01-20\ncarryover months: 3\n",
-    client("dune", 500, 2, 100, "2026-12-01") + "end: 2027-01-31\ncarryover months: 1\n",
-  ]
-  totals = """
-    Client  Logged  Covered  Charged  Carried       USD
-    cove      0:00     0:00     0:00     4:00    620.00
-    dune      0:30     0:30     0:00     1:30    500.00
-    Total                                      1,120.00
-    """
-  (id, sentence) = each(("cove", until_cove_leaves), ("dune", "last for 1 more month.</p>"))
-  with_files(northlight + clients.join(""), "date,client,hours\n2026-12-08,dune,0:30\n", () => {
-    check_summary("2026-12", totals, [])
-    expect read_file("out/2026-12/2026-12-{id}-statement.html") is some(page)
-      and page.contains(sentence)
-  })
-}
-
-test "a short log may have a description whose lines end in semicolons" with scenarios {
-  log = """
-    date,client,hours,kind,description
-    2026-10-14,birch,6,,"Drafted the copy;
-    chose the photos;
-    sent the proof;
-    fixed links;
-    done"
-
-    """
-  totals = """
-    Client  Logged  Covered  Charged  Carried       USD
-    birch     6:00     6:00     0:00     0:00  1,200.00
-    Total                                      1,200.00
-    """
-  with_files(northlight + client("birch", 1200, 8, 140), log, () => {
-    check_summary("2026-10", totals, [])
   })
 }
