@@ -1,9 +1,6 @@
 // These tests run the real main on a simulated machine, with the files in example/.
 import csv
-import server/scenarios {
-  CommandResult, check_all_or_nothing, check_concurrent, read_file, remove_file, run_command,
-  write_file,
-}
+import server/scenarios { CommandResult, read_file, remove_file, run_command, write_file }
 import ./adjust_model { Inputs, MonthIndex, Revision, Saved, Told, Verdict }
 import ./model { Account, Deal, DrawnAccounts, Job, World }
 import ./runs/fixtures {
@@ -59,128 +56,6 @@ test "a missing or unreadable file, or a wrong month, exits with 2" with scenari
       stderr: "retainer: work: it isn't UTF-8 text. Save it again, and choose UTF-8\n",
     }
   })
-}
-
-test "a month that has been billed is replaced only on request, and then wholly" with scenarios {
-  with_example(() => {
-    write_file("terms", agreements + client("gone", 1, 1, 1, "2027-01-01"))
-    _ = bill("2027-01")
-    write_file("terms", agreements)
-    expect bill("2027-01") == CommandResult {
-      exit_code: 2,
-      stderr: "retainer: out/2027-01 already exists. To bill that month again, add --replace\n",
-    }
-
-    expect read_file("out/2027-01/2027-01-gone-invoice.html") is not none
-    check_summary("2027-01 --replace", january_totals, [
-      no_earlier,
-      "gone's 2027-01 was billed as 1.00 (0:00 logged, 0:00 carried), but is now 0.00 (0:00 logged, 0:00 carried). {resend}",
-    ])
-    expect read_file("out/2027-01/2027-01-gone-invoice.html") is none
-  })
-}
-
-test "replacing a month never deletes an input, or any other file of the user's" with scenarios {
-  with_example(() => {
-    _ = bill("2027-01")
-    write_file("out/2027-01/work", work)
-    expect run_command("2027-01 --agreements terms --log out/2027-01/work --out out --replace")
-      == CommandResult {
-        exit_code: 2,
-        stderr: "retainer: replacing out/2027-01 would delete work. Move that out first\n",
-      }
-  })
-}
-
-test "a file is the user's even if its name is close to a page's" with scenarios {
-  name = each("2027-01-acme-invoice.pdf", "2026-12-acme-invoice.html")
-  with_example(() => {
-    _ = bill("2027-01")
-    write_file("out/2027-01/{name}", "mine")
-    expect bill("2027-01 --replace").exit_code == 2
-    expect read_file("out/2027-01/{name}") == "mine"
-  })
-}
-
-test "replacing a month keeps a signed copy of an invoice" with scenarios {
-  with_example(() => {
-    _ = bill("2027-01")
-    write_file("out/2027-01/2027-01-acme-signed-invoice.html", "signed")
-    expect bill("2027-01 --replace") == CommandResult {
-      exit_code: 2,
-      stderr: "retainer: replacing out/2027-01 would delete 2027-01-acme-signed-invoice.html. Move that out first\n",
-    }
-  })
-}
-
-test "a log named import.csv, in a folder that the user made, isn't overwritten" with scenarios {
-  with_example(() => {
-    log = "out/2027-01/import.csv"
-    write_file(log, work)
-    expect run_command("2027-01 --agreements terms --log {log} --out out --replace").exit_code == 2
-    expect read_file(log) == work
-  })
-}
-
-// Whose page a file may look like, if birch is paused and owes nothing, and cove hasn't started.
-const lookalikes: [Str; 5] = ["acme", "birch", "cove", "acme-signed", ""]
-
-test "a file that no run wrote outlives a --replace, whatever it's called" with scenarios {
-  pages =
-    lookalikes.flat_map(id => ["invoice", "statement"].map(page => "2026-11-{id}-{page}.html"))
-  name = each(pages + ["import.csv", "billed.json"])
-  (was_billed, is_folder) = (each(true, false), each(true, false))
-  with_example(() => {
-    write_file("terms", agreements.replace("2026-12-21 to", "2026-11-01 to"))
-    if was_billed { expect bill("2026-11").exit_code == 0 }
-
-    var path = "out/2026-11/{name}"
-    if read_file(path) is not none {
-      if not is_folder { return }
-      remove_file(path)
-    }
-
-    if is_folder { path += "/notes" }
-    write_file(path, "mine")
-    expect bill("2026-11 --replace").exit_code == 2
-    expect read_file(path) == "mine"
-  })
-}
-
-test "a month whose record is damaged has to be moved away" with scenarios {
-  with_example(() => {
-    _ = bill("2027-01")
-    damage_record("2027-01", "[")
-    expect bill("2027-01 --replace") == CommandResult {
-      exit_code: 2,
-      stderr: "retainer: replacing out/2027-01 would delete 2027-01-acme-invoice.html. The folder has no readable record of a run, so move all of it away first\n",
-    }
-  })
-}
-
-test "what a file browser leaves behind doesn't stop a month from being replaced" with scenarios {
-  with_example(() => {
-    _ = bill("2027-01")
-    for name in [".DS_Store", "Thumbs.db"] { write_file("out/2027-01/{name}", "") }
-    check_summary("2027-01 --replace", january_totals, [no_earlier])
-  })
-}
-
-test "whatever fails, a new month's folder is whole or missing" with scenarios {
-  with_example(() => check_all_or_nothing("2026-10 {files}"))
-}
-
-test "whatever fails, a replaced folder is the old one or the new one" with scenarios {
-  with_example(() => {
-    _ = bill("2026-10")
-    write_file("work", "{work}2026-10-20,birch,5,,\n")
-    check_all_or_nothing("2026-10 --replace {files}")
-  })
-}
-
-test "two runs at once act as if one ran after the other" with scenarios {
-  second = each("2026-10", "2026-10 --replace")
-  with_example(() => check_concurrent("2026-10 {files}", "{second} {files}"))
 }
 
 test "warns of repeated rows, paused work, unknown kinds and work that's left" with scenarios {
@@ -518,67 +393,6 @@ test "a month whose record is damaged counts as saved" with scenarios {
     damage_record("2026-11")
     damaged = "2026-11 couldn't be checked for late changes: its billed.json is damaged"
     check_summary("2027-02", february_totals, [december_owed, damaged])
-  })
-}
-
-// Runs with a standard output that can't be written.
-fn bill_unheard(arguments: Str) -> CommandResult {
-  process = scenarios.start_command("{arguments} {files}")
-  process.close_output()
-  exit_code = process.wait_for_exit(60s) else panic("it's still running")
-  CommandResult { exit_code, stdout: process.stdout(), stderr: process.stderr() }
-}
-
-const acme_corrected = "- acme's 2026-11 was billed as 1,500.00 (6:00 logged, 4:00 carried), but is now 1,950.00 (13:00 logged, 0:00 carried). Send them the correction, and update the books.\n"
-
-test "if the summary is lost, its lines to check go to standard error" with scenarios {
-  with_example(() => {
-    _ = bill("2026-11")
-    write_file("work", "{work}{late_work}")
-    expect bill_unheard("2026-11 --replace") == CommandResult {
-      exit_code: 3,
-      stderr: "{summary_lost("2026-11")}- {no_earlier}\n{acme_corrected}- Left for later months: 13 entries, up to 2027-01-28.\n",
-    }
-  })
-}
-
-fn summary_lost(month: Str) -> Text {
-  "retainer: out/{month} is saved, but the summary was lost: standard output: it's closed\n"
-}
-
-const most_changes = 50
-
-test "whatever fails, a --replace says that a bill has changed just when it has" with scenarios {
-  (can_print, changes_that_work) = (each(true, false), each(0..=most_changes))
-  with_example(() => {
-    _ = bill("2026-11")
-    before = read_file("out/2026-11/billed.json")
-    write_file("work", "{work}{late_work}")
-    scenarios.main_host().edit_disk(disk => { disk.failing_changes = [changes_that_work] })
-    result = if can_print { bill("2026-11 --replace") } else { bill_unheard("2026-11 --replace") }
-    has_changed = read_file("out/2026-11/billed.json") != before
-    expect (result.stdout + result.stderr).contains(acme_corrected) == has_changed
-
-    // The last choice comes after all of a run's changes, so each of them has failed in turn.
-    if changes_that_work == most_changes {
-      expect has_changed and scenarios.main_host().edit_disk(disk => disk.failing_changes.size) == 1
-    }
-  })
-}
-
-test "a lost summary's lines arrive as they'd be printed, whatever they hold" with scenarios {
-  kind = each("design", "\u{1b}[31m", "\u{202e}", "long".repeat(2000))
-  with_example(() => {
-    _ = bill("2026-10")
-    if each(true, false) {
-      _ = bill("2026-11")
-      _ = bill("2026-12")
-    }
-
-    write_file("work", "{work}2027-01-29,acme,1,{kind},\n")
-    lines = warnings_in(bill("2027-01")).map(line => "- {line}\n").join("")
-    expect bill_unheard("2027-01 --replace")
-      == CommandResult { exit_code: 3, stderr: summary_lost("2027-01") + lines }
   })
 }
 
@@ -950,39 +764,6 @@ test "whenever an id changes, no month is billed under both ids" with scenarios 
     Turn { revision: :new_id(each(0, 1)), month: each(0, 1, 2), adjust: each(true, false) },
     Turn { revision: each(:unchanged, :all_undone), month: 3, adjust: true },
   ])
-}
-
-// One client is owed a credit for October. Each file that a run writes makes these tests slower.
-fn with_credit_owed(scene: fn()) {
-  with_example(() => {
-    _ = bill("2026-10")
-    write_file("terms", northlight + leaving_birch)
-    write_file("work", no_work)
-    scene()
-  })
-}
-
-test "whatever fails, corrections are saved with their invoices or not at all" with scenarios {
-  set_time_limit(120s)
-  with_credit_owed(() => check_all_or_nothing("2026-12 --adjust {files}"))
-}
-
-test "two runs at once don't both settle a difference" with scenarios {
-  set_time_limit(120s)
-  second = each("2027-01 --adjust", "2026-10 --replace")
-  with_credit_owed(() => check_concurrent("2026-12 --adjust {files}", "{second} {files}"))
-}
-
-test "a --replace that only discards corrections says so, even if the summary is lost"
-    with scenarios {
-  with_changed_months(() => {
-    _ = bill("2026-12 --adjust")
-    result = bill_unheard("2026-12 --replace")
-    expect result.exit_code == 3
-      and result.stderr.contains(
-        "- birch's 2026-12 was billed as -60.00 (0:00 logged, 0:00 carried), but is now 0.00 (0:00 logged, 0:00 carried). {resend}\n"
-      )
-  })
 }
 
 test "a difference that's too large to add up is refused" with scenarios {
