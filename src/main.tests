@@ -1,7 +1,9 @@
 // The command line, and the input that a run refuses. The other tests of whole runs are in runs/.
 import server/scenarios { CommandResult, read_file, run_command, write_file }
-import ./runs/fixtures { agreements, january_totals, no_earlier, with_example, work }
-import ./runs/harness { bill, check_summary, files, refusal }
+import ./runs/fixtures {
+  acme, agreements, january_totals, no_earlier, northlight, with_example, work,
+}
+import ./runs/harness { bill, check_summary, files, refusal, with_files }
 
 test "lists an input's mistakes with their lines" with scenarios {
   with_example(() => {
@@ -14,6 +16,20 @@ test "lists an input's mistakes with their lines" with scenarios {
     write_file("terms", "{agreements}fee: 1\n")
     expect bill("2027-01") == refusal(["terms:48: fee was already given on line 45"])
     expect read_file("out/2027-01/import.csv") is none
+  })
+}
+
+test "a log whose ditto marks hide a row is refused" with scenarios {
+  log = """
+    date,client,hours,description
+    2026-10-05,acme,8,Site audit
+    2026-10-06,acme,2,"
+    2026-10-07,acme,5,"
+
+    """
+  with_files(northlight + acme, log, () => {
+    expect bill("2026-10")
+      == refusal(["work:3: a cell seems to hold another row. Is there a stray quote?"])
   })
 }
 

@@ -5,7 +5,8 @@ import ./fixtures {
   with_changed_months, with_example, work,
 }
 import ./harness {
-  bill, billed, check_summary, posted, refusal, save_record, saved_files, warnings_in, with_files,
+  bill, billed, check_summary, correction, posted, refusal, save_record, saved_files, warnings_in,
+  with_files,
 }
 
 test "late work is corrected on the next invoice, and only once" with scenarios {
@@ -78,6 +79,24 @@ test "a month that changes again is corrected again, and --replace discards that
     check_summary("2027-01 --replace", plain, [
       "acme's 2027-01 was billed as 700.00 (0:00 logged, 10:00 carried), but is now 1,000.00 (0:00 logged, 10:00 carried). {resend}",
       "{again} {undo}",
+    ])
+  })
+}
+
+test "a month's hours are those of its latest correction, even if an earlier month has it"
+    with scenarios {
+  totals = """
+    Client  Logged  Covered  Charged  Carried       USD
+    acme      0:00     0:00     0:00     0:00  1,150.00
+    Total                                      1,150.00
+    """
+  (first, second) = (correction("2026-10", 150, 660, 1), correction("2026-10", 150, 720, 2))
+  with_files(northlight + acme, "date,client,hours\n2026-10-05,acme,13\n", () => {
+    save_record("2026-10", [billed("acme", 1000, 360)])
+    save_record("2026-11", [billed("acme", 1000, 0, corrections: [second])])
+    save_record("2026-12", [billed("acme", 1000, 0, corrections: [first])])
+    check_summary("2027-01 --adjust", totals, [
+      "acme's 2026-10 was billed as 1,300.00 (12:00 logged, 0:00 carried), but is now 1,450.00 (13:00 logged, 0:00 carried). Corrected by 150.00.",
     ])
   })
 }

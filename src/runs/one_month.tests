@@ -5,8 +5,11 @@ import ../billing
 import ../output
 import ../roster
 import ../work_log
-import ./fixtures { agreements, client, january_totals, no_earlier, northlight, with_example, work }
-import ./harness { bill, check_summary, refusal, with_files }
+import ./fixtures {
+  acme, agreements, client, first_run, january_totals, no_earlier, northlight, resend, undo,
+  with_example, work,
+}
+import ./harness { bill, billed, check_summary, refusal, save_record, with_files }
 
 test "bills the example's January" with scenarios {
   with_example(() => { check_summary("2027-01", january_totals, [no_earlier]) })
@@ -17,6 +20,69 @@ test "leaves out clients who haven't started or have left" with scenarios {
     expect not bill("2026-11").stdout.contains("cove")
     expect not bill("2027-02").stdout.contains("cove")
     expect bill("2026-09") == refusal(["no agreement covers 2026-09"])
+  })
+}
+
+test "bills a leap year's February, with a change, a pause and carried hours" with scenarios {
+  clients = [
+    client("acme", 2900, 10, 150, "2027-12-01"),
+    "overage for design: 180\ncarryover months: 2\ncarryover limit: 12\n",
+    "[change acme 2028-02-20]\nfee: 5,800\nhours: 20\noverage: 160\n",
+    client("birch", 580, 4, 120, "2027-12-01"),
+    "carryover months: 1\npause: 2028-02-01 to 2028-02-14\n",
+  ]
+  log = """
+    date,client,hours,kind
+    2028-02-29,acme,0:30,
+    2027-12-06,acme,3,
+    2028-01-10,acme,2,
+    2028-02-07,acme,24,
+    2028-02-15,birch,1,
+    2028-02-21,acme,2:27,Design
+    """
+  totals = """
+    Client  Logged  Covered  Charged  Carried       USD
+    acme     26:57    25:27     1:30     0:00  4,160.00
+    birch     1:00     1:00     0:00     2:04    300.00
+    Total                                      4,460.00
+    """
+  with_files(northlight + clients.join(""), log, () => {
+    check_summary("2028-02", totals, [first_run("2027-12")])
+  })
+}
+
+test "each kind of line to check has its place in the summary" with scenarios {
+  terms =
+    client("acme", 930, 15.5, 150) + "overage for design: 175\npause: 2027-01-31 to 2027-01-31\n"
+  log = """
+    date,client,hours,kind
+    2026-10-05,acme,16:30,
+    2027-01-12,acme,7:30,
+    2027-01-12,acme,7:30,
+    2027-01-31,acme,1,desing
+    2027-02-02,acme,1,
+    """
+  totals = """
+    Client  Logged  Covered  Charged  Carried       USD
+    acme     16:00    15:00     1:00     0:00  1,050.00
+    Total                                      1,050.00
+    """
+  with_files(northlight + terms, log, () => {
+    save_record("2026-10", [billed("acme", 930, 360)])
+    write_file("out/2026-11", "A plain file.\n")
+    save_record("2027-01", [billed("acme", 900, 450), billed("birch", 620, 60)])
+    check_summary("2027-01 --replace", totals, [
+      "2026-11 hasn't been billed. It comes to 930.00.",
+      "2026-12 hasn't been billed. It comes to 930.00.",
+      "acme's 2027-01 was billed as 900.00 (7:30 logged, 0:00 carried), but is now 1,050.00 (16:00 logged, 0:00 carried). {resend}",
+      "birch's 2027-01 was billed as 620.00 (1:00 logged, 0:00 carried), but is now 0.00 (0:00 logged, 0:00 carried). {resend}",
+      "acme's 2026-10 was billed as 930.00 (6:00 logged, 0:00 carried), but is now 1,080.00 (16:30 logged, 0:00 carried). {undo}",
+      "Line 4 of the log is the same as line 3. Both were counted.",
+      "acme was paused on 2027-01-31, but 1:00 was logged and counted.",
+      `acme has no rate for "desing", so the standard one was charged.`,
+      "Left for later months: 1 entry, up to 2027-02-02.",
+      "2026-11 couldn't be checked for late changes: out/2026-11/billed.json: it isn't a folder",
+    ])
   })
 }
 
@@ -48,6 +114,20 @@ test "a short log may have a description whose lines end in semicolons" with sce
   with_files(northlight + client("birch", 1200, 8, 140), log, () => {
     check_summary("2026-10", totals, [])
   })
+}
+
+test "later rows choose between two separators, and long decimal hours are cut" with scenarios {
+  log = """
+    date,client,hours,x;date;client;hours
+    x;2026-10-05;acme;10
+    x;2026-10-06;acme;1.04166666666667
+    """
+  totals = """
+    Client  Logged  Covered  Charged  Carried       USD
+    acme     11:02    10:00     1:02     0:00  1,155.00
+    Total                                      1,155.00
+    """
+  with_files(northlight + acme, log, () => check_summary("2026-10", totals, []))
 }
 
 test "every one of the month's files reaches its folder unaltered" with scenarios {

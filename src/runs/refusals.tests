@@ -1,10 +1,14 @@
-// Runs that are refused because a month has been corrected, or because a record can't be read.
-import server/scenarios { CommandResult, write_file }
+// Runs that are refused because a month has been corrected or a record can't be read, and which
+// refusal comes first.
+import server/scenarios { CommandResult, remove_file, write_file }
 import ./fixtures {
-  acme, late_log, late_work, leaving_birch, no_work, northlight, with_changed_months, with_example,
-  work,
+  acme, client, late_log, late_work, leaving_birch, no_work, northlight, with_changed_months,
+  with_example, work,
 }
-import ./harness { Held, bill, check_refused, damage_record, move_away, with_files }
+import ./harness {
+  Held, bill, billed, check_refused, correction, damage_record, move_away, refusal, save_record,
+  with_files,
+}
 
 fn corrected_in(month: Str, correctors: Str) -> Text {
   "{month} was corrected in {correctors}, so billing it again would charge the difference twice. Bill a later month with --adjust"
@@ -129,5 +133,63 @@ test "a plain --replace needs no earlier record" with scenarios {
     damage_record("2026-10")
     expect bill("2026-11 --replace").exit_code == 0
     expect bill("2026-12 --replace").exit_code == 0
+  })
+}
+
+const october_exists = "out/2026-10 already exists. To bill that month again, add --replace"
+
+fn with_october_saved(scene: fn()) {
+  with_files(northlight + acme, "date,client,hours\n2026-10-05,acme,13\n", () => {
+    save_record("2026-10", [billed("acme", 1000, 360)])
+    scene()
+  })
+}
+
+test "a missing --replace, or a missing agreement, comes before a later unreadable record"
+    with scenarios {
+  with_october_saved(() => {
+    damage_record("2026-11")
+    check_refused("2026-10", october_exists)
+    expect bill("2026-09") == refusal(["no agreement covers 2026-09"])
+
+    // With --adjust, it takes the records to tell whether there's anything to bill.
+    check_refused("2026-09 --adjust", unreadable_after("2026-09", "2026-11", "bill"))
+  })
+}
+
+test "a month's refusals come in order, each once the one before has been dealt with"
+    with scenarios {
+  fix = correction("2026-10", 450, 780, 1)
+  with_october_saved(() => {
+    write_file("out/2026-10/signed.pdf", "Signed.\n")
+    save_record("2026-11", [billed("acme", 1000, 0, corrections: [fix])])
+    for month in ["2026-09", "2026-12"] { damage_record(month) }
+
+    check_refused("2026-10 --adjust", october_exists)
+    check_refused("2026-10 --replace --adjust", unreadable_after("2026-10", "2026-12"))
+    move_away("2026-12")
+    check_refused("2026-10 --replace --adjust", corrected_in("2026-10", "2026-11"))
+    move_away("2026-11")
+    for flags in ["--replace", "--replace --adjust"] {
+      check_refused(
+        "2026-10 {flags}",
+        "replacing out/2026-10 would delete signed.pdf. Move that out first",
+      )
+    }
+
+    remove_file("out/2026-10/signed.pdf")
+    check_refused("2026-10 --replace --adjust", unreadable("2026-09"))
+  })
+}
+
+test "a month that can't be worked out is refused before its folder is looked at" with scenarios {
+  flag = each("", " --adjust")
+  with_october_saved(() => {
+    write_file("terms", northlight + "payment days: 9999999\n" + acme)
+    expect bill("2026-10{flag}") == refusal(["the invoices would be due after the year 9999"])
+
+    write_file("terms", northlight + client("acme", 1000, 10, 1_000_000_000))
+    write_file("work", no_work + "2026-10-05,acme,1000000\n".repeat(100))
+    expect bill("2026-10{flag}") == refusal(["the charges are too large to add up"])
   })
 }
