@@ -1,108 +1,27 @@
 // Notices when a month that has been billed no longer comes out the same.
 //
 // Every run calculates from each agreement's start. So work that's logged late, or a backdated
-// change, alters a month whose invoice has gone out. A later month's invoice can correct it. The
-// correction is saved in that later month's record, since no run changes another month's folder.
-import json { Json }
+// change, alters a month whose invoice has gone out. A later month's invoice can correct it.
 import time { YearMonth }
-import ./billing { Batch, Bill, Corrections }
+import ./billing { Batch, Corrections }
 import ./difference { Difference, Outcome, nothing }
 import ./invoice
 import ./ledger { Statement }
 import ./money { Money }
 import ./roster { Client }
+import ./saved_record { Correction, Record, Records }
 import ./work_log { WorkLog }
-
-// A difference that has been billed. The hours are the corrected month's, as they stood then.
-pub data Correction {
-  month: YearMonth,
-  amount: Money,
-  logged: Size,
-  remaining: Size,
-  revision: Size,
-  has_statement: Bool,
-}
-
-// A client's part of a record. The total and the hours are the month's own, without the corrections
-// that it carries.
-pub data Billed {
-  total: Money,
-  logged: Size,
-  remaining: Size,
-  has_statement: Bool = true,
-  corrections: List<Correction> = [],
-}
-
-pub Billed is Json { omits_defaults = true }
-
-// What's saved in each month's folder, by client id.
-pub data Record { clients: Map<Text, Billed> }
-
-pub Record is Json { is_saved = true }
-
-pub type Records = Map<YearMonth, Record>
 
 fn outcome(statement: Statement, total: Money) -> Outcome {
   Outcome { total, logged: statement.logged(), remaining: statement.remaining() }
 }
 
-fn billed(bill: Bill) -> Billed {
-  // A month's own charges are saved apart from its corrections, each under the month it corrects.
-  claim result.total == bill.own_total
-  claim result.corrections.map(each => (each.month, each.amount))
-    == bill.corrections.map(each => (each.month, each.amount))
-
-  Billed {
-    total: bill.own_total,
-    logged: bill.statement?.logged() else 0,
-    remaining: bill.statement?.remaining() else 0,
-    has_statement: bill.statement is not none,
-    corrections: bill.corrections.map(each => Correction {
-      month: each.month,
-      amount: each.amount,
-      logged: each.now.logged,
-      remaining: each.now.remaining,
-      revision: each.revision,
-      has_statement: bill.revised.any(statement => statement.month == each.month),
-    }),
-  }
-}
-
-pub fn record(batch: Batch) -> Record {
-  Record { clients: Map.of(batch.bills, bill => ("{bill.client.id}", billed(bill))) }
-}
-
-fn Record.own(self, id: Str) -> Outcome {
-  saved = @clients.get(id) else return nothing
-  Outcome { total: saved.total, logged: saved.logged, remaining: saved.remaining }
-}
-
-fn Record.carried(self, id: Str) -> List<Correction> { @clients.get(id)?.corrections else [] }
-
-pub spec fn is_uncorrected(records: Records, month: YearMonth) -> Bool {
-  opaque
-  every _, saved in records {
-    every _, client in saved.clients {
-      every each in client.corrections { each.month != month }
-    }
-  }
-}
-
-// The saved months that carry a correction to this one, for any client.
-pub fn correctors(records: Records, month: YearMonth) -> List<YearMonth> {
-  claim result.is_empty() == is_uncorrected(records, month)
-
-  records.keys().filter(carrier => {
-    records[carrier].clients.any((_, saved) => saved.corrections.any(each => each.month == month))
-  })
-}
-
 // An id is recorded for a month by the month's own record, or by a saved correction to it.
 spec fn is_recorded(records: Records, id: Str, month: YearMonth) -> Bool {
   opaque
-  any carrier, saved in records {
+  any saved_in, saved in records {
     saved.clients.get(id) is some(client)
-      and (carrier == month or client.corrections.any(each => each.month == month))
+      and (saved_in == month or client.corrections.any(each => each.month == month))
   }
 }
 
@@ -127,9 +46,9 @@ fn recorded_ids(records: Records, month: YearMonth) -> Set<Text> {
   claim every id: Text { result.has(id) == is_recorded(records, id, month) }
 
   var ids = Set<Text>()
-  for carrier, saved in records {
+  for saved_in, saved in records {
     for id, client in saved.clients {
-      if carrier == month or client.corrections.any(each => each.month == month) { ids.add(id) }
+      if saved_in == month or client.corrections.any(each => each.month == month) { ids.add(id) }
     }
   }
 
@@ -176,10 +95,6 @@ pub fn suspected_renames(
   months.keys().filter_map(month => rename_in(records, clients, corrections, month))
 }
 
-fn with_amounts(own: Outcome, corrections: [Correction]) -> Outcome {
-  Outcome { ..own, total: money.total([own.total] + corrections.map(each => each.amount)) }
-}
-
 // A month's own charges plus the corrections to it, with the hours that were saved last.
 fn billed_as(own: Outcome, corrections: [Correction]) -> Outcome {
   claim if succeeds {
@@ -187,7 +102,10 @@ fn billed_as(own: Outcome, corrections: [Correction]) -> Outcome {
   }
 
   latest = corrections.max_by(each => each.revision) else return own
-  with_amounts(Outcome { ..own, logged: latest.logged, remaining: latest.remaining }, corrections)
+  saved_record.with_amounts(
+    Outcome { ..own, logged: latest.logged, remaining: latest.remaining },
+    corrections,
+  )
 }
 
 fn as_it_stands(statements: [Statement], month: YearMonth) -> Outcome {
@@ -206,7 +124,7 @@ spec fn cents_corrected(corrections: [Correction], month: YearMonth) -> Int {
   corrections.sum(each => if each.month == month { each.amount.units } else { 0 })
 }
 
-spec fn cents_carried(records: [Record], id: Str, month: YearMonth) -> Int {
+spec fn cents_corrected_in(records: [Record], id: Str, month: YearMonth) -> Int {
   records.sum(saved => {
     if saved.clients.get(id) is some(client) {
       cents_corrected(client.corrections, month)
@@ -219,20 +137,20 @@ spec fn cents_carried(records: [Record], id: Str, month: YearMonth) -> Int {
 // All that the records say a client has been charged for a month.
 spec fn cents_invoiced(records: Records, id: Str, month: YearMonth) -> Int {
   own = records.get(month)?.clients.get(id)?.total.units else 0
-  own + cents_carried(records.values(), id, month)
+  own + cents_corrected_in(records.values(), id, month)
 }
 
 spec fn cents_differing(found: [Difference], month: YearMonth) -> Int {
   found.sum(each => if each.month == month { each.amount.units } else { 0 })
 }
 
-fn all_carried(records: Records, id: Str) -> List<Correction> {
+fn saved_corrections(records: Records, id: Str) -> List<Correction> {
   claim every month: YearMonth {
-    cents_corrected(result, month) == cents_carried(records.values(), id, month)
+    cents_corrected(result, month) == cents_corrected_in(records.values(), id, month)
   }
 
   var all = List<Correction>()
-  for _, saved in records { all.append(saved.carried(id)) }
+  for _, saved in records { all.append(saved.corrections_of(id)) }
   all
 }
 
@@ -264,7 +182,7 @@ fn differences_of(records: Records, client: Client, log: WorkLog) -> List<Differ
 
   latest = records.keys().max() else return []
   statements = ledger.statements(client.agreement, log.entries_of(client), latest)
-  carried = all_carried(records, client.id)
+  corrections = saved_corrections(records, client.id)
   months = records.keys().sorted()
   prove every j in 0..months.size {
     every i in 0..j { months[i] < months[j] }
@@ -282,7 +200,7 @@ fn differences_of(records: Records, client: Client, log: WorkLog) -> List<Differ
         == as_it_stands(statements, months[done]).total.units
     }
 
-    applied = carried.filter(each => each.month == month)
+    applied = corrections.filter(each => each.month == month)
     then = billed_as(records[month].own(client.id), applied)
     prove then.total.units == cents_invoiced(records, client.id, month)
     now = as_it_stands(statements, month)
@@ -330,11 +248,9 @@ pub fn warnings(changed: Map<Text, List<Difference>>, corrections: Corrections) 
   lines
 }
 
-fn Record.whole_invoice(self, id: Str) -> Outcome { with_amounts(@own(id), @carried(id)) }
-
 // Says whose bills differ from those that they replace, since no later run could tell.
 pub fn changed_bills(replaced: Record, batch: Batch) -> List<Text> {
-  latest = record(batch)
+  latest = saved_record.of(batch)
   Set.of(replaced.clients.keys() + latest.clients.keys()).filter_map(id => {
     (then, now) = (replaced.whole_invoice(id), latest.whole_invoice(id))
     if now == then { return none }

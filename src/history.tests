@@ -1,3 +1,4 @@
+import json
 import ./samples { month }
 
 const terms = """
@@ -25,13 +26,8 @@ fn save(edit records: Records, name: Str, hours: Int) {
   agreed = roster.read(terms)
   log = work_log.read(october_work(hours), agreed.clients)
   corrections = Corrections { by_client: differences(records, agreed.clients, log) }
-  text = json.encode(record(billing.bill_month(agreed, log, month(name), corrections)))
+  text = json.encode(saved_record.of(billing.bill_month(agreed, log, month(name), corrections)))
   records[month(name)] = json.decode<Record>(text)
-}
-
-test "a record with no corrections is read and written as it always was" {
-  text = `{"clients":{"acme":{"total":1000.00,"logged":360,"remaining":240}}}`
-  expect json.encode(json.decode<Record>(text)) == text
 }
 
 test "a correction counts for the month that it corrects, and not for the one that carries it" {

@@ -6,11 +6,12 @@ import io
 import system
 import time { YearMonth }
 import ./billing { Batch, Corrections }
-import ./history { Record, Records }
+import ./history
 import ./money
 import ./output
 import ./problems { Invalid }
 import ./roster { Client, Roster }
+import ./saved_record { Record, Records }
 import ./summary
 import ./unbilled
 import ./warnings
@@ -79,9 +80,9 @@ fn readable_record(folder: Path) -> Record? {
 fn listed(months: [YearMonth]) -> Text { months.map(month => "{month}").join(" and ") }
 
 fn check_uncorrected(month: YearMonth, records: Records) {
-  claim succeeds == history.is_uncorrected(records, month)
+  claim succeeds == saved_record.is_uncorrected(records, month)
 
-  correctors = history.correctors(records, month)
+  correctors = saved_record.correctors(records, month)
   if not correctors.is_empty() {
     fail Failure.cannot_start(
       "{month} was corrected in {listed(correctors)}, so billing it again would charge the difference twice. Bill a later month with --adjust"
@@ -128,7 +129,7 @@ fn check_destination(
   saved: [YearMonth],
   records: Records,
 ) -> Record? {
-  claim if succeeds { history.is_uncorrected(records, options.month) }
+  claim if succeeds { saved_record.is_uncorrected(records, options.month) }
   claim if succeeds {
     every month in saved { month <= options.month or records.has(month) }
   }
@@ -181,7 +182,7 @@ fn run(options: Options) {
 
   // A month that a readable record has corrected is never saved again.
   claim before output.save(_, _, _) {
-    last output.read_records returned found and history.is_uncorrected(found, options.month)
+    last output.read_records returned found and saved_record.is_uncorrected(found, options.month)
   }
 
   // No month is saved while a later one's record can't be read.

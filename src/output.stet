@@ -6,9 +6,9 @@ import system
 import time { YearMonth }
 import ./billing { Batch, Bill }
 import ./books
-import ./history { Record }
 import ./invoice_page
 import ./ledger { Statement }
+import ./saved_record { Record }
 import ./statement_page
 
 const import_name = "import.csv"
@@ -37,7 +37,7 @@ pub fn files(batch: Batch) -> List<File> {
 
   var all: List<File> = [
     File { name: import_name, text: books.import_file(batch) },
-    File { name: record_name, text: json.encode(history.record(batch)) },
+    File { name: record_name, text: json.encode(saved_record.of(batch)) },
   ]
   for bill in batch.bills {
     if bill.statement is some(own) { all.push(statement_file(batch, bill, own)) }
