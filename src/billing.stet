@@ -1,18 +1,11 @@
 // Bills every client for one month.
 import time { Date, YearMonth }
-import ./difference { Difference }
+import ./difference { Difference, Differences }
 import ./invoice { Invoice }
 import ./ledger { Statement }
 import ./money { Money }
 import ./roster { Agency, Client, Roster }
 import ./work_log { WorkLog }
-
-// The differences that a month's invoices are to settle, by client id, and oldest first.
-pub data Corrections { by_client: Map<Text, List<Difference>> = Map() }
-
-pub fn Corrections.of(self, client: Client) -> List<Difference> {
-  @by_client.get(client.id) else []
-}
 
 pub data Bill {
   client: Client,
@@ -44,7 +37,7 @@ fn own_invoice(statement: Statement?) -> Invoice {
   if statement is some(covered) { invoice.for_month(covered) } else { invoice.blank() }
 }
 
-spec fn is_billed(client: Client, month: YearMonth, corrections: Corrections) -> Bool {
+spec fn is_billed(client: Client, month: YearMonth, corrections: Differences) -> Bool {
   client.agreement.covers_some_of(month) or corrections.of(client).size > 0
 }
 
@@ -52,7 +45,7 @@ pub fn bill_month(
   roster: Roster,
   log: WorkLog,
   month: YearMonth,
-  corrections: Corrections = Corrections {},
+  corrections: Differences = Differences {},
 ) -> Batch {
   // Each client whose agreement covers some of the month, or who has a correction, has just one
   // bill, and nobody else has any.

@@ -2,6 +2,7 @@
 import time { YearMonth }
 import ./hours
 import ./money { Money }
+import ./roster { Client }
 
 // What a client was told for a month, with times in minutes. It's all 0 if they weren't billed.
 pub data Outcome { total: Money, logged: Size, remaining: Size }
@@ -32,4 +33,22 @@ pub fn Difference.new(
 ) -> Difference {
   amount = now.total.checked_sub(then.total) else fail money.TooLarge {}
   Difference { month, then, now, amount, revision }
+}
+
+// Each client's differences, by their id, and oldest first.
+pub data Differences { by_client: Map<Text, List<Difference>> = Map() }
+
+pub fn Differences.of(self, client: Client) -> List<Difference> {
+  @by_client.get(client.id) else []
+}
+
+pub fn Differences.earlier_than(self, month: YearMonth) -> Differences {
+  claim every id: Text {
+    result.by_client.get(id)
+      == @by_client.get(id).map(own => own.filter(each => each.month < month))
+  }
+
+  var by_client = Map<Text, List<Difference>>()
+  for id, own in @by_client { by_client[id] = own.filter(each => each.month < month) }
+  Differences { by_client }
 }

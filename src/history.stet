@@ -3,8 +3,8 @@
 // Every run calculates from each agreement's start. So work that's logged late, or a backdated
 // change, alters a month whose invoice has gone out. A later month's invoice can correct it.
 import time { YearMonth }
-import ./billing { Batch, Corrections }
-import ./difference { Difference, Outcome, nothing }
+import ./billing { Batch }
+import ./difference { Difference, Differences, Outcome, nothing }
 import ./invoice
 import ./ledger { Statement }
 import ./money { Money }
@@ -33,7 +33,7 @@ spec fn keeps_its_ids(records: Records, clients: [Client], month: YearMonth) -> 
 }
 
 // Once one of a month's ids has gone from the agreements, it's corrected only for those it has.
-pub spec fn bills_no_new_id(records: Records, clients: [Client], corrections: Corrections) -> Bool {
+pub spec fn bills_no_new_id(records: Records, clients: [Client], corrections: Differences) -> Bool {
   opaque
   every id, own in corrections.by_client {
     every each in own {
@@ -61,7 +61,7 @@ pub data Rename { old_ids: List<Text>, new_ids: List<Text> }
 fn rename_in(
   records: Records,
   clients: [Client],
-  corrections: Corrections,
+  corrections: Differences,
   month: YearMonth,
 ) -> Rename? {
   claim (result is none)
@@ -83,7 +83,7 @@ fn rename_in(
 pub fn suspected_renames(
   records: Records,
   clients: [Client],
-  corrections: Corrections,
+  corrections: Differences,
 ) -> List<Rename> {
   claim result.is_empty() == bills_no_new_id(records, clients, corrections)
 
@@ -211,29 +211,16 @@ fn differences_of(records: Records, client: Client, log: WorkLog) -> List<Differ
   found
 }
 
-// By client id. A client who has been removed from the agreements isn't compared.
-pub fn differences(
-  records: Records,
-  clients: [Client],
-  log: WorkLog,
-) -> Map<Text, List<Difference>> {
-  Map.of(clients, client => ("{client.id}", differences_of(records, client, log)))
-}
-
-// What --adjust corrects: the months before the one that's being billed.
-pub fn to_correct(changed: Map<Text, List<Difference>>, current: YearMonth) -> Corrections {
-  claim every id: Text {
-    result.by_client.get(id) == changed.get(id).map(own => own.filter(each => each.month < current))
+// A client who has been removed from the agreements isn't compared.
+pub fn differences(records: Records, clients: [Client], log: WorkLog) -> Differences {
+  Differences {
+    by_client: Map.of(clients, client => ("{client.id}", differences_of(records, client, log))),
   }
-
-  var by_client = Map<Text, List<Difference>>()
-  for id, own in changed { by_client[id] = own.filter(each => each.month < current) }
-  Corrections { by_client }
 }
 
-pub fn warnings(changed: Map<Text, List<Difference>>, corrections: Corrections) -> List<Text> {
+pub fn warnings(changed: Differences, corrections: Differences) -> List<Text> {
   var lines = List<Text>()
-  for id, own in changed {
+  for id, own in changed.by_client {
     for each in own {
       ending = if corrections.by_client.get(id) is some(made) and made.has(each) {
         "Corrected by {money.show(each.amount)}."

@@ -17,7 +17,8 @@ fn october_work(hours: Int) -> Text { "date,client,hours\n2026-10-05,acme,{hours
 
 fn changes(records: Records, hours: Int) -> List<Difference> {
   agreed = roster.read(terms)
-  differences(records, agreed.clients, work_log.read(october_work(hours), agreed.clients))["acme"]
+  log = work_log.read(october_work(hours), agreed.clients)
+  differences(records, agreed.clients, log).of(agreed.clients[0])
 }
 
 // Bills a month with all of the differences, and saves its record in place of any old one.
@@ -25,7 +26,7 @@ fn save(edit records: Records, name: Str, hours: Int) {
   _ = records.swap_remove(month(name))
   agreed = roster.read(terms)
   log = work_log.read(october_work(hours), agreed.clients)
-  corrections = Corrections { by_client: differences(records, agreed.clients, log) }
+  corrections = differences(records, agreed.clients, log)
   text = json.encode(saved_record.of(billing.bill_month(agreed, log, month(name), corrections)))
   records[month(name)] = json.decode<Record>(text)
 }

@@ -5,7 +5,8 @@ import cli
 import io
 import system
 import time { YearMonth }
-import ./billing { Batch, Corrections }
+import ./billing { Batch }
+import ./difference { Differences }
 import ./history
 import ./money
 import ./output
@@ -110,7 +111,7 @@ fn check_later_readable(saved: [YearMonth], current: YearMonth, records: Records
   }
 }
 
-fn check_not_renamed(records: Records, clients: [Client], corrections: Corrections) {
+fn check_not_renamed(records: Records, clients: [Client], corrections: Differences) {
   claim succeeds == history.bills_no_new_id(records, clients, corrections)
 
   renames = history.suspected_renames(records, clients, corrections)
@@ -229,10 +230,10 @@ fn run(options: Options) {
   replaced = check_destination(options, folder, saved, records)
 
   changed = history.differences(records, agreed.clients, log)
-  var corrections = Corrections {}
+  var corrections = Differences {}
   if options.adjust {
     check_readable(saved, options.month, records)
-    corrections = history.to_correct(changed, options.month)
+    corrections = changed.earlier_than(options.month)
     check_not_renamed(records, agreed.clients, corrections)
     batch = billing.bill_month(agreed, log, options.month, corrections)
     refuse_if_empty(batch)

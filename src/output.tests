@@ -1,8 +1,7 @@
 // Reads the files that a month's run writes, as a client would, and compares them with the model.
 import csv
 import html
-import ./billing { Corrections }
-import ./difference { Difference }
+import ./difference { Difference, Differences }
 import ./money { Money }
 import ./model {
   Account, Deal, DoneJob, DrawnAccounts, Expected, Job, World, amount_text, calendar, clock_text,
@@ -259,7 +258,7 @@ const bakery = """
 fn bill_bakery(terms: Str, month: Str, differences: List<Difference> = []) -> Batch {
   agreed = roster.read(terms)
   log = work_log.read("date,client,hours,description\n2027-04-12,bakery,6:30,Menu", agreed.clients)
-  corrections = Corrections { by_client: Map.of_pairs([("bakery", differences)]) }
+  corrections = Differences { by_client: Map.of_pairs([("bakery", differences)]) }
   billing.bill_month(agreed, log, samples.month(month), corrections)
 }
 
