@@ -16,85 +16,6 @@ fn outcome(statement: Statement, total: Money) -> Outcome {
   Outcome { total, logged: statement.logged(), remaining: statement.remaining() }
 }
 
-// An id is recorded for a month by the month's own record, or by a saved correction to it.
-spec fn is_recorded(records: Records, id: Str, month: YearMonth) -> Bool {
-  opaque
-  any saved_in, saved in records {
-    saved.clients.get(id) is some(client)
-      and (saved_in == month or client.corrections.any(each => each.month == month))
-  }
-}
-
-spec fn keeps_its_ids(records: Records, clients: [Client], month: YearMonth) -> Bool {
-  opaque
-  every id: Text {
-    if is_recorded(records, id, month) { clients.any(client => client.id == id) }
-  }
-}
-
-// Once one of a month's ids has gone from the agreements, it's corrected only for those it has.
-pub spec fn bills_no_new_id(records: Records, clients: [Client], corrections: Differences) -> Bool {
-  opaque
-  every id, own in corrections.by_client {
-    every each in own {
-      is_recorded(records, id, each.month) or keeps_its_ids(records, clients, each.month)
-    }
-  }
-}
-
-fn recorded_ids(records: Records, month: YearMonth) -> Set<Text> {
-  claim every id: Text { result.has(id) == is_recorded(records, id, month) }
-
-  var ids = Set<Text>()
-  for saved_in, saved in records {
-    for id, client in saved.clients {
-      if saved_in == month or client.corrections.any(each => each.month == month) { ids.add(id) }
-    }
-  }
-
-  ids
-}
-
-// A month's ids that have gone from the agreements, and those that corrections would add to it.
-pub data Rename { old_ids: List<Text>, new_ids: List<Text> }
-
-fn rename_in(
-  records: Records,
-  clients: [Client],
-  corrections: Differences,
-  month: YearMonth,
-) -> Rename? {
-  claim (result is none)
-    == (keeps_its_ids(records, clients, month) or every id, own in corrections.by_client {
-      if own.any(each => each.month == month) { is_recorded(records, id, month) }
-    })
-
-  recorded = recorded_ids(records, month)
-  agreed = Set.of(clients.map(client => "{client.id}"))
-  old_ids = recorded.keys().filter(id => not agreed.has(id))
-  new_ids = corrections.by_client.keys().filter(id => {
-    not recorded.has(id) and corrections.by_client[id].any(each => each.month == month)
-  })
-
-  if old_ids.is_empty() or new_ids.is_empty() { none } else { Rename { old_ids, new_ids } }
-}
-
-// Has an item for each month that the corrections may bill again, to a client whose id has changed.
-pub fn suspected_renames(
-  records: Records,
-  clients: [Client],
-  corrections: Differences,
-) -> List<Rename> {
-  claim result.is_empty() == bills_no_new_id(records, clients, corrections)
-
-  months = Set.of(corrections.by_client.values().flat_map(own => own.map(each => each.month)))
-  prove every _, own in corrections.by_client {
-    every each in own { months.has(each.month) }
-  }
-
-  months.keys().filter_map(month => rename_in(records, clients, corrections, month))
-}
-
 // A month's own charges plus the corrections to it, with the hours that were saved last.
 fn billed_as(own: Outcome, corrections: [Correction]) -> Outcome {
   claim if succeeds {

@@ -11,6 +11,7 @@ import ./history
 import ./money
 import ./output
 import ./problems { Invalid }
+import ./renames
 import ./roster { Client, Roster }
 import ./saved_record { Record, Records }
 import ./summary
@@ -112,12 +113,11 @@ fn check_later_readable(saved: [YearMonth], current: YearMonth, records: Records
 }
 
 fn check_not_renamed(records: Records, clients: [Client], corrections: Differences) {
-  claim succeeds == history.bills_no_new_id(records, clients, corrections)
+  claim succeeds == renames.bills_no_new_id(records, clients, corrections)
 
-  renames = history.suspected_renames(records, clients, corrections)
-  if renames.is_empty() { return }
-  old_ids = Set.of(renames.flat_map(each => each.old_ids)).keys().join(" and ")
-  new_ids = Set.of(renames.flat_map(each => each.new_ids)).keys().join(" and ")
+  rename = renames.suspected(records, clients, corrections) else return
+  old_ids = rename.old_ids.keys().join(" and ")
+  new_ids = rename.new_ids.keys().join(" and ")
   fail Failure.cannot_start(
     "--adjust would bill {new_ids} for months that were billed to {old_ids}, which the agreements no longer have. Restore the old id, in both files"
   )
@@ -208,7 +208,7 @@ fn run(options: Options) {
   claim before billing.bill_month(billed_roster, _, _, corrected) {
     corrected.by_client.is_empty()
       or (last output.read_records returned found
-        and history.bills_no_new_id(found, billed_roster.clients, corrected))
+        and renames.bills_no_new_id(found, billed_roster.clients, corrected))
   }
 
   claim if succeeds { output.save returned _ }
