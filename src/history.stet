@@ -3,7 +3,6 @@
 // Every run calculates from each agreement's start. So work that's logged late, or a backdated
 // change, alters a month whose invoice has gone out. A later month's invoice can correct it.
 import time { YearMonth }
-import ./billing { Batch }
 import ./difference { Difference, Differences, Outcome, nothing }
 import ./invoice
 import ./ledger { Statement }
@@ -137,35 +136,4 @@ pub fn differences(records: Records, clients: [Client], log: WorkLog) -> Differe
   Differences {
     by_client: Map.of(clients, client => ("{client.id}", differences_of(records, client, log))),
   }
-}
-
-pub fn warnings(changed: Differences, corrections: Differences) -> List<Text> {
-  var lines = List<Text>()
-  for id, own in changed.by_client {
-    for each in own {
-      ending = if corrections.by_client.get(id) is some(made) and made.has(each) {
-        "Corrected by {money.show(each.amount)}."
-      } else {
-        "Undo that edit, or bill a later month with --adjust."
-      }
-
-      lines.push("{contrast(id, each.month, each.then, each.now)} {ending}")
-    }
-  }
-
-  lines
-}
-
-// Says whose bills differ from those that they replace, since no later run could tell.
-pub fn changed_bills(replaced: Record, batch: Batch) -> List<Text> {
-  latest = saved_record.of(batch)
-  Set.of(replaced.clients.keys() + latest.clients.keys()).filter_map(id => {
-    (then, now) = (replaced.whole_invoice(id), latest.whole_invoice(id))
-    if now == then { return none }
-    some("{contrast(id, batch.month, then, now)} Send them the correction, and update the books.")
-  })
-}
-
-fn contrast(id: Str, month: YearMonth, then: Outcome, now: Outcome) -> Text {
-  "{id}'s {month} was billed as {then.describe()}, but is now {now.describe()}."
 }

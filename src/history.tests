@@ -1,4 +1,5 @@
 import json
+import ./billing
 import ./samples { month }
 
 const terms = """
@@ -31,7 +32,7 @@ fn save(edit records: Records, name: Str, hours: Int) {
   records[month(name)] = json.decode<Record>(text)
 }
 
-test "a correction counts for the month that it corrects, and not for the one that carries it" {
+test "a correction counts for the month that it corrects, and not for the one that bills it" {
   var records: Records = Map()
   save(edit records, "2026-10", 6)
   expect changes(records, 13).map(each => each.amount) == [450]

@@ -239,8 +239,9 @@ fn run(options: Options) {
     refuse_if_empty(batch)
   }
 
-  to_check = history.warnings(changed, corrections) + warnings.about(batch, log) + to_check
-  if replaced is some(record) { to_check = history.changed_bills(record, batch) + to_check }
+  to_check =
+    warnings.changed_months(changed, corrections) + warnings.about_rows(batch, log) + to_check
+  if replaced is some(record) { to_check = warnings.changed_bills(record, batch) + to_check }
   to_check = unbilled.warnings(saved, options.month, agreed.clients, log) + to_check
 
   output.save(folder, output.files(batch), options.replace) catch e {

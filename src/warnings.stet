@@ -1,11 +1,49 @@
-// Things in the log that can be billed, but that the bookkeeper should look at before sending.
+// The summary's lines about what the bookkeeper should look at before sending. Those about months
+// that were never billed are in unbilled.stet.
+import time { YearMonth }
 import ./billing { Batch }
+import ./difference { Differences, Outcome }
 import ./hours
 import ./ledger { Usage }
+import ./money
 import ./roster { Client }
+import ./saved_record { Record }
 import ./work_log { WorkLog }
 
-pub fn about(batch: Batch, log: WorkLog) -> List<Text> {
+// Says whose bills differ from those that they replace, since no later run could tell.
+pub fn changed_bills(replaced: Record, batch: Batch) -> List<Text> {
+  latest = saved_record.of(batch)
+  Set.of(replaced.clients.keys() + latest.clients.keys()).filter_map(id => {
+    (then, now) = (replaced.whole_invoice(id), latest.whole_invoice(id))
+    if now == then { return none }
+    some("{contrast(id, batch.month, then, now)} Send them the correction, and update the books.")
+  })
+}
+
+// `corrections` are those of the differences that this run bills.
+pub fn changed_months(changed: Differences, corrections: Differences) -> List<Text> {
+  var lines = List<Text>()
+  for id, own in changed.by_client {
+    for each in own {
+      ending = if corrections.by_client.get(id) is some(made) and made.has(each) {
+        "Corrected by {money.show(each.amount)}."
+      } else {
+        "Undo that edit, or bill a later month with --adjust."
+      }
+
+      lines.push("{contrast(id, each.month, each.then, each.now)} {ending}")
+    }
+  }
+
+  lines
+}
+
+fn contrast(id: Str, month: YearMonth, then: Outcome, now: Outcome) -> Text {
+  "{id}'s {month} was billed as {then.describe()}, but is now {now.describe()}."
+}
+
+// Things in the log that can be billed, but that may be mistakes.
+pub fn about_rows(batch: Batch, log: WorkLog) -> List<Text> {
   var found = repeated_rows(batch, log)
   for bill in batch.bills {
     work = bill.statements().flat_map(statement => statement.work)
