@@ -22,6 +22,7 @@ pub type Invoice { pub readonly lines: List<Line>, pub readonly total: Money }
   claim @total.units == @lines.sum(line => line.amount.units)
 
 // An invoice for nothing isn't sent, and doesn't go in the books, unless it has a correction line.
+// `Billed.has_invoice` says the same of a saved month.
 pub fn Invoice.is_sent(self) -> Bool {
   claim result == (@total.units != 0 or any line in @lines { line.charge is :correction(_) })
 

@@ -13,6 +13,7 @@ import ./output
 import ./problems { Invalid }
 import ./renames
 import ./roster { Client, Roster }
+import ./saved_months { SavedMonths }
 import ./saved_record { Record, Records }
 import ./summary
 import ./unbilled
@@ -75,10 +76,6 @@ fn read_inputs(options: Options) -> (Roster, WorkLog) {
   (agreed, log)
 }
 
-fn readable_record(folder: Path) -> Record? {
-  some(output.read_record(folder)) catch _ { none }
-}
-
 fn listed(months: [YearMonth]) -> Text { months.map(month => "{month}").join(" and ") }
 
 fn check_uncorrected(month: YearMonth, records: Records) {
@@ -92,8 +89,8 @@ fn check_uncorrected(month: YearMonth, records: Records) {
   }
 }
 
-fn check_readable(saved: [YearMonth], current: YearMonth, records: Records) {
-  unread = saved.filter(month => month != current and not records.has(month))
+fn check_readable(saved: SavedMonths) {
+  unread = saved.unreadable()
   if not unread.is_empty() {
     fail Failure.cannot_start(
       "billed.json can't be read in {listed(unread)}, and may hold corrections. Restore it, or leave out --adjust"
@@ -102,12 +99,12 @@ fn check_readable(saved: [YearMonth], current: YearMonth, records: Records) {
 }
 
 // Only a later month can hold a correction to this one.
-fn check_later_readable(saved: [YearMonth], current: YearMonth, records: Records) {
-  unread = saved.filter(month => month > current and not records.has(month))
+fn check_later_readable(saved: SavedMonths) {
+  unread = saved.unreadable().filter(month => month > saved.current)
   if not unread.is_empty() {
-    action = if saved.has(current) { "replace" } else { "bill" }
+    action = if saved.is_current_saved { "replace" } else { "bill" }
     fail Failure.cannot_start(
-      "billed.json can't be read in {listed(unread)}, and may hold corrections. Restore it before you {action} {current}"
+      "billed.json can't be read in {listed(unread)}, and may hold corrections. Restore it before you {action} {saved.current}"
     )
   }
 }
@@ -124,15 +121,10 @@ fn check_not_renamed(records: Records, clients: [Client], corrections: Differenc
 }
 
 // Returns the record of the run that's about to be replaced, if there is one.
-fn check_destination(
-  options: Options,
-  folder: Path,
-  saved: [YearMonth],
-  records: Records,
-) -> Record? {
-  claim if succeeds { saved_record.is_uncorrected(records, options.month) }
+fn check_destination(options: Options, folder: Path, saved: SavedMonths) -> Record? {
+  claim if succeeds { saved_record.is_uncorrected(saved.records, options.month) }
   claim if succeeds {
-    every month in saved { month <= options.month or records.has(month) }
+    every each in saved.unread { each.month <= saved.current or not each.is_folder }
   }
 
   if not options.replace and io.exists(folder) {
@@ -140,13 +132,13 @@ fn check_destination(
   }
 
   // A correction stands even if the corrected month's folder has been moved away.
-  check_later_readable(saved, options.month, records)
-  check_uncorrected(options.month, records)
+  check_later_readable(saved)
+  check_uncorrected(options.month, saved.records)
   if not io.exists(folder) { return none }
 
   // Without a record, all of the folder's files count as the user's.
-  record = readable_record(folder)
-  if output.find_foreign(folder, options.month, record) is some(name) {
+  record = saved_months.readable_record(folder)
+  if saved_months.find_foreign(folder, options.month, record) is some(name) {
     advice = if record is none {
       "The folder has no readable record of a run, so move all of it away first"
     } else {
@@ -168,7 +160,7 @@ fn run(options: Options) {
   claim before output.save(_, _, replace) { read_inputs returned _ and replace == options.replace }
 
   // Nor is anything saved until the month's folder has been checked for files of the user's.
-  claim before output.save(target, _, _) { check_destination(_, target, _, _) returned _ }
+  claim before output.save(target, _, _) { check_destination(_, target, _) returned _ }
 
   // What's saved is the files for the month that was asked for, billed from those inputs.
   claim before billing.bill_month(billed_roster, billed_log, month, _) {
@@ -183,32 +175,30 @@ fn run(options: Options) {
 
   // A month that a readable record has corrected is never saved again.
   claim before output.save(_, _, _) {
-    last output.read_records returned found and saved_record.is_uncorrected(found, options.month)
+    last saved_months.read returned found
+      and saved_record.is_uncorrected(found.records, options.month)
   }
 
   // No month is saved while a later one's record can't be read.
   claim before output.save(_, _, _) {
-    last output.read_records returned found
-      and last output.saved_months returned months
-      and every month in months {
-        if month > options.month { found.has(month) }
-      }
+    last saved_months.read returned found and every each in found.unread {
+      if each.month > options.month { not each.is_folder }
+    }
   }
 
   // Nothing is corrected without --adjust, or while another saved month's record can't be read.
   claim before billing.bill_month(_, _, _, corrected) {
     corrected.by_client.is_empty()
       or (options.adjust
-        and last output.read_records returned found
-        and last output.saved_months returned months
-        and every month in months { month == options.month or found.has(month) })
+        and last saved_months.read returned found
+        and every each in found.unread { not each.is_folder })
   }
 
   // A month that was billed under an id that has gone is never billed again under a new one.
   claim before billing.bill_month(billed_roster, _, _, corrected) {
     corrected.by_client.is_empty()
-      or (last output.read_records returned found
-        and renames.bills_no_new_id(found, billed_roster.clients, corrected))
+      or (last saved_months.read returned found
+        and renames.bills_no_new_id(found.records, billed_roster.clients, corrected))
   }
 
   claim if succeeds { output.save returned _ }
@@ -224,30 +214,29 @@ fn run(options: Options) {
   io.make_folders(out)
   _lock = io.lock("{out}/")
 
-  var to_check = List<Text>()
-  records = output.read_records(out, options.month, edit to_check)
-  saved = output.saved_months(out)
-  replaced = check_destination(options, folder, saved, records)
+  saved = saved_months.read(out, options.month)
+  replaced = check_destination(options, folder, saved)
 
-  changed = history.differences(records, agreed.clients, log)
+  changed = history.differences(saved.records, agreed.clients, log)
   var corrections = Differences {}
   if options.adjust {
-    check_readable(saved, options.month, records)
+    check_readable(saved)
     corrections = changed.earlier_than(options.month)
-    check_not_renamed(records, agreed.clients, corrections)
+    check_not_renamed(saved.records, agreed.clients, corrections)
     batch = billing.bill_month(agreed, log, options.month, corrections)
     refuse_if_empty(batch)
   }
 
-  to_check =
-    warnings.changed_months(changed, corrections) + warnings.about_rows(batch, log) + to_check
-  if replaced is some(record) { to_check = warnings.changed_bills(record, batch) + to_check }
-  to_check = unbilled.warnings(saved, options.month, agreed.clients, log) + to_check
+  to_check = unbilled.warnings(saved.others(), options.month, agreed.clients, log)
+    + warnings.changed_bills(replaced, batch)
+    + warnings.changed_months(changed, corrections)
+    + warnings.about_rows(batch, log)
+    + warnings.unchecked_months(saved)
 
   output.save(folder, output.files(batch), options.replace) catch e {
     // A save can fail after it has replaced the folder, and then no later run could list the
     // changes.
-    is_old_record_gone = replaced is not none and readable_record(folder) != replaced
+    is_old_record_gone = replaced is not none and saved_months.readable_record(folder) != replaced
     fail Failure.write_failed(
       "couldn't save {folder}: {e}",
       if is_old_record_gone { to_check } else { [] },

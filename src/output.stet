@@ -1,6 +1,5 @@
 // The month's folder: what goes in it, and how it's saved.
 import file_trees
-import io
 import json
 import system
 import time { YearMonth }
@@ -12,7 +11,6 @@ import ./saved_record { Record }
 import ./statement_page
 
 const import_name = "import.csv"
-const record_name = "billed.json"
 const invoice_ending = "-invoice.html"
 const statement_ending = "-statement.html"
 
@@ -37,7 +35,7 @@ pub fn files(batch: Batch) -> List<File> {
 
   var all: List<File> = [
     File { name: import_name, text: books.import_file(batch) },
-    File { name: record_name, text: json.encode(saved_record.of(batch)) },
+    File { name: saved_record.file_name, text: json.encode(saved_record.of(batch)) },
   ]
   for bill in batch.bills {
     if bill.statement is some(own) { all.push(statement_file(batch, bill, own)) }
@@ -73,30 +71,18 @@ fn invoice_file(batch: Batch, bill: Bill) -> File {
   }
 }
 
-// The files of the run that saved this record.
-fn names_saved_with(record: Record, month: YearMonth) -> List<Text> {
-  var names: List<Text> = [import_name, record_name]
+// The names that `files` gave to the run that saved this record.
+pub fn names_saved_with(record: Record, month: YearMonth) -> List<Text> {
+  var names: List<Text> = [import_name, saved_record.file_name]
   for id, billed in record.clients {
     if billed.has_statement { names.push(page_name(month, id, statement_ending)) }
-    if billed.total != 0 or billed.corrections.any(each => each.amount != 0) {
-      names.push(page_name(month, id, invoice_ending))
-    }
-
+    if billed.has_invoice() { names.push(page_name(month, id, invoice_ending)) }
     for each in billed.corrections {
       if each.has_statement { names.push(page_name(month, id, revised_ending(each.month))) }
     }
   }
 
   names
-}
-
-// Finds something in a month's folder that its record doesn't account for, such as a printed
-// invoice. The files that a Mac or Windows leaves in a folder that it has shown don't count.
-pub fn find_foreign(folder: Path, month: YearMonth, record: Record?) -> Text? {
-  var disposable: Set<Text> = Set.of([".DS_Store", "Thumbs.db"])
-  if record is some(saved) { disposable.extend(names_saved_with(saved, month)) }
-  io.list_names(folder)
-    .first_where(name => not disposable.has(name) or io.stat("{folder}/{name}")?.kind != :file)
 }
 
 // The folder appears whole or not at all, so invoices from two runs are never mixed.
@@ -111,42 +97,4 @@ pub fn save(folder: Path, contents: [File], replace: Bool) {
   file_trees.save_tree_with(folder, options, (edit tree) => {
     for file in contents { tree.add_file(file.name, fill: add => add(file.text)) }
   })
-}
-
-pub fn read_record(folder: Path) -> Record {
-  json.decode<Record>(io.read("{folder}/{record_name}"))
-}
-
-// The months that have a folder, whatever is in it. A name that can't be looked up, such as a link
-// to another disk, is taken for one, and `read_records` warns of it.
-pub fn saved_months(out: Path) -> List<YearMonth> {
-  io.list_names(out).filter_map(name => {
-    month = try YearMonth.parse(name)
-    is_folder = (io.stat("{out}/{name}")?.kind == :folder) catch _ { true }
-    if is_folder { month } else { none }
-  })
-}
-
-// Reads what was billed in each month but `current`, and warns of a record that can't be read.
-pub fn read_records(
-  out: Path,
-  current: YearMonth,
-  edit warnings: List<Text>,
-) -> Map<YearMonth, Record> {
-  var records = Map<YearMonth, Record>()
-  for name in io.list_names(out) {
-    month = YearMonth.parse(name) else continue
-    if month == current { continue }
-    records[month] = read_record("{out}/{name}") catch e {
-      reason = match e {
-        io.Error(failure) => failure.unquoted()
-        json.Error(_) => "its {record_name} is damaged"
-      }
-
-      warnings.push("{month} couldn't be checked for late changes: {reason}")
-      continue
-    }
-  }
-
-  records
 }

@@ -8,6 +8,8 @@ import ./billing { Batch, Bill }
 import ./difference { Outcome, nothing }
 import ./money { Money }
 
+pub const file_name = "billed.json"
+
 // A difference that has been billed. The hours are the corrected month's, as they stood then.
 pub data Correction {
   month: YearMonth,
@@ -29,6 +31,12 @@ pub data Billed {
 }
 
 pub Billed is Json { omits_defaults = true }
+
+// The record doesn't say whether an invoice was written, so this restates `Invoice.is_sent` from
+// its amounts. The two have to agree, or --replace would misjudge which files are the user's.
+pub fn Billed.has_invoice(self) -> Bool {
+  @total != 0 or @corrections.any(each => each.amount != 0)
+}
 
 // What's saved in each month's folder, by client id.
 pub data Record { clients: Map<Text, Billed> }

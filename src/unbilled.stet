@@ -7,7 +7,7 @@ import ./money { Money }
 import ./roster { Client }
 import ./work_log { WorkLog }
 
-// `saved` is the months that have a folder, in any order.
+// `saved` is the other months that have a folder, in any order.
 pub fn warnings(
   saved: [YearMonth],
   current: YearMonth,

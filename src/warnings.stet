@@ -7,14 +7,16 @@ import ./hours
 import ./ledger { Usage }
 import ./money
 import ./roster { Client }
+import ./saved_months { SavedMonths }
 import ./saved_record { Record }
 import ./work_log { WorkLog }
 
 // Says whose bills differ from those that they replace, since no later run could tell.
-pub fn changed_bills(replaced: Record, batch: Batch) -> List<Text> {
+pub fn changed_bills(replaced: Record?, batch: Batch) -> List<Text> {
+  earlier = replaced else return []
   latest = saved_record.of(batch)
-  Set.of(replaced.clients.keys() + latest.clients.keys()).filter_map(id => {
-    (then, now) = (replaced.whole_invoice(id), latest.whole_invoice(id))
+  Set.of(earlier.clients.keys() + latest.clients.keys()).filter_map(id => {
+    (then, now) = (earlier.whole_invoice(id), latest.whole_invoice(id))
     if now == then { return none }
     some("{contrast(id, batch.month, then, now)} Send them the correction, and update the books.")
   })
@@ -87,4 +89,8 @@ fn kinds_without_rates(client: Client, work: [Usage]) -> List<Text> {
   }
 
   kinds.map(kind => "{client.id} has no rate for \"{kind}\", so the standard one was charged.")
+}
+
+pub fn unchecked_months(saved: SavedMonths) -> List<Text> {
+  saved.unread.map(each => "{each.month} couldn't be checked for late changes: {each.reason}")
 }
