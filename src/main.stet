@@ -11,10 +11,11 @@ import ./history
 import ./money
 import ./output
 import ./problems { Invalid }
+import ./refusals { Refused }
 import ./renames
-import ./roster { Client, Roster }
-import ./saved_months { SavedMonths }
-import ./saved_record { Record, Records }
+import ./roster { Roster }
+import ./saved_months
+import ./saved_record { Record }
 import ./summary
 import ./unbilled
 import ./warnings
@@ -76,81 +77,6 @@ fn read_inputs(options: Options) -> (Roster, WorkLog) {
   (agreed, log)
 }
 
-fn listed(months: [YearMonth]) -> Text { months.map(month => "{month}").join(" and ") }
-
-fn check_uncorrected(month: YearMonth, records: Records) {
-  claim succeeds == saved_record.is_uncorrected(records, month)
-
-  correctors = saved_record.correctors(records, month)
-  if not correctors.is_empty() {
-    fail Failure.cannot_start(
-      "{month} was corrected in {listed(correctors)}, so billing it again would charge the difference twice. Bill a later month with --adjust"
-    )
-  }
-}
-
-fn check_readable(saved: SavedMonths) {
-  unread = saved.unreadable()
-  if not unread.is_empty() {
-    fail Failure.cannot_start(
-      "billed.json can't be read in {listed(unread)}, and may hold corrections. Restore it, or leave out --adjust"
-    )
-  }
-}
-
-// Only a later month can hold a correction to this one.
-fn check_later_readable(saved: SavedMonths) {
-  unread = saved.unreadable().filter(month => month > saved.current)
-  if not unread.is_empty() {
-    action = if saved.is_current_saved { "replace" } else { "bill" }
-    fail Failure.cannot_start(
-      "billed.json can't be read in {listed(unread)}, and may hold corrections. Restore it before you {action} {saved.current}"
-    )
-  }
-}
-
-fn check_not_renamed(records: Records, clients: [Client], corrections: Differences) {
-  claim succeeds == renames.bills_no_new_id(records, clients, corrections)
-
-  rename = renames.suspected(records, clients, corrections) else return
-  old_ids = rename.old_ids.keys().join(" and ")
-  new_ids = rename.new_ids.keys().join(" and ")
-  fail Failure.cannot_start(
-    "--adjust would bill {new_ids} for months that were billed to {old_ids}, which the agreements no longer have. Restore the old id, in both files"
-  )
-}
-
-// Returns the record of the run that's about to be replaced, if there is one.
-fn check_destination(options: Options, folder: Path, saved: SavedMonths) -> Record? {
-  claim if succeeds { saved_record.is_uncorrected(saved.records, options.month) }
-  claim if succeeds {
-    every each in saved.unread { each.month <= saved.current or not each.is_folder }
-  }
-
-  if not options.replace and io.exists(folder) {
-    fail Failure.cannot_start("{folder} already exists. To bill that month again, add --replace")
-  }
-
-  // A correction stands even if the corrected month's folder has been moved away.
-  check_later_readable(saved)
-  check_uncorrected(options.month, saved.records)
-  if not io.exists(folder) { return none }
-
-  // Without a record, all of the folder's files count as the user's.
-  record = saved_months.readable_record(folder)
-  if saved_months.find_foreign(folder, options.month, record) is some(name) {
-    advice = if record is none {
-      "The folder has no readable record of a run, so move all of it away first"
-    } else {
-      "Move that out first"
-    }
-
-    fail Failure.cannot_start("replacing {folder} would delete {name}. {advice}")
-  }
-
-  record
-}
-
 fn refuse_if_empty(batch: Batch) {
   if batch.bills.is_empty() { fail Failure.mistakes(["no agreement covers {batch.month}"]) }
 }
@@ -160,7 +86,10 @@ fn run(options: Options) {
   claim before output.save(_, _, replace) { read_inputs returned _ and replace == options.replace }
 
   // Nor is anything saved until the month's folder has been checked for files of the user's.
-  claim before output.save(target, _, _) { check_destination(_, target, _) returned _ }
+  claim before output.save(target, _, _) {
+    refusals.check_no_foreign_files(target, _, _) returned _
+      and (options.replace or refusals.check_is_new(target) returned _)
+  }
 
   // What's saved is the files for the month that was asked for, billed from those inputs.
   claim before billing.bill_month(billed_roster, billed_log, month, _) {
@@ -215,14 +144,20 @@ fn run(options: Options) {
   _lock = io.lock("{out}/")
 
   saved = saved_months.read(out, options.month)
-  replaced = check_destination(options, folder, saved)
+
+  // If several refusals apply, the user is told of the first.
+  if not options.replace { refusals.check_is_new(folder) }
+  refusals.check_later_records(saved)
+  refusals.check_uncorrected(saved.records, options.month)
+  replaced = saved_months.readable_record(folder)
+  refusals.check_no_foreign_files(folder, options.month, replaced)
 
   changed = history.differences(saved.records, agreed.clients, log)
   var corrections = Differences {}
   if options.adjust {
-    check_readable(saved)
+    refusals.check_all_records(saved)
     corrections = changed.earlier_than(options.month)
-    check_not_renamed(saved.records, agreed.clients, corrections)
+    refusals.check_not_renamed(saved.records, agreed.clients, corrections)
     batch = billing.bill_month(agreed, log, options.month, corrections)
     refuse_if_empty(batch)
   }
@@ -233,7 +168,12 @@ fn run(options: Options) {
     + warnings.about_rows(batch, log)
     + warnings.unchecked_months(saved)
 
-  output.save(folder, output.files(batch), options.replace) catch e {
+  save_and_print(folder, batch, to_check, options.replace, replaced)
+}
+
+// `replaced` is the record that the folder held before this run.
+fn save_and_print(folder: Path, batch: Batch, to_check: [Text], replace: Bool, replaced: Record?) {
+  output.save(folder, output.files(batch), replace) catch e {
     // A save can fail after it has replaced the folder, and then no later run could list the
     // changes.
     is_old_record_gone = replaced is not none and saved_months.readable_record(folder) != replaced
@@ -275,6 +215,7 @@ fn main() -> u8 {
       money.TooLarge(_) => report_mistakes(["the charges are too large to add up"])
       billing.DueTooLate(_) => report_mistakes(["the invoices would be due after the year 9999"])
       Failure(:cannot_start(message)) => report(2, message)
+      Refused(refused) => report(2, refused.message)
       Failure(:write_failed(message, to_check)) => report_failed_write(message, to_check)
       io.Error(failure) => report(3, failure.unquoted())
     }
