@@ -1,4 +1,5 @@
-// Bills every client for one month.
+// Bills every client for one month, in two steps. `draft` works out the month's own charges, from
+// the two files alone. `Draft.finish` then adds any corrections, which depend on the saved months.
 import time { Date, YearMonth }
 import ./difference { Difference, Differences }
 import ./invoice { Invoice }
@@ -41,17 +42,74 @@ spec fn is_billed(client: Client, month: YearMonth, corrections: Differences) ->
   client.agreement.covers_some_of(month) or corrections.of(client).size > 0
 }
 
-pub fn bill_month(
-  roster: Roster,
-  log: WorkLog,
-  month: YearMonth,
-  corrections: Differences = Differences {},
-) -> Batch {
+// A client's month, before any corrections. It's blank if their agreement doesn't cover the month.
+pub data OwnCharges { client: Client, statement: Statement?, invoice: Invoice }
+
+// It has every client, since any of them may have a correction.
+pub type Draft {
+  pub readonly agency: Agency,
+  pub readonly month: YearMonth,
+  pub readonly due: Date,
+  pub readonly charges: List<OwnCharges>,
+}
+  claim every j in 0..@charges.size {
+    every i in 0..j { @charges[i].client.id != @charges[j].client.id }
+  }
+
+  claim every own in @charges {
+    (own.statement is not none) == own.client.agreement.covers_some_of(@month)
+  }
+
+pub fn Draft.covers_nobody(self) -> Bool { @charges.all(own => own.statement is none) }
+
+pub fn draft(roster: Roster, log: WorkLog, month: YearMonth) -> Draft {
+  claim if succeeds { result.month == month and result.agency == roster.agency }
+  claim if succeeds { result.charges.map(own => own.client) == roster.clients }
+
+  // A statement is this month's, made from its own client's agreement and entries, and no others.
+  claim if succeeds {
+    every own in result.charges {
+      if own.statement is some(statement) {
+        statement.month == month
+          and ledger.statements(own.client.agreement, log.entries_of(own.client), month).last()
+            == statement
+      }
+    }
+  }
+
+  // Its invoice has that statement's charges and discount.
+  claim if succeeds {
+    every own in result.charges { own.invoice == own_invoice(own.statement) }
+  }
+
+  var charges = List<OwnCharges>()
+  for client in roster.clients {
+    history = ledger.statements(client.agreement, log.entries_of(client), month)
+    statement: Statement? = if history.last() is some(latest) and latest.month == month {
+      latest
+    } else {
+      none
+    }
+
+    own = own_invoice(statement)
+    charges.push(OwnCharges { client, statement, invoice: own })
+  }
+
+  due = month.last_day().plus_days(roster.agency.payment_days) else fail DueTooLate {}
+
+  // Charges that are too large to add up are refused here, whatever credits may follow.
+  _ = money.total(charges.map(own => own.invoice.total))
+  Draft { agency: roster.agency, month, due, charges }
+}
+
+pub fn Draft.finish(take self, log: WorkLog, corrections: Differences = Differences {}) -> Batch {
+  spec drafted = old self
+  spec billed = drafted.charges.filter(own => is_billed(own.client, drafted.month, corrections))
+
   // Each client whose agreement covers some of the month, or who has a correction, has just one
   // bill, and nobody else has any.
   claim if succeeds {
-    result.bills.map(bill => bill.client)
-      == roster.clients.filter(client => is_billed(client, month, corrections))
+    result.bills.map(bill => bill.client) == billed.map(own => own.client)
   }
 
   claim if succeeds {
@@ -60,24 +118,14 @@ pub fn bill_month(
     }
   }
 
-  // A bill is this month's, made from its own client's agreement and entries, and no others.
+  // A bill is this month's, with its own client's statement, charges and corrections.
   claim if succeeds {
-    every bill in result.bills {
-      bill.month == month and match bill.statement {
-        some(statement) => statement.month == month
-          and ledger.statements(bill.client.agreement, log.entries_of(bill.client), month).last()
-            == statement
-        none => not bill.client.agreement.covers_some_of(month)
-      }
-    }
-  }
-
-  // Its invoice has that statement's charges and discount, and its own client's corrections.
-  claim if succeeds {
-    every bill in result.bills {
-      bill.corrections == corrections.of(bill.client)
-        and bill.own_total == own_invoice(bill.statement).total
-        and bill.invoice == own_invoice(bill.statement).with_corrections(bill.corrections)
+    every i, bill in result.bills {
+      bill.month == drafted.month
+        and bill.statement == billed[i].statement
+        and bill.corrections == corrections.of(bill.client)
+        and bill.own_total == billed[i].invoice.total
+        and bill.invoice == billed[i].invoice.with_corrections(bill.corrections)
     }
   }
 
@@ -88,39 +136,43 @@ pub fn bill_month(
     }
   }
 
-  claim if succeeds { result.month == month and result.agency == roster.agency }
+  claim if succeeds {
+    result.month == drafted.month and result.agency == drafted.agency
+  }
+
   claim if succeeds {
     result.total.units == result.bills.sum(bill => bill.invoice.total.units)
   }
 
+  Draft { agency, month, due, charges } = take self
   var bills = List<Bill>()
-  for at, client in roster.clients {
-    invariant bills.map(bill => bill.client)
-      == roster.clients[..at].filter(each => is_billed(each, month, corrections))
+  for own in take charges {
+    to_correct = corrections.of(own.client)
+    if own.statement is none and to_correct.is_empty() { continue }
 
-    history = ledger.statements(client.agreement, log.entries_of(client), month)
-    statement: Statement? = if history.last() is some(latest) and latest.month == month {
-      latest
-    } else {
-      none
-    }
-
-    to_correct = corrections.of(client)
-    if statement is none and to_correct.is_empty() { continue }
-
-    own = own_invoice(statement)
+    revised = revised_statements(own.client, log, month, to_correct)
     bills.push(Bill {
-      client,
+      client: take own.client,
       month,
-      statement,
-      own_total: own.total,
+      statement: take own.statement,
+      own_total: own.invoice.total,
       corrections: to_correct,
-      revised: history.filter(past => to_correct.any(each => each.month == past.month)),
-      invoice: own.with_corrections(to_correct),
+      revised,
+      invoice: own.invoice.with_corrections(to_correct),
     })
   }
 
-  due = month.last_day().plus_days(roster.agency.payment_days) else fail DueTooLate {}
   total = money.total(bills.map(bill => bill.invoice.total))
-  Batch { agency: roster.agency, month, due, bills, total }
+  Batch { agency, month, due, bills, total }
+}
+
+fn revised_statements(
+  client: Client,
+  log: WorkLog,
+  month: YearMonth,
+  to_correct: [Difference],
+) -> List<Statement> {
+  if to_correct.is_empty() { return [] }
+  ledger.statements(client.agreement, log.entries_of(client), month)
+    .filter(past => to_correct.any(each => each.month == past.month))
 }

@@ -28,7 +28,8 @@ fn save(edit records: Records, name: Str, hours: Int) {
   agreed = roster.read(terms)
   log = work_log.read(october_work(hours), agreed.clients)
   corrections = differences(records, agreed.clients, log)
-  text = json.encode(saved_record.of(billing.bill_month(agreed, log, month(name), corrections)))
+  batch = billing.draft(agreed, log, month(name)).finish(log, corrections)
+  text = json.encode(saved_record.of(batch))
   records[month(name)] = json.decode<Record>(text)
 }
 

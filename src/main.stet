@@ -13,8 +13,8 @@ import ./output
 import ./problems { Invalid }
 import ./refusals { Refused }
 import ./renames
-import ./roster { Roster }
-import ./saved_months
+import ./roster { Client, Roster }
+import ./saved_months { SavedMonths }
 import ./saved_record { Record }
 import ./summary
 import ./unbilled
@@ -77,8 +77,14 @@ fn read_inputs(options: Options) -> (Roster, WorkLog) {
   (agreed, log)
 }
 
-fn refuse_if_empty(batch: Batch) {
-  if batch.bills.is_empty() { fail Failure.mistakes(["no agreement covers {batch.month}"]) }
+fn uncovered(month: YearMonth) -> Failure { :mistakes(["no agreement covers {month}"]) }
+
+// What --adjust bills: the differences in the months before this one.
+fn corrections_from(changed: Differences, saved: SavedMonths, clients: [Client]) -> Differences {
+  refusals.check_all_records(saved)
+  corrections = changed.earlier_than(saved.current)
+  refusals.check_not_renamed(saved.records, clients, corrections)
+  corrections
 }
 
 fn run(options: Options) {
@@ -92,14 +98,20 @@ fn run(options: Options) {
   }
 
   // What's saved is the files for the month that was asked for, billed from those inputs.
-  claim before billing.bill_month(billed_roster, billed_log, month, _) {
+  claim before billing.draft(billed_roster, billed_log, month) {
     month == options.month
       and last read_inputs returned inputs
       and identical(inputs, (billed_roster, billed_log))
   }
 
+  claim before billing.Draft.finish(finished, billed_log, _) {
+    last billing.draft returned drafted
+      and last read_inputs returned inputs
+      and identical((drafted, inputs.1), (finished, billed_log))
+  }
+
   claim before output.save(_, contents, _) {
-    last billing.bill_month returned billed and contents == output.files(billed)
+    last billing.Draft.finish returned billed and contents == output.files(billed)
   }
 
   // A month that a readable record has corrected is never saved again.
@@ -116,7 +128,7 @@ fn run(options: Options) {
   }
 
   // Nothing is corrected without --adjust, or while another saved month's record can't be read.
-  claim before billing.bill_month(_, _, _, corrected) {
+  claim before billing.Draft.finish(_, _, corrected) {
     corrected.by_client.is_empty()
       or (options.adjust
         and last saved_months.read returned found
@@ -124,20 +136,23 @@ fn run(options: Options) {
   }
 
   // A month that was billed under an id that has gone is never billed again under a new one.
-  claim before billing.bill_month(billed_roster, _, _, corrected) {
+  claim before billing.Draft.finish(_, _, corrected) {
     corrected.by_client.is_empty()
       or (last saved_months.read returned found
-        and renames.bills_no_new_id(found.records, billed_roster.clients, corrected))
+        and last read_inputs returned inputs
+        and renames.bills_no_new_id(found.records, inputs.0.clients, corrected))
   }
 
   claim if succeeds { output.save returned _ }
 
   (agreed, log) = read_inputs(options)
-  var batch = billing.bill_month(agreed, log, options.month)
+  draft = billing.draft(agreed, log, options.month)
   out = options.out.path()
 
-  // A run that can have nothing to correct is refused before it makes any folder.
-  if not (options.adjust and io.exists(out)) { refuse_if_empty(batch) }
+  // A month that no agreement covers can bill only corrections. If it can have none, it's refused
+  // before any folder is made.
+  may_correct = options.adjust and io.exists(out)
+  if draft.covers_nobody() and not may_correct { fail uncovered(options.month) }
 
   folder: Path = "{out}/{options.month}"
   io.make_folders(out)
@@ -153,14 +168,14 @@ fn run(options: Options) {
   refusals.check_no_foreign_files(folder, options.month, replaced)
 
   changed = history.differences(saved.records, agreed.clients, log)
-  var corrections = Differences {}
-  if options.adjust {
-    refusals.check_all_records(saved)
-    corrections = changed.earlier_than(options.month)
-    refusals.check_not_renamed(saved.records, agreed.clients, corrections)
-    batch = billing.bill_month(agreed, log, options.month, corrections)
-    refuse_if_empty(batch)
+  corrections = if options.adjust {
+    corrections_from(changed, saved, agreed.clients)
+  } else {
+    Differences {}
   }
+
+  batch = draft.finish(log, corrections)
+  if batch.bills.is_empty() { fail uncovered(options.month) }
 
   to_check = unbilled.warnings(saved.others(), options.month, agreed.clients, log)
     + warnings.changed_bills(replaced, batch)

@@ -259,7 +259,7 @@ fn bill_bakery(terms: Str, month: Str, differences: List<Difference> = []) -> Ba
   agreed = roster.read(terms)
   log = work_log.read("date,client,hours,description\n2027-04-12,bakery,6:30,Menu", agreed.clients)
   corrections = Differences { by_client: Map.of_pairs([("bakery", differences)]) }
-  billing.bill_month(agreed, log, samples.month(month), corrections)
+  billing.draft(agreed, log, samples.month(month)).finish(log, corrections)
 }
 
 fn bakery_april() -> Batch { bill_bakery(bakery, "2027-04") }

@@ -54,5 +54,5 @@ pub fn acme(take agreement: Agreement) -> Client {
 pub fn bill_world(world: World, index: Int) -> Batch {
   agreed = roster.read(world.agreements_text())
   log = work_log.read(world.log_text(), agreed.clients)
-  billing.bill_month(agreed, log, month(model.month_names[index]))
+  billing.draft(agreed, log, month(model.month_names[index])).finish(log)
 }

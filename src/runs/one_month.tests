@@ -133,7 +133,8 @@ test "later rows choose between two separators, and long decimal hours are cut" 
 test "every one of the month's files reaches its folder unaltered" with scenarios {
   agreed = roster.read(agreements)
   log = work_log.read(work, agreed.clients)
-  expected = output.files(billing.bill_month(agreed, log, YearMonth { year: 2027, month: 1 }))
+  january = billing.draft(agreed, log, YearMonth { year: 2027, month: 1 }).finish(log)
+  expected = output.files(january)
   expect expected.size == 8
   with_example(() => {
     _ = bill("2027-01")
