@@ -56,6 +56,20 @@ pub fn Agreement.ends_in(self, month: YearMonth) -> Bool {
   @end is some(end) and end.year_month() == month
 }
 
+// The last day on which some unused hours can be used, and what sets it.
+pub type Deadline = expiry(Date) | agreement_end(Date) | after_year_9999
+
+// For the hours of the month `earned`, which last for `lifetime` more months. The agreement's end
+// is their deadline only if it comes before the day that they'd expire anyway.
+pub fn Agreement.deadline(self, earned: YearMonth, lifetime: Size) -> Deadline {
+  match (@end, earned.plus_months(lifetime)?.last_day()) {
+    (some(end), some(expiry)) if end < expiry => :agreement_end(end)
+    (_, some(expiry)) => :expiry(expiry)
+    (some(end), none) => :agreement_end(end)
+    (none, none) => :after_year_9999
+  }
+}
+
 pub fn Agreement.is_paused(self, date: Date) -> Bool {
   @pauses.any(pause => pause.first <= date <= pause.last)
 }

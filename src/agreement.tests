@@ -1,4 +1,4 @@
-import ./samples { change, date, pause, starting, terms }
+import ./samples { change, date, month, pause, starting, terms }
 
 test "a change applies from its own date until the next one" {
   changes = [change("2027-01-16", terms(4000, 1800)), change("2027-01-17", terms(500, 0))]
@@ -27,4 +27,15 @@ test "a kind of work gets its own rate in any letter case, or else the standard 
   with_design = Terms { ..terms(3000, 1200), rates_by_kind: [design] }
   expect with_design.rate_for("DESIGN") == design
   expect with_design.rate_for(each("", "meeting")) == Rate { hourly: 150 }
+}
+
+test "the agreement's end is the hours' deadline only if it comes before their expiry" {
+  january = month("2027-01")
+  var agreement = starting("2027-01-01")
+  expect agreement.deadline(january, 2) == :expiry(date("2027-03-31"))
+  expect agreement.deadline(january, 1 << 56) == :after_year_9999
+
+  agreement.end = date("2027-03-31")
+  expect agreement.deadline(january, 2) == :expiry(date("2027-03-31"))
+  expect agreement.deadline(january, each(3, 1 << 56)) == :agreement_end(date("2027-03-31"))
 }

@@ -70,14 +70,11 @@ fn lot_row(lot: Lot, agreement: Agreement) -> Html {
   "<tr><td>{wording.month_name(lot.earned)}</td>{cells}<td class='date'>{deadline}</td></tr>\n"
 }
 
-// Hours last until they expire, or until the agreement ends if that's sooner.
 fn use_by(lot: Lot, agreement: Agreement) -> Text {
-  if agreement.end is some(end) and lot.months_to_go(end.year_month()) >= 0 {
-    return wording.day_name(end)
+  match agreement.deadline(lot.earned, lot.lifetime) {
+    :expiry(day) | :agreement_end(day) => wording.day_name(day)
+    :after_year_9999 => "after the year 9999"
   }
-
-  last_month = lot.earned.plus_months(lot.lifetime) else return "after the year 9999"
-  wording.day_name(last_month.last_day())
 }
 
 fn work_table(statement: Statement) -> Html {

@@ -115,7 +115,7 @@ pub fn carryover_rule(agreement: Agreement, statement: Statement) -> Text {
   carryover = statement.carryover
   var text = if carryover.months == 0 {
     "This month's unused hours don't carry over."
-  } else if agreement.end is some(end) and is_before_expiry(end, statement) {
+  } else if agreement.deadline(statement.month, carryover.months) is :agreement_end(end) {
     "This month's unused hours last until the agreement ends, on {day_name(end)}."
   } else {
     "This month's unused hours last for {carryover.months.with_noun("more month", "more months")}."
@@ -126,10 +126,4 @@ pub fn carryover_rule(agreement: Agreement, statement: Statement) -> Text {
   }
 
   text
-}
-
-// Whether it's before the usual last day of the month's hours, which may be after the year 9999.
-fn is_before_expiry(date: Date, statement: Statement) -> Bool {
-  last_month = statement.month.plus_months(statement.carryover.months) else return true
-  date < last_month.last_day()
 }
