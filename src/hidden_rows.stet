@@ -7,6 +7,7 @@ import time { Date }
 import unicode
 import ./hours
 import ./line_breaks
+import ./problems { Problem }
 
 // `ids` are the clients'.
 pub data Layout { separator: csv.Separator, ids: Set<Text> }
@@ -51,4 +52,8 @@ pub fn Layout.row_hides_another(self, row: [Text]) -> Bool {
   }
 
   false
+}
+
+pub fn problem(line: Size) -> Problem {
+  Problem { line, message: "a cell seems to hold another row. Is there a stray quote?" }
 }

@@ -6,6 +6,7 @@ import ./agreement { Agreement }
 import ./hidden_rows { Layout }
 import ./hours
 import ./ledger { Entry }
+import ./log_header
 import ./problems { Problem, a_date, some_hours }
 import ./roster { Client }
 
@@ -44,86 +45,61 @@ pub fn read(text: Str, clients: [Client]) -> WorkLog {
   log
 }
 
-const hidden_row = "a cell seems to hold another row. Is there a stray quote?"
-
 fn WorkLog.add_rows(edit self, text: Str, clients: [Client], edit mistakes: List<Problem>) {
-  separator = find_separator(text, clients)
-  var rows = csv.named_reader(text, separator)
+  needed = log_header.needed_columns(clients)
   agreements = Map.of(clients, client => ("{client.id}", client.agreement))
-  layout = Layout { separator, ids: Set.of(agreements.keys()) }
-  if layout.header_hides_a_row(rows.names) {
-    mistakes.push(Problem { line: rows.line, message: hidden_row })
+  layout = Layout {
+    separator: log_header.find_separator(text, needed),
+    ids: Set.of(agreements.keys()),
   }
 
-  rows.rename_columns(column_name)
-  problems.refuse_if_any(missing_columns(rows.names, clients))
+  var rows = log_header.read(text, layout, needed, edit mistakes)
 
-  var unknown = Set<Text>(), first_lines = Map<List<Text>, Size>()
+  var checker = RowChecker { layout, agreements }, first_lines = FirstLines()
   while rows.next() {
-    if rows.row.all(value => value.is_blank()) { continue }
-    if layout.row_hides_another(rows.row) {
-      mistakes.push(Problem { line: rows.line, message: hidden_row })
+    (id, entry) = checker.check(rows, edit mistakes) else continue
+    if earlier_copy(edit first_lines, rows) is some(first_line) {
+      @repeats.push(Repeat { id, date: entry.date, line: rows.line, first_line })
     }
 
-    id = unicode.lower(cell(rows, "client"))
-    entry = read_entry(rows, edit mistakes)
-    agreement = agreements.get(id) else {
-      if not unknown.has(id) {
-        mistakes.push(Problem { line: rows.line, message: "no agreement has the id \"{id}\"" })
-        unknown.add(id)
-      }
-
-      continue
-    }
-
-    valid = entry else continue
-    if why_unbillable(agreement, valid.date) is some(reason) {
-      mistakes.push(Problem { line: rows.line, message: "{id}'s agreement {reason}" })
-    }
-
-    first_line = first_lines.get_or_insert(rows.row, rows.line)
-    if first_line != rows.line {
-      @repeats.push(Repeat { id, date: valid.date, line: rows.line, first_line })
-    }
-
-    @by_client.get_or_insert(id, []).push(valid)
+    @by_client.get_or_insert(id, []).push(entry)
   }
 }
 
-const separators: [csv.Separator; 4] = [',', ';', '\t', '|']
+// The line on which each different row was first seen.
+type FirstLines = Map<List<Text>, Size>
 
-// The one that gives the first row the most of the columns that it needs.
-fn find_separator(text: Str, clients: [Client]) -> csv.Separator {
-  missing = separators.map(separator => count_missing(text, separator, clients))
-
-  // Only if two of them give it every column does it take the later rows to tell.
-  if missing.count(count => count == 0) > 1 { return csv.guess_separator(text) }
-  separators[missing.find_min_by(count => count) else panic("there are four")]
+// Notes the current row, and returns the line of the first one like it, if that's an earlier one.
+fn earlier_copy(edit first_lines: FirstLines, rows: csv.Reader) -> Size? {
+  first_line = first_lines.get_or_insert(rows.row, rows.line)
+  if first_line == rows.line { none } else { first_line }
 }
 
-// A first row that can't be read is worse than any that can.
-fn count_missing(text: Str, separator: csv.Separator, clients: [Client]) -> Size {
-  var rows = csv.reader(text, separator)
-  _ = rows.next() catch csv.ParseError(_) { return Size.largest() }
-  missing_columns(rows.row.map(name => column_name(name)), clients).size
-}
+// `agreements` is by client id. `unknown_ids` have been reported, since once is enough for each.
+data RowChecker { layout: Layout, agreements: Map<Text, Agreement>, unknown_ids: Set<Text> = Set() }
 
-fn column_name(heading: Str) -> Text { unicode.lower(unicode.trim(heading)) }
+// Reports the current row's mistakes, and returns its client's id and its entry if it has both.
+fn RowChecker.check(edit self, rows: csv.Reader, edit mistakes: List<Problem>) -> (Text, Entry)? {
+  if rows.row.all(value => value.is_blank()) { return none }
+  if @layout.row_hides_another(rows.row) { mistakes.push(hidden_rows.problem(rows.line)) }
 
-fn missing_columns(names: [Text], clients: [Client]) -> List<Problem> {
-  var needed: List<Text> = ["date", "client", "hours"]
+  id = unicode.lower(cell(rows, "client"))
+  entry = read_entry(rows, edit mistakes)
+  agreement = @agreements.get(id) else {
+    if not @unknown_ids.has(id) {
+      mistakes.push(Problem { line: rows.line, message: "no agreement has the id \"{id}\"" })
+      @unknown_ids.add(id)
+    }
 
-  // Without this column, work that has a rate of its own would be billed at the standard one.
-  if clients.any(client => has_rates_by_kind(client.agreement)) { needed.push("kind") }
+    return none
+  }
 
-  needed
-    .filter(name => not names.has(name))
-    .map(name => Problem { line: none, message: "the first row needs a column named \"{name}\"" })
-}
+  valid = try entry
+  if why_unbillable(agreement, valid.date) is some(reason) {
+    mistakes.push(Problem { line: rows.line, message: "{id}'s agreement {reason}" })
+  }
 
-fn has_rates_by_kind(agreement: Agreement) -> Bool {
-  not agreement.terms.rates_by_kind.is_empty()
-    or agreement.changes.any(change => not change.terms.rates_by_kind.is_empty())
+  (id, valid)
 }
 
 // An optional column that the log doesn't have counts as empty.

@@ -211,3 +211,8 @@ test "a first row that has the columns under two separators is read as its rows 
   row = each("2027-01-06,acme,1,x", "x;2027-01-06;acme;1")
   expect entries("date,client,hours,x;date;client;hours\n{row}\n") == [work("2027-01-06", 60)]
 }
+
+test "a separator under which the first row can't be read loses to any under which it can" {
+  expect mistakes_in("\"day\";\"who\"\n").size == 3
+  expect mistakes_in("da\"te,client,hours\n") == ["f:1: an unquoted cell contains a quote"]
+}
