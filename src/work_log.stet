@@ -79,7 +79,12 @@ fn earlier_copy(edit first_lines: FirstLines, rows: csv.Reader) -> Size? {
 data RowChecker { layout: Layout, agreements: Map<Text, Agreement>, unknown_ids: Set<Text> = Set() }
 
 // Reports the current row's mistakes, and returns its client's id and its entry if it has both.
-fn RowChecker.check(edit self, rows: csv.Reader, edit mistakes: List<Problem>) -> (Text, Entry)? {
+// Inlining it saves about 1% of a run on a long log.
+inline fn RowChecker.check(
+  edit self,
+  rows: csv.Reader,
+  edit mistakes: List<Problem>,
+) -> (Text, Entry)? {
   if rows.row.all(value => value.is_blank()) { return none }
   if @layout.row_hides_another(rows.row) { mistakes.push(hidden_rows.problem(rows.line)) }
 
