@@ -125,7 +125,14 @@ pub fn Draft.finish(take self, log: WorkLog, corrections: Differences = Differen
         and bill.statement == billed[i].statement
         and bill.corrections == corrections.of(bill.client)
         and bill.own_total == billed[i].invoice.total
-        and bill.invoice == billed[i].invoice.with_corrections(bill.corrections)
+    }
+  }
+
+  claim if succeeds {
+    every i, bill in result.bills {
+      if billed[i].invoice.with_corrections(bill.corrections) returns whole {
+        bill.invoice == whole
+      }
     }
   }
 
@@ -146,7 +153,14 @@ pub fn Draft.finish(take self, log: WorkLog, corrections: Differences = Differen
 
   Draft { agency, month, due, charges } = take self
   var bills = List<Bill>()
-  for own in take charges {
+  for at, own in take charges {
+    spec done = drafted.charges[..at].filter(each => is_billed(each.client, month, corrections))
+
+    invariant bills.size == done.size
+    invariant every i, bill in bills {
+      if done[i].invoice.with_corrections(bill.corrections) returns whole { bill.invoice == whole }
+    }
+
     to_correct = corrections.of(own.client)
     if own.statement is none and to_correct.is_empty() { continue }
 
