@@ -27,12 +27,12 @@ fn verdict(result: CommandResult, month: Str) -> Verdict {
 // All that the import files charge some ids for one month, in cents.
 fn booked(month: Int, except_in: Int?, is_wanted: fn(Str) -> Bool) -> Int {
   var cents = 0
-  for carrier, name in model.month_names {
-    if except_in == carrier { continue }
+  for billed_in, name in model.month_names {
+    if except_in == billed_in { continue }
     for row in csv.rows(read_file("out/{name}/import.csv") else continue, ',') {
       corrected =
         model.calendar.find_where(((title, _)) => row[4].starts_with("Correction to {title}."))
-      if is_wanted(row[1].trim_prefix("{name}-")) and (corrected else carrier) == month {
+      if is_wanted(row[1].trim_prefix("{name}-")) and (corrected else billed_in) == month {
         cents += row[6].replace(".", "").to_int() else panic("not an amount")
       }
     }
