@@ -184,12 +184,16 @@ test "a month's refusals come in order, each once the one before has been dealt 
 
 test "a month that can't be worked out is refused before its folder is looked at" with scenarios {
   flag = each("", " --adjust")
+  dear = ["acme", "birch"].map(id => client(id, 1000, 10, 1_000_000_000))
+
+  // Either one invoice is too large, or only the sum of two is.
+  rows = "2026-10-05,acme,1000000\n2026-10-05,{each("acme", "birch")},1000000\n".repeat(50)
   with_october_saved(() => {
     write_file("terms", northlight + "payment days: 9999999\n" + acme)
     expect bill("2026-10{flag}") == refusal(["the invoices would be due after the year 9999"])
 
-    write_file("terms", northlight + client("acme", 1000, 10, 1_000_000_000))
-    write_file("work", no_work + "2026-10-05,acme,1000000\n".repeat(100))
+    write_file("terms", northlight + dear.join(""))
+    write_file("work", no_work + rows)
     expect bill("2026-10{flag}") == refusal(["the charges are too large to add up"])
   })
 }
