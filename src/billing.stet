@@ -130,9 +130,7 @@ pub fn Draft.finish(take self, log: WorkLog, corrections: Differences = Differen
 
   claim if succeeds {
     every i, bill in result.bills {
-      if billed[i].invoice.with_corrections(bill.corrections) returns whole {
-        bill.invoice == whole
-      }
+      bill.invoice == billed[i].invoice.with_corrections(bill.corrections)
     }
   }
 
@@ -158,7 +156,7 @@ pub fn Draft.finish(take self, log: WorkLog, corrections: Differences = Differen
 
     invariant bills.size == done.size
     invariant every i, bill in bills {
-      if done[i].invoice.with_corrections(bill.corrections) returns whole { bill.invoice == whole }
+      done[i].invoice.with_corrections(bill.corrections) returns whole and bill.invoice == whole
     }
 
     to_correct = corrections.of(own.client)
