@@ -112,7 +112,9 @@ These are the ones that neither SPEC.md nor README.md gives.
   two files. If its charges are too large to add up, the line says that in place of an amount.
 
 ### Refusals
-Once both files have been accepted, a run gives the first of these that applies.
+Mistakes in the two files are reported first. Next, a month is refused if its own charges are too
+large to add up, or if its invoices would be due after the year 9999. After that, a run gives the
+first of these that applies.
 
 1. No agreement covers the month. If there's an `--adjust` and `--out` exists, this comes last, and
    applies only if nothing is corrected. So such a month can't be replaced just to withdraw what it
